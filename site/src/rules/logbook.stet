@@ -1,0 +1,53 @@
+// The log holds every figure that was ever entered, with the morning on which it was.
+import json { Json }
+import ./calendar { Day }
+
+// The limit leaves room to scale a count up to an estimate without overflow.
+pub const max_count = 999_999_999
+
+pub type Count = Int where 0 <= it <= max_count
+
+pub data Figure { day: Day, count: Count }
+pub Figure is Json
+
+// The figures that were saved together. A correction is another edition with the same morning.
+pub data Edition { morning: Day, figures: List<Figure> }
+  where every figure in figures { figure.day <= morning }
+
+pub Edition is Json
+
+pub type Logbook { pub readonly editions: List<Edition> }
+  claim every i in 1..@editions.size { @editions[i - 1].morning <= @editions[i].morning }
+
+pub Logbook is Json
+
+pub fn Logbook.new() -> Logbook { Logbook { editions: [] } }
+
+// Returns false for an edition that's dated before one in the log, since it would rewrite the past.
+pub fn Logbook.add(edit self, edition: Edition) -> Bool {
+  claim result == every earlier in old @editions { earlier.morning <= edition.morning }
+  claim if result { @editions == old @editions + [edition] } else { identical(self, old self) }
+
+  if @editions.last() is some(last) and last.morning > edition.morning { return false }
+  @editions.push(edition)
+  true
+}
+
+pub fn Logbook.entered_by(self, morning: Day) -> List<Edition> {
+  claim every edition in result { edition.morning <= morning }
+  claim every edition in @editions {
+    if edition.morning <= morning { result.has(edition) }
+  }
+
+  @editions.filter(edition => edition.morning <= morning)
+}
+
+// The mornings on which something was entered, oldest first.
+pub fn Logbook.mornings(self) -> List<Day> {
+  var mornings = List<Day>()
+  for edition in @editions {
+    if mornings.last() != edition.morning { mornings.push(edition.morning) }
+  }
+
+  mornings
+}
