@@ -5,3 +5,21 @@ import ./logbook { Edition, Figure }
 pub fn edition(morning: Day, figures: [(Int, Int)]) -> Edition {
   Edition { morning, figures: figures.map(((day, count)) => Figure { day, count }) }
 }
+
+// The editions of an office that has reported `percents[0]` of a day's total by the next morning,
+// `percents[1]` by the one after, and so on. The totals are for day 0 onward.
+pub fn office(totals: [Int], percents: [Int]) -> List<Edition> {
+  var editions = List<Edition>()
+  for morning in 1..=totals.size {
+    var figures = List<Figure>()
+    for day in max(0, morning - percents.size)..morning {
+      figures.push(Figure { day, count: totals[day] * percents[morning - day - 1] / 100 })
+    }
+
+    editions.push(Edition { morning, figures })
+  }
+
+  editions
+}
+
+pub const usual_percents = [40, 80, 96, 100, 100, 100, 100]

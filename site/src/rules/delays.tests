@@ -1,0 +1,54 @@
+import ./helpers { edition, office, usual_percents }
+import ./history { histories }
+import ./logbook { Edition }
+
+fn usual_shares(editions: [Edition]) -> List<Int?>? {
+  delays = try learn(histories(editions))
+  delays.paces.map(pace => pace.map(it => percent(it.usual)))
+}
+
+const learned: List<Int?> = [none, 40, 80, 96]
+
+test "it learns the share that's in at each age" {
+  expect usual_shares(office(List.filled(20, 100), usual_percents)) == learned
+}
+
+test "it waits until five days have held still for three more" {
+  expect usual_shares([]) is none
+  expect usual_shares(office(List.filled(10, 100), usual_percents)) is none
+  expect usual_shares(office(List.filled(11, 100), usual_percents)) == learned
+}
+
+test "it learns nothing from days that were dropped while they were still growing" {
+  expect usual_shares(office(List.filled(60, 100), [10, 20, 30, 40, 50, 60, 70])) is none
+}
+
+test "days of silence before the first reports aren't taken for settling" {
+  expect usual_shares(office(List.filled(20, 100), [0, 0, 0, 0, 0, 0])) is none
+}
+
+test "a long weekend with no revisions isn't taken for settling" {
+  figures = List.filled_by(20, day => (Int(day), 100))
+  expect usual_shares([edition(20, figures), edition(23, figures)]) is none
+}
+
+test "a mistyped figure doesn't change what's learned" {
+  clean = office(List.filled(20, 100), usual_percents)
+  var mistyped = copy clean
+  mistyped[0].figures[0].count = each(4, 4000)
+  expect learn(histories(mistyped)) == learn(histories(clean))
+}
+
+test "mornings that were skipped don't change what's learned" {
+  weekdays = office(List.filled(30, 100), usual_percents).filter(it => it.morning % 7 < 5)
+  expect usual_shares(weekdays) == learned
+}
+
+test "slow and fast leave out the outer tenths of the latest 28 settled days" {
+  // Day 0 has 10% in on its first morning, day 1 has 11%, and so on. Days 9 to 36 are learned from.
+  var editions = office(List.filled(40, 100), usual_percents)
+  for day in 0..40 { editions[day].figures[min(day, 6)].count = 10 + day }
+  delays = learn(histories(editions)) else panic("the figures level off")
+  expect delays.pace_at(1) == Pace { slow: 2100, usual: 3200, fast: 4400 }
+  expect delays.pace_at(4) == Pace { slow: whole, usual: whole, fast: whole }
+}
