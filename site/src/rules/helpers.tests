@@ -1,5 +1,5 @@
 import ./calendar { Day }
-import ./logbook { Edition, Figure }
+import ./logbook { Edition, Figure, Logbook }
 
 // Each figure is a day and its count.
 pub fn edition(morning: Day, figures: [(Int, Int)]) -> Edition {
@@ -23,3 +23,12 @@ pub fn office(totals: [Int], percents: [Int]) -> List<Edition> {
 }
 
 pub const usual_percents = [40, 80, 96, 100, 100, 100, 100]
+
+pub fn log_of(editions: [Edition]) -> Logbook {
+  var log = Logbook()
+  for next in editions {
+    if not log.add(next) { panic("the editions are out of order") }
+  }
+
+  log
+}

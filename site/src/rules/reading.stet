@@ -1,0 +1,80 @@
+// Decides whether a day is firm, and if it isn't, where it's likely to settle.
+import ./calendar { Day }
+import ./delays { Delays, Pace, whole }
+import ./history { History }
+import ./logbook { Count }
+
+// A day is firm once even slow days have had 95% of their total in by its age.
+pub const firm_share = 9500
+
+pub data Estimate { low: Int, likely: Int, high: Int } where low <= likely <= high
+
+pub table Doubt  | reason: Str {
+  still_learning | "The log hasn’t yet seen figures level off."
+  unfamiliar_age | "Too few settled days were checked at this age."
+  too_little_in  | "Too little is in at this age to scale up."
+  just_jumped    | "Its last revision was unusually large, so it needs another check."
+}
+
+pub type Standing = firm | growing(Estimate) | unknown(Doubt)
+
+pub data Reading { key day: Day, reported: Count, age: Size, standing: Standing }
+
+pub fn Reading.is_firm(self) -> Bool { @standing is :firm }
+
+pub fn Reading.estimate(self) -> Estimate? {
+  if @standing is :growing(estimate) { estimate } else { none }
+}
+
+pub fn read_day(history: History, learned: Delays?) -> Reading {
+  claim result.day == history.day and result.reported == history.latest.count
+
+  // A firm day has at most a twentieth of its total to come, even at the slow pace.
+  claim if result.standing is :firm {
+    learned is some(known)
+      and known.pace_at(history.latest.age) is some(pace)
+      and (whole - pace.slow) * 20 <= whole
+  }
+
+  // No estimate takes away reports that are already in.
+  claim if result.standing is :growing(estimate) { estimate.low >= result.reported }
+
+  Reading {
+    day: history.day,
+    reported: history.latest.count,
+    age: history.latest.age,
+    standing: standing_of(history, learned),
+  }
+}
+
+fn standing_of(history: History, learned: Delays?) -> Standing {
+  known = learned else return :unknown(:still_learning)
+  pace = known.pace_at(history.latest.age) else return :unknown(:unfamiliar_age)
+  if pace.slow >= firm_share {
+    return if has_just_jumped(history, known) { :unknown(:just_jumped) } else { :firm }
+  }
+
+  if pace.slow == 0 or history.latest.count == 0 { return :unknown(:too_little_in) }
+  :growing(scale_up(history.latest.count, pace))
+}
+
+// Whether the last revision added clearly more than even a slow day had left to come. An office
+// that's swamped does that, and then a day's age is no guide.
+fn has_just_jumped(history: History, known: Delays) -> Bool {
+  previous = history.earlier.last() else return false
+  pace = known.pace_at(previous.age) else return false
+  previous.count * whole < history.latest.count * (pace.slow - (whole - firm_share))
+}
+
+fn scale_up(count: Count, pace: Pace) -> Estimate {
+  require pace.slow > 0
+
+  Estimate {
+    low: total_for(count, pace.fast),
+    likely: total_for(count, pace.usual),
+    high: total_for(count, pace.slow),
+  }
+}
+
+// The total of which `count` is this share, to the nearest whole number.
+fn total_for(count: Count, share: Int) -> Int { (2 * count * whole / share + 1) / 2 }

@@ -1,0 +1,34 @@
+import ./history { Version }
+
+const known = Delays {
+  paces: [
+    none,
+    Pace { slow: 0, usual: 1000, fast: 2000 },
+    Pace { slow: 3000, usual: 4000, fast: 6000 },
+    Pace { slow: 9499, usual: 9900, fast: whole },
+    Pace { slow: 9500, usual: 9900, fast: whole },
+  ],
+}
+
+fn standing(age: Size, count: Count, earlier: List<Version> = []) -> Standing {
+  read_day(History { day: 0, earlier, latest: Version { age, count } }, known).standing
+}
+
+expect standing(0, 50) == :unknown(:unfamiliar_age)
+expect standing(1, 50) == :unknown(:too_little_in)
+expect standing(2, 0) == :unknown(:too_little_in)
+expect standing(2, 50) == :growing(Estimate { low: 83, likely: 125, high: 167 })
+expect standing(3, 99) == :growing(Estimate { low: 99, likely: 100, high: 104 })
+expect standing(4, 99) == :firm
+expect standing(30, 0) == :firm
+
+test "an old day that has just jumped isn't firm until it's been checked again" {
+  expect standing(9, 100, earlier: [Version { age: 8, count: 95 }]) == :firm
+  expect standing(9, 100, earlier: [Version { age: 8, count: 94 }]) == :unknown(:just_jumped)
+  checked = [Version { age: 8, count: 94 }, Version { age: 9, count: 100 }]
+  expect standing(10, 100, earlier: checked) == :firm
+}
+
+test "a large revision is no surprise if the figure before it was young" {
+  expect standing(9, 100, earlier: [Version { age: 2, count: 35 }]) == :firm
+}
