@@ -1,5 +1,6 @@
 import ./calendar { Day }
 import ./logbook { Edition, Figure, Logbook }
+import ./outlook { Outlook }
 
 // Each figure is a day and its count.
 pub fn edition(morning: Day, figures: [(Int, Int)]) -> Edition {
@@ -31,4 +32,9 @@ pub fn log_of(editions: [Edition]) -> Logbook {
   }
 
   log
+}
+
+// The outlook on the morning after the last total, at the usual pace.
+pub fn outlook_for(totals: [Int]) -> Outlook {
+  Outlook(log_of(office(totals, usual_percents)), totals.size)
 }

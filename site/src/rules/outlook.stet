@@ -2,17 +2,22 @@
 // and never from the log, so none of them can look ahead.
 import ./calendar { Day }
 import ./delays { Delays }
+import ./dips { Recent, find_dips }
 import ./history { histories }
 import ./logbook { Edition, Logbook }
 import ./reading { Reading, read_day }
+import ./trend { Trend, firm_trend }
 
 pub type Outlook {
   pub readonly morning: Day,
   pub readonly editions: List<Edition>,
   pub readonly learned: Delays?,
   pub readonly readings: List<Reading>,
+  pub readonly recent: Recent?,
+  pub readonly trend: Trend?,
 }
   claim every edition in @editions { edition.morning <= @morning }
+  claim @trend == firm_trend(@readings)
 
 pub fn Outlook.new(log: Logbook, morning: Day) -> Outlook {
   claim result.morning == morning and result.editions == log.entered_by(morning)
@@ -26,7 +31,14 @@ fn work_out(take editions: List<Edition>, morning: Day) -> Outlook {
   days = histories(editions)
   learned = delays.learn(days)
   readings = days.map(day => read_day(day, learned))
-  Outlook { morning, editions, learned, readings }
+  Outlook {
+    morning,
+    editions,
+    learned,
+    readings,
+    recent: find_dips(readings),
+    trend: firm_trend(readings),
+  }
 }
 
 pub fn Outlook.reading_for(self, day: Int) -> Reading? { @readings.last_where(it => it.day == day) }

@@ -1,0 +1,92 @@
+// Puts an outlook into words that could run beside the chart.
+import ./calendar { list_days, short_date, span }
+import ./dips { Recent }
+import ./outlook { Outlook }
+import ./reading { Reading }
+import ./trend { Trend }
+
+pub data Note { headline: Text, firm: Text, recent: Text, trend: Text }
+
+pub fn note_for(outlook: Outlook) -> Note {
+  Note {
+    headline: headline(outlook),
+    firm: firm_days(outlook.readings),
+    recent: recent_days(outlook),
+    trend: trend_so_far(outlook.trend),
+  }
+}
+
+pub fn Note.text(self) -> Text { "{@headline}. {@firm} {@recent} {@trend}" }
+
+fn headline(outlook: Outlook) -> Text {
+  if outlook.learned is none { return "Still learning how late these figures arrive" }
+  recent = outlook.recent else return "Too few days are firm to judge the rest"
+  if recent.dips.is_empty() {
+    is_all_firm = outlook.readings.last()?.day == recent.last_firm
+    return if is_all_firm {
+      "The latest figures are firm"
+    } else {
+      "The incomplete days show no dip"
+    }
+  }
+
+  if recent.days_with(:unclear).is_empty() {
+    return "The recent dip is probably only reporting delay"
+  }
+
+  if recent.days_with(:delay).is_empty() { return "It’s too early to call the recent dip" }
+  "Delay probably explains part of the recent dip"
+}
+
+fn firm_days(readings: [Reading]) -> Text {
+  last = readings.find_last_where(it => it.is_firm()) else return "No day is firm yet."
+  exceptions = readings[..last].filter(it => not it.is_firm()).map(it => it.day)
+  except = if exceptions.is_empty() { "" } else { ", except for {list_days(exceptions)}" }
+  firm = "Figures are firm through {short_date(readings[last].day)}{except}."
+  rest = readings[last + 1..].map(it => it.day)
+  if rest.is_empty() { firm } else { "{firm} Reports for {list_days(rest)} are still coming in." }
+}
+
+fn recent_days(outlook: Outlook) -> Text {
+  if outlook.learned is none {
+    return "Any dip may only be delay. Estimates begin once five days have been followed until they stop growing."
+  }
+
+  recent = outlook.recent else return "It takes seven firm days to tell what counts as a dip."
+  level = "The last seven firm days averaged {recent.level.with_commas()}."
+  if recent.dips.is_empty() {
+    return "{level} No day since is more than a tenth below that."
+  }
+
+  "{level} {explain_dips(recent)}"
+}
+
+fn explain_dips(recent: Recent) -> Text {
+  (delayed, unclear) = (recent.days_with(:delay), recent.days_with(:unclear))
+  var sentences = List<Text>()
+  if not delayed.is_empty() {
+    sentences.push("Late reports should lift {list_days(delayed)} to about that level or above.")
+  }
+
+  if not unclear.is_empty() {
+    sentences.push("It’s too early to say whether {list_days(unclear)} will catch up.")
+  }
+
+  sentences.join(" ")
+}
+
+fn trend_so_far(found: Trend?) -> Text {
+  Trend { earlier, later, direction } =
+    found else return "It takes 14 firm days in a row to call a rise or a fall."
+  gap = (later.total - earlier.total).abs()
+  size = if earlier.total == 0 { "" } else { " {(gap * 200 / earlier.total + 1) / 2}%" }
+  change: Text = match direction {
+    :fell => "fell{size}"
+    :rose => "rose{size}"
+    :unclear => "shows no clear change"
+  }
+
+  totals =
+    [earlier, later].map(week => "{week.total.with_commas()} for {span(week.first, week.last)}")
+  "On firm days the count {change}: {totals.join(", then ")}."
+}

@@ -1,0 +1,50 @@
+import ./helpers { edition, log_of, office, outlook_for, usual_percents }
+
+fn note_after(last_totals: [Int]) -> Note {
+  note_for(outlook_for(List.filled(18, 100) + last_totals))
+}
+
+test "a steady count's dip is put down to delay" {
+  expect note_after([100, 100]) == Note {
+    headline: "The recent dip is probably only reporting delay",
+    firm: "Figures are firm through Jan 18. Reports for Jan 19–20 are still coming in.",
+    recent: "The last seven firm days averaged 99. Late reports should lift Jan 19–20 to about that level or above.",
+    trend: "On firm days the count shows no clear change: 700 for Jan 5–11, then 696 for Jan 12–18.",
+  }
+}
+
+test "a real collapse isn't announced until its days are firm" {
+  early = note_after([25, 25])
+  expect early.headline == "It’s too early to call the recent dip"
+  expect early.recent.ends_with("It’s too early to say whether Jan 19–20 will catch up.")
+  expect not early.text().contains("fell")
+  expect note_after([25, 25, 25, 25]).trend
+    == "On firm days the count fell 22%: 700 for Jan 7–13, then 549 for Jan 14–20."
+}
+
+test "the headline follows the dips" {
+  expect note_after([100, 25]).headline == "Delay probably explains part of the recent dip"
+  expect note_after([300, 300]).headline == "The incomplete days show no dip"
+  prompt = Outlook(log_of(office(List.filled(20, 100), [100, 100, 100, 100])), 20)
+  expect note_for(prompt).headline == "The latest figures are firm"
+  expect note_for(prompt).firm == "Figures are firm through Jan 20."
+}
+
+test "a young log says that it's still learning" {
+  note = note_for(outlook_for([100, 100, 100]))
+  expect note.headline == "Still learning how late these figures arrive"
+  expect note.firm == "No day is firm yet."
+  expect note.trend == "It takes 14 firm days in a row to call a rise or a fall."
+}
+
+test "an older day that isn't firm is named" {
+  editions = office(List.filled(20, 100), usual_percents) + [edition(20, [(2, 150)])]
+  expect note_for(Outlook(log_of(editions), 20)).firm
+    .starts_with("Figures are firm through Jan 18, except for Jan 3.")
+}
+
+test "a rise from nothing has no percentage" {
+  totals = List.filled(10, 100) + List.filled(7, 0) + List.filled(9, 100)
+  expect note_for(outlook_for(totals)).trend
+    == "On firm days the count rose: 0 for Jan 11–17, then 696 for Jan 18–24."
+}

@@ -1,0 +1,78 @@
+// This is the only place that can announce a decline. It compares two whole weeks, so that quiet
+// weekends cancel out.
+import ./calendar { Day }
+import ./reading { Reading }
+
+pub type Direction = fell | rose | unclear
+
+pub data Week { first: Day, last: Day, total: Int }
+pub data Trend { earlier: Week, later: Week, direction: Direction }
+
+// The week is seven firm days in a row, and its total is what was reported for them.
+spec fn is_firm_week(week: Week, readings: [Reading]) -> Bool {
+  firm = readings.filter(it => it.standing is :firm)
+  week.last == week.first + 6 and any start in 0..=firm.size - 7 {
+    week.total == firm[start..start + 7].sum(it => Int(it.reported))
+      and every i in start..start + 7 { firm[i].day == week.first + i - start }
+  }
+}
+
+// Compares the halves of the latest fourteen firm days in a row.
+pub fn firm_trend(readings: [Reading]) -> Trend? {
+  claim if result is some(trend) {
+    is_firm_week(trend.earlier, readings)
+      and is_firm_week(trend.later, readings)
+      and trend.later.first == trend.earlier.last + 1
+  }
+
+  // A fall still stands if the later week turns out to have had only 95% of its reports in.
+  claim if result is some(trend) and trend.direction is :fell {
+    trend.later.total * 100 < trend.earlier.total * 95
+  }
+
+  last_fortnight(readings.filter(it => it.standing is :firm))
+}
+
+fn last_fortnight(firm: [Reading]) -> Trend? {
+  for start in reverse 0..firm.size - 13 {
+    if not is_unbroken(firm[start..start + 14]) { continue }
+    (earlier, later) = (week_from(firm, start), week_from(firm, start + 7))
+    return Trend { earlier, later, direction: direction_of(earlier.total, later.total) }
+  }
+
+  none
+}
+
+fn is_unbroken(days: [Reading]) -> Bool {
+  for i, reading in days {
+    if reading.day != days[0].day + i { return false }
+  }
+
+  true
+}
+
+fn week_from(firm: [Reading], start: Size) -> Week {
+  total = firm[start..start + 7].sum(it => Int(it.reported))
+  Week { first: firm[start].day, last: firm[start + 6].day, total }
+}
+
+// A change has to be a tenth or more. It also has to be twice what chance alone typically puts
+// between two counts, which is the square root of their sum. So 9 after 10 is no story.
+fn direction_of(earlier: Int, later: Int) -> Direction {
+  gap = (later - earlier).abs()
+  if gap == 0 or gap * 10 < earlier or gap <= 4 * (earlier + later) / gap { return :unclear }
+  if later < earlier { :fell } else { :rose }
+}
+
+// However low a day that isn't firm may be, the trend is what it would be without that day.
+pub proof fn incomplete_days_have_no_say(
+  before: List<Reading>,
+  day: Reading,
+  after: List<Reading>,
+  with_it: List<Reading>,
+  without_it: List<Reading>,
+) {
+  require day.standing is not :firm
+  require with_it == before + [day] + after and without_it == before + after
+  claim firm_trend(with_it) == firm_trend(without_it)
+}
