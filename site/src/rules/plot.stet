@@ -1,0 +1,112 @@
+// Decides what the chart draws, and where. Places are percentages of the plot's width and height.
+import ./calendar { Day, date_of }
+import ./outlook { Outlook }
+import ./reading { Reading }
+
+pub const days_shown = 49
+
+// Reported counts are solid and blue. Estimates are orange, dashed and never solid, so the two can
+// be told apart in black and white too.
+pub table Ink | label: Str        | fill: Literal    | stroke: Literal | dashes: Literal {
+  firm        | "Reported, firm"  | "#33597f"        | "none"          | "none"
+  incomplete  | "Reported so far" | "#8fb0cf"        | "none"          | "none"
+  estimate    | "Estimate"        | "url(#hatching)" | "#d2641c"       | "3 2"
+  range       | "Likely range"    | "none"           | "#d2641c"       | "2 1"
+}
+
+pub fn Ink.is_solid(self) -> Bool { @dashes == "none" }
+
+// A mark covers the counts from `from` up to `to`.
+pub data Mark { ink: Ink, from: Int, to: Int }
+
+pub fn marks_for(reading: Reading) -> List<Mark> {
+  // A day has one solid bar, which is exactly as tall as its reported count.
+  claim result.count(mark => mark.ink.is_solid()) == 1
+  claim every mark in result {
+    if mark.ink.is_solid() { mark.from == 0 and mark.to == reading.reported }
+  }
+
+  claim every mark in result {
+    if mark.ink is :firm { reading.standing is :firm }
+  }
+
+  // An estimate is drawn, and no solid ink has its fill or its outline.
+  claim if reading.standing is :growing(estimate) {
+    any mark in result { mark.ink is :estimate and mark.to == estimate.likely }
+  }
+
+  bar = Mark {
+    ink: if reading.is_firm() { :firm } else { :incomplete },
+    from: 0,
+    to: reading.reported,
+  }
+
+  estimate = reading.estimate() else return [bar]
+  [
+    bar,
+    Mark { ink: :estimate, from: reading.reported, to: estimate.likely },
+    Mark { ink: :range, from: estimate.low, to: estimate.high },
+  ]
+}
+
+claim every reported: Ink {
+  every estimated: Ink {
+    if reported.is_solid() and not estimated.is_solid() {
+      reported.fill != estimated.fill and reported.stroke != estimated.stroke
+    }
+  }
+}
+
+pub data Plot { first_day: Day, readings: List<Reading>, step: Int, top: Int }
+
+pub data Area { x: F64, y: F64, width: F64, height: F64 }
+
+// The days hold their places until the plot is full, so that a replay shows each bar growing. The
+// scale comes from the outlook alone, or a tall axis would give away a peak that's still to come.
+pub fn Plot.new(outlook: Outlook) -> Plot {
+  oldest = outlook.readings.first()?.day else outlook.morning
+  newest = outlook.readings.last()?.day else outlook.morning
+  first_day = max(oldest, newest - days_shown + 1)
+  readings = outlook.readings.filter(it => it.day >= first_day)
+  tallest = room_needed(readings)
+  step = round_step(tallest)
+  Plot { first_day, readings, step, top: tallest.ceil_div(step) * step }
+}
+
+// A very wide range runs off the top, so that it doesn't flatten the bars.
+fn room_needed(readings: [Reading]) -> Int {
+  bars = readings.map(it => it.estimate()?.likely else it.reported).max() else 0
+  ranges = readings.filter_map(it => it.estimate()?.high).max() else 0
+  max(1, ranges.clamp(bars, bars * 2))
+}
+
+// The smallest round number of which five reach `tallest`.
+fn round_step(tallest: Int) -> Int {
+  var power = 1
+  loop {
+    for digit in [1, 2, 5] {
+      if digit * power * 5 >= tallest { return digit * power }
+    }
+
+    power *= 10
+  }
+}
+
+pub const day_width = 100.0 / F64(days_shown)
+
+// The middle of a day's column.
+pub fn Plot.x(self, day: Int) -> F64 { (F64(day - @first_day) + 0.5) * day_width }
+
+pub fn Plot.y(self, count: Int) -> F64 { 100.0 - F64(min(count, @top)) * 100.0 / F64(@top) }
+
+pub fn Plot.area(self, day: Day, mark: Mark) -> Area {
+  width = if mark.ink is :range { 0.0 } else { day_width * 0.78 }
+  Area { x: @x(day) - width / 2.0, y: @y(mark.to), width, height: @y(mark.from) - @y(mark.to) }
+}
+
+pub fn Plot.grid_counts(self) -> List<Int> { List.filled_by(@top / @step + 1, i => i * @step) }
+
+pub fn Plot.mondays(self) -> List<Day> {
+  first = @first_day + (8 - date_of(@first_day).weekday()) % 7
+  List.filled_by(days_shown / 7, week => Day(first + week * 7))
+}

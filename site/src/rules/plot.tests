@@ -1,0 +1,20 @@
+import ./helpers { log_of, office, outlook_for, usual_percents }
+
+test "the axis has round steps, and room for the estimates" {
+  plot = Plot(outlook_for(List.filled(19, 100) + [330]))
+  expect plot.grid_counts() == [0, 100, 200, 300, 400]
+  expect plot.y(100) == 75.0
+  expect plot.mondays() == [4, 11, 18, 25, 32, 39, 46]
+}
+
+test "a past morning's axis doesn't give away a later peak" {
+  log = log_of(office(List.filled(10, 100) + List.filled(10, 9000), usual_percents))
+  expect Plot(Outlook(log, 10)).top == 100
+}
+
+test "a long log shows its latest seven weeks" {
+  plot = Plot(outlook_for(List.filled(60, 100)))
+  expect plot.first_day == 11 and plot.readings.size == 49
+}
+
+test "a log of zeros still has an axis" { expect Plot(outlook_for([0, 0])).grid_counts() == [0, 1] }
