@@ -110,3 +110,14 @@ pub fn Plot.mondays(self) -> List<Day> {
   first = @first_day + (8 - date_of(@first_day).weekday()) % 7
   List.filled_by(days_shown / 7, week => Day(first + week * 7))
 }
+
+// The left edge of a day's column, and the right edge of the newest day's.
+pub fn Plot.span_from(self, day: Int) -> (F64, F64) {
+  newest = @readings.last()?.day else @first_day
+  (F64(max(0, day - @first_day)) * day_width, F64(newest + 1 - @first_day) * day_width)
+}
+
+pub fn axis_label(count: Int) -> Text {
+  if count >= 1_000_000 { return "{F64(count) / 1e6}M" }
+  if count >= 10_000 { "{count / 1000}k" } else { count.with_commas() }
+}

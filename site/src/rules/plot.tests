@@ -18,3 +18,6 @@ test "a long log shows its latest seven weeks" {
 }
 
 test "a log of zeros still has an axis" { expect Plot(outlook_for([0, 0])).grid_counts() == [0, 1] }
+
+expect [0, 1500, 15_000, 1_500_000, 2_000_000].map(axis_label)
+  == ["0", "1,500", "15k", "1.5M", "2M"]
