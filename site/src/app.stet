@@ -1,6 +1,5 @@
 import widgets/toasts
 import widgets/tooltips
-import ./rules/outlook { Outlook }
 import ./rules/sample
 import ./state/clock
 import ./views/story { Story }
@@ -8,7 +7,7 @@ import ./views/story { Story }
 view Page() {
   <div class="page">
     <main>
-      <Story name={sample.name} outlook={Outlook(sample.log_before(clock.today), clock.today - 1)}/>
+      <Story name={sample.name} log={sample.log_before(clock.today)}/>
     </main>
     <toasts.ToastList/>
     <tooltips.Tooltips delay={80ms}/>
