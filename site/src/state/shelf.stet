@@ -1,0 +1,44 @@
+// The desk's logs, which are saved in the browser, and the sample, which lasts only for a visit.
+import json { Json }
+import page
+import storage
+import ../rules/logbook { Logbook }
+import ../rules/sample
+import ./clock
+
+pub data NamedLog { name: Text, log: Logbook }
+NamedLog is Json
+
+pub const sample_id = "sample"
+
+live saved = storage.records<NamedLog>("logs")
+live last_opened = storage.slot<Text>("last-opened", sample_id)
+
+var sample_log = sample.log_before(clock.today)
+
+// Each tab has its own, so that another tab can't switch logs under someone who's typing.
+var chosen_id: Text = @last_opened.value
+
+pub live is_loading = @saved.is_loading
+pub live unreadable_count = @saved.unreadable.size
+pub live open_id: Text = if @saved.all.has(@chosen_id) { @chosen_id } else { sample_id }
+pub live is_sample = @open_id == sample_id
+pub live current = @saved.all.get(@open_id) else NamedLog { name: sample.name, log: @sample_log }
+
+// The id and the name of each saved log, in order of name.
+pub live names = @saved.all.map((id, it) => (id, it.name)).sorted_by(pair => pair.1.lower_ascii())
+
+pub fn open(id: Str) {
+  @chosen_id = id
+  @last_opened.set(id)
+}
+
+pub fn create(name: Str, log: Logbook) {
+  id = "{page.uuid()}"
+  @saved.set(id, NamedLog { name, log })
+  open(id)
+}
+
+pub fn rename(id: Str, name: Str) { @saved.change(id, it => it.name = name) }
+
+pub fn delete(id: Str) { @saved.remove(id) }

@@ -1,0 +1,54 @@
+import icons { Icon }
+import widgets/dialog
+import widgets/menus
+import ../state/shelf
+import ./name_dialog { NameDialog }
+
+action delete_open_log() {
+  skip if running
+
+  id = shelf.open_id
+  detail = "Every version of its figures will be gone for good."
+  if await dialog.confirm(
+    "Delete “{shelf.current.name}”?",
+    detail: detail,
+    accept: "Delete",
+    is_destructive: true,
+  ) {
+    shelf.delete(id)
+  }
+}
+
+pub view LogMenu(on.start) {
+  var is_renaming = false
+
+  <menus.Menu>
+    view label() { "Logs" <Icon name={icons.chevron_down}/> }
+    for (id, name) in shelf.names key id {
+      <menus.RadioItem checked={id == shelf.open_id} on.click={shelf.open(id)}>
+        {name}
+      </menus.RadioItem>
+    }
+    <menus.RadioItem checked={shelf.is_sample} on.click={shelf.open(shelf.sample_id)}>
+      "The sample"
+    </menus.RadioItem>
+    <hr/>
+    <menus.MenuItem on.click={on.start()}>"Start a new log…"</menus.MenuItem>
+    if not shelf.is_sample {
+      <hr/>
+      <menus.MenuItem on.click={@is_renaming = true}>"Rename this log…"</menus.MenuItem>
+      <menus.MenuItem class="danger" on.click={delete_open_log()}>
+        "Delete this log…"
+      </menus.MenuItem>
+    }
+  </menus.Menu>
+  if @is_renaming {
+    <NameDialog
+      title="Rename this log"
+      first_name={shelf.current.name}
+      accept="Rename"
+      on.name={shelf.rename(shelf.open_id, value)}
+      on.close={@is_renaming = false}
+    />
+  }
+}
