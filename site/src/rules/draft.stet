@@ -1,0 +1,116 @@
+// A morning's figures, while they're being typed or pasted.
+import time
+import ./calendar { Day, short_date }
+import ./logbook { Count, Figure }
+import ./outlook { Outlook }
+import ./reading { Reading }
+
+const min_rows = 14
+
+// A day that never became firm is asked for until it's this old.
+const max_age_asked_for = 130
+
+pub data Unreadable { why: Text }
+
+// Reads 1204 or 1,204, but not 1,2 or 1.204, which may have been meant as something else.
+pub fn read_count(text: Str) -> Count? {
+  groups = text.trim().split(',').list()
+  if groups.size > 1 and (groups[0].size is not 1..=3 or groups[1..].any(it => it.size != 3)) {
+    return none
+  }
+
+  Count.of(try groups.join("").parse_digits(10))
+}
+
+pub fn read_day_up_to(today: Day, text: Str) -> Day {
+  date = time.Date.parse(text.trim())
+    else fail Unreadable { why: "“{text.first_bytes(30)}” isn’t a date such as 2027-01-31." }
+  if date.year < 1900 { fail Unreadable { why: "{date} is before 1900." } }
+  if date.day_number() > today { fail Unreadable { why: "{date} hasn’t happened yet." } }
+  date.day_number()
+}
+
+// A blank means that the day wasn't checked, and not that it's zero or unchanged.
+pub data Draft { typed: Map<Day, Text> = Map() }
+
+pub fn Draft.text_for(self, day: Day) -> Text { @typed.get(day) else "" }
+
+// The days to ask for, newest first. They run a week past settling, since that's how the log goes
+// on seeing that figures do settle.
+pub fn Draft.rows(self, today: Outlook) -> List<Day> {
+  count = max(min_rows, (today.learned?.settling_age() else 0) + 7)
+  var days = Set.of(@typed.keys())
+  for age in 1..=count { days.add(today.morning - age) }
+  for reading in today.readings {
+    if not reading.is_firm() and today.morning - reading.day <= max_age_asked_for {
+      days.add(reading.day)
+    }
+  }
+
+  days.keys().sorted().reversed()
+}
+
+// This is none if any entry can't be read, so that a morning is never saved in part.
+pub fn Draft.figures(self) -> List<Figure>? {
+  var figures = List<Figure>()
+  for day, text in @typed {
+    if not text.is_blank() { figures.push(Figure { day, count: try read_count(text) }) }
+  }
+
+  figures.sorted_by(figure => figure.day)
+}
+
+pub fn Draft.mark_rest_unchanged(edit self, today: Outlook) {
+  for day in @rows(today) {
+    before = today.reading_for(day) else continue
+    if @text_for(day).is_blank() { @typed[day] = "{before.reported}" }
+  }
+}
+
+// A line that has a date and a count goes to that date. Bare counts run down `rows`. If any line
+// can't be read, nothing is pasted.
+pub fn Draft.paste(edit self, text: Str, rows: [Day], today: Day) {
+  claim if fails { identical(self, old self) }
+
+  for day, count in read_lines(text, rows, today) { @typed[day] = count }
+}
+
+fn read_lines(text: Str, rows: [Day], today: Day) -> Map<Day, Text> {
+  var pasted = Map<Day, Text>()
+  for index, line in text.trim_end().lines() {
+    (day, count) = if split_off_date(line) is some((date, rest)) {
+      (read_day_up_to(today, date), rest)
+    } else {
+      (rows.get(index) else fail Unreadable { why: "There are more figures than rows." }, line)
+    }
+
+    if not count.is_blank() and read_count(count) is none {
+      fail Unreadable { why: "“{count.trim().first_bytes(30)}” isn’t a count." }
+    }
+
+    if pasted.has(day) { fail Unreadable { why: "{short_date(day)} is there twice." } }
+    pasted[day] = count.trim()
+  }
+
+  pasted
+}
+
+const separators = ascii_set("\t,; ")
+
+fn split_off_date(line: Str) -> (Str, Str)? {
+  trimmed = line.trim_start()
+  at = try trimmed.bytes.find_in(separators)
+  if read_count(trimmed[..at]) is none { (trimmed[..at], trimmed[at + 1..]) } else { none }
+}
+
+// Figures do sometimes fall or leap, so these are pointed out and not refused.
+pub fn surprise(before: Reading, count: Count) -> Text? {
+  if count < before.reported { return "Lower than before" }
+  ceiling = match before.standing {
+    :firm => Int(before.reported)
+    :growing(estimate) => estimate.high
+    :unknown(_) => return none
+  }
+
+  if count > ceiling * 3 / 2 + 10 { "Far above what was expected" } else { none }
+}

@@ -1,0 +1,44 @@
+import ./helpers { edition, log_of, outlook_for }
+
+expect ["0", " 1204 ", "1,204", "999,999,999"].filter_map(read_count)
+  == [0, 1204, 1204, 999_999_999]
+
+expect ["", "-1", "1,2", "1.204", ",204", "1204,000", "12a", "1000000000"].filter_map(read_count)
+  .is_empty()
+
+fn pasted(text: Str) -> List<Text> {
+  var draft = Draft {}
+  draft.paste(text, [9, 8, 7], 10)
+  [9, 8, 7].map(day => draft.text_for(day))
+}
+
+expect pasted("1,204\r\n\r\n7\r\n") == ["1,204", "", "7"]
+expect pasted("1970-01-08\t1,204\n1970-01-10,5") == ["5", "", "1,204"]
+expect pasted("1\n2\n3\n4") fails Unreadable { why: "There are more figures than rows." }
+expect pasted("1\t2") fails Unreadable { why: "“1\t2” isn’t a count." }
+expect pasted("1/9/70\t2") fails Unreadable { why: "“1/9/70” isn’t a date such as 2027-01-31." }
+expect pasted("1970-01-12 2") fails Unreadable { why: "1970-01-12 hasn’t happened yet." }
+expect pasted("1970-01-09 2\n1970-01-09 3") fails Unreadable { why: "Jan 9 is there twice." }
+
+test "it asks for two weeks, and for older days that aren't firm" {
+  today = Outlook(log_of([edition(5, [(4, 10)])]), 30)
+  expect Draft {}.rows(today) == [29, 28, 27, 26, 25, 24, 23, 22, 21, 20, 19, 18, 17, 16, 4]
+}
+
+test "blanks are left out unless they're marked unchanged" {
+  var draft = Draft {}
+  draft.typed[2] = "55"
+  draft.typed[1] = " "
+  expect draft.figures() == edition(3, [(2, 55)]).figures
+  draft.mark_rest_unchanged(outlook_for([100, 100, 100]))
+  expect draft.figures() == edition(3, [(0, 96), (1, 80), (2, 55)]).figures
+  draft.typed[0] = "9o"
+  expect draft.figures() is none
+}
+
+test "a likely slip is pointed out" {
+  newest = outlook_for(List.filled(20, 100)).readings[19]
+  expect surprise(newest, 39) == "Lower than before"
+  expect surprise(newest, each(40, 160)) is none
+  expect surprise(newest, 800) == "Far above what was expected"
+}
