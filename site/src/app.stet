@@ -3,12 +3,15 @@ import widgets/dialog
 import widgets/toasts
 import widgets/tooltips
 import ./rules/logbook { Logbook }
+import ./rules/draft { Draft }
+import ./state/clock
 import ./state/shelf
+import ./views/entry_dialog { EntryDialog }
 import ./views/log_menu { LogMenu }
 import ./views/name_dialog { NameDialog }
 import ./views/story { Story }
 
-type Form = new_log
+type Form = new_log | entry
 
 var form: Form? = none
 
@@ -30,9 +33,15 @@ view Page() {
 }
 
 view Masthead() {
+  live is_up_to_date = shelf.current.log.editions.last()?.morning == clock.today
+
   <header class="masthead">
     <span class="title"><Icon name={icons.hourglass}/>"Late Reports Tracker"</span>
     <LogMenu on.start={@form = :new_log}/>
+    <button class="enter" class.primary={not @is_up_to_date} on.click={@form = :entry}>
+      <Icon name={icons.pencil_line}/>
+      if @is_up_to_date { "Correct today’s figures" } else { "Enter today’s figures" }
+    </button>
   </header>
 }
 
@@ -69,8 +78,12 @@ view OpenLog() {
 }
 
 view OpenForm() {
+  // The draft outlives its dialog, so that a stray Escape loses nothing.
+  var unsaved = Draft {}
+
   match @form {
     none => {}
+    some(:entry) => <EntryDialog unsaved={edit @unsaved} on.close={@form = none}/>
     some(:new_log) => <NameDialog
       title="Start a new log"
       accept="Start the log"

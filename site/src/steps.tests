@@ -1,5 +1,5 @@
 // Steps that several page tests share. Their clock starts on Monday, March 1, 2027.
-import test_tabs { BrowserTab }
+import test_tabs { BrowserTab, css }
 
 pub fn pick(tab: BrowserTab, item: Str) {
   tab.click("Logs")
@@ -10,4 +10,18 @@ pub fn start_log(tab: BrowserTab, name: Str) {
   pick(tab, "Start a new log…")
   tab.type("What’s being counted?", name)
   tab.click("Start the log")
+}
+
+// Each figure is a date's label and what's typed for it.
+pub fn enter(tab: BrowserTab, figures: [(Str, Str)]) {
+  tab.click(css(".enter"))
+  for (date, count) in figures { tab.type(date, count) }
+  tab.click("Save the figures")
+}
+
+// What the chart says of each of its days, from left to right.
+pub fn charted(tab: BrowserTab) -> List<Text> {
+  List.filled_by(tab.count(css("#chart .day")), i => {
+    tab.attribute(css("#chart .day:nth-of-type({i + 1})"), "data-tip") else ""
+  })
 }

@@ -33,6 +33,19 @@ pub fn Logbook.add(edit self, edition: Edition) -> Bool {
   true
 }
 
+// Undoes a save, unless another has followed it or its morning is over.
+pub fn Logbook.take_back(edit self, edition: Edition, today: Day) -> Bool {
+  claim if result {
+    old @editions == @editions + [edition] and edition.morning >= today
+  } else {
+    identical(self, old self)
+  }
+
+  if @editions.last() != edition or edition.morning < today { return false }
+  _ = @editions.pop()
+  true
+}
+
 pub fn Logbook.entered_by(self, morning: Day) -> List<Edition> {
   claim every edition in result { edition.morning <= morning }
   claim every edition in @editions {

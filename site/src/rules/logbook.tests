@@ -17,3 +17,12 @@ test "a saved log that breaks the rules isn't read" {
   expect json.try_decode<Logbook>(good.replace(`"day":4`, `"day":6`)) is none
   expect json.try_decode<Logbook>(good.replace(`"morning":6`, `"morning":4`)) is none
 }
+
+test "only today's last save can be taken back" {
+  (first, second) = (edition(5, [(4, 10)]), edition(5, [(4, 11)]))
+  var log = Logbook { editions: [first, second] }
+  expect not log.take_back(first, 5)
+  expect not log.take_back(second, 6)
+  expect log.take_back(second, 5)
+  expect log.editions == [first]
+}

@@ -24,7 +24,9 @@ pub fn log_before(today: Day) -> Logbook {
   log
 }
 
-pub fn bulletin_for(today: Day) -> Edition { bulletin(today - day_count - 1, today) }
+pub fn bulletin_for(made_on: Day, today: Day) -> Edition {
+  bulletin(made_on - day_count - 1, today)
+}
 
 fn bulletin(first_day: Day, morning: Day) -> Edition {
   var figures = List<Figure>()

@@ -2,7 +2,7 @@
 import json { Json }
 import page
 import storage
-import ../rules/logbook { Logbook }
+import ../rules/logbook { Edition, Logbook }
 import ../rules/sample
 import ./clock
 
@@ -14,7 +14,8 @@ pub const sample_id = "sample"
 live saved = storage.records<NamedLog>("logs")
 live last_opened = storage.slot<Text>("last-opened", sample_id)
 
-var sample_log = sample.log_before(clock.today)
+var sample_made_on = clock.today
+var sample_log = sample.log_before(@sample_made_on)
 
 // Each tab has its own, so that another tab can't switch logs under someone who's typing.
 var chosen_id: Text = @last_opened.value
@@ -42,3 +43,20 @@ pub fn create(name: Str, log: Logbook) {
 pub fn rename(id: Str, name: Str) { @saved.change(id, it => it.name = name) }
 
 pub fn delete(id: Str) { @saved.remove(id) }
+
+pub fn add_edition(id: Str, edition: Edition) -> Bool {
+  if id == sample_id { return @sample_log.add(edition) }
+  var is_added = false
+  @saved.change(id, it => is_added = it.log.add(edition))
+  is_added
+}
+
+pub fn take_back(id: Str, edition: Edition) -> Bool {
+  today = clock.today
+  if id == sample_id { return @sample_log.take_back(edition, today) }
+  var is_taken = false
+  @saved.change(id, it => is_taken = it.log.take_back(edition, today))
+  is_taken
+}
+
+pub fn sample_bulletin() -> Edition { sample.bulletin_for(@sample_made_on, clock.today) }

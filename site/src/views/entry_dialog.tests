@@ -1,0 +1,122 @@
+import test_tabs { BrowserTab, css, open_tab, wait }
+import ../steps { charted, enter, pick, start_log }
+
+with test_tabs
+
+fn new_log() -> BrowserTab {
+  tab = open_tab("/")
+  start_log(tab, "Floods")
+  tab
+}
+
+fn remarks(tab: BrowserTab) -> List<Text> {
+  tab.texts(css(".remark")).filter(it => not it.is_empty())
+}
+
+test "the next morning's revisions leave the first morning as it was" {
+  tab = new_log()
+  enter(tab, [("Sun, Feb 28", "40"), ("Sat, Feb 27", "1,200")])
+  wait(24h)
+  enter(tab, [("Mon, Mar 1", "0"), ("Sun, Feb 28", "90")])
+  tab.reload()
+  expect charted(tab) == [
+    "Sat, Feb 27: 1,200 reported, not firm",
+    "Sun, Feb 28: 90 reported, not firm",
+    "Mon, Mar 1: 0 reported, not firm",
+  ]
+  tab.click("Previous morning")
+  expect charted(tab)
+    == ["Sat, Feb 27: 1,200 reported, not firm", "Sun, Feb 28: 40 reported, not firm"]
+}
+
+test "a correction takes the place of today's figure, and can be undone" {
+  tab = new_log()
+  enter(tab, [("Sun, Feb 28", "400")])
+  expect tab.is_visible("Correct today’s figures")
+  enter(tab, [("Sun, Feb 28", "40")])
+  expect charted(tab) == ["Sun, Feb 28: 40 reported, not firm"]
+  tab.click("Undo")
+  expect charted(tab) == ["Sun, Feb 28: 400 reported, not firm"]
+}
+
+test "an empty form or a bad figure saves nothing" {
+  tab = new_log()
+  enter(tab, [])
+  expect tab.is_visible("Enter at least one figure.")
+  tab.type("Sun, Feb 28", "12")
+  tab.type("Sat, Feb 27", "4.5")
+  tab.click("Save the figures")
+  expect tab.is_visible("Nothing was saved. Mend the marked figures first.")
+  expect remarks(tab) == ["Use a whole number, under a billion"]
+  tab.click("Close")
+  expect charted(tab).is_empty()
+}
+
+test "a half-filled form outlasts Escape, and doesn't follow to another log" {
+  tab = new_log()
+  tab.click("Enter today’s figures")
+  tab.type("Sun, Feb 28", "12")
+  tab.press("escape")
+  tab.click("Enter today’s figures")
+  expect tab.value("Sun, Feb 28") == "12"
+  tab.press("escape")
+  pick(tab, "The sample")
+  tab.click("Enter today’s figures")
+  expect tab.value("Sun, Feb 28") == ""
+}
+
+test "a form that's open over midnight keeps its dates, and is saved to the new morning" {
+  tab = new_log()
+  tab.click("Enter today’s figures")
+  tab.type("Sun, Feb 28", "12")
+  wait(24h)
+  tab.click("Save the figures")
+  expect tab.is_visible("Floods, as of Tuesday, Mar 2, 2027")
+  expect charted(tab) == ["Sun, Feb 28: 12 reported, not firm"]
+}
+
+test "a pasted column runs down the form, and each change is shown" {
+  tab = new_log()
+  tab.click("Enter today’s figures")
+  tab.paste("Sat, Feb 27", "10\nn/a\n")
+  expect tab.is_visible("Nothing was pasted. “n/a” isn’t a count.")
+  tab.paste("Sat, Feb 27", "10\n20\n30\n")
+  tab.click("Save the figures")
+  tab.click("Correct today’s figures")
+  tab.paste("Sun, Feb 28", "2027-02-26\t19\n2027-02-27\t15")
+  tab.click("Mark the rest unchanged")
+  expect remarks(tab) == ["+5", "Lower than before", "Unchanged"]
+}
+
+test "rows can be added for today and for older dates" {
+  tab = new_log()
+  tab.click("Enter today’s figures")
+  tab.click("Add today’s date")
+  tab.click("Add an earlier week")
+  tab.type("Mon, Mar 1", "1")
+  tab.type("Mon, Feb 8", "8")
+  tab.click("Save the figures")
+  expect charted(tab) == ["Mon, Feb 8: 8 reported, not firm", "Mon, Mar 1: 1 reported, not firm"]
+}
+
+test "two tabs with open forms both get their figures in" {
+  first = new_log()
+  second = open_tab("/")
+  first.click("Enter today’s figures")
+  first.type("Sun, Feb 28", "1")
+  enter(second, [("Sat, Feb 27", "2")])
+  first.click("Save the figures")
+  expect charted(first).size == 2 and charted(second) == charted(first)
+}
+
+test "saving from a past morning goes to today, and Undo goes back" {
+  tab = open_tab("/")
+  tab.type("Morning", "3")
+  tab.click("Enter today’s figures")
+  tab.click("Fill in the sample’s bulletin")
+  tab.click("Save the figures")
+  expect tab.is_visible("Storm damage claims, as of Monday, Mar 1, 2027")
+    and charted(tab).size == 49
+  tab.click("Undo")
+  expect tab.is_visible("Storm damage claims, as of Sunday, Feb 28, 2027")
+}
