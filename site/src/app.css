@@ -27,3 +27,4 @@
 .first-morning { max-width: 34rem; margin: 14vh auto; text-align: center; overflow-wrap: anywhere }
 .first-morning h1 { font-size: 2.4rem }
 .first-morning p { margin: 1rem 0; font: 1.1rem/1.5 var(--font-heading) }
+.first-morning .row { justify-content: center }

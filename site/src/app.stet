@@ -7,11 +7,12 @@ import ./rules/draft { Draft }
 import ./state/clock
 import ./state/shelf
 import ./views/entry_dialog { EntryDialog }
+import ./views/import_dialog { ImportDialog }
 import ./views/log_menu { LogMenu }
 import ./views/name_dialog { NameDialog }
 import ./views/story { Story }
 
-type Form = new_log | entry
+type Form = new_log | past_figures | entry
 
 var form: Form? = none
 
@@ -37,7 +38,7 @@ view Masthead() {
 
   <header class="masthead">
     <span class="title"><Icon name={icons.hourglass}/>"Late Reports Tracker"</span>
-    <LogMenu on.start={@form = :new_log}/>
+    <LogMenu on.start={@form = :new_log} on.import_figures={@form = :past_figures}/>
     <button class="enter" class.primary={not @is_up_to_date} on.click={@form = :entry}>
       <Icon name={icons.pencil_line}/>
       if @is_up_to_date { "Correct today’s figures" } else { "Enter today’s figures" }
@@ -71,6 +72,12 @@ view OpenLog() {
       <p>
         "Estimates begin once five days have been followed until they stop growing. The log is kept in this browser."
       </p>
+      <div class="row">
+        <button on.click={@form = :entry}>"Enter the first figures"</button>
+        <button class="ghost" on.click={@form = :past_figures}>
+          "Import old bulletins as another log"
+        </button>
+      </div>
     </div>
   } else {
     <Story key={(shelf.open_id, log.editions.size)} name={name} log={log}/>
@@ -83,6 +90,7 @@ view OpenForm() {
 
   match @form {
     none => {}
+    some(:past_figures) => <ImportDialog on.close={@form = none}/>
     some(:entry) => <EntryDialog unsaved={edit @unsaved} on.close={@form = none}/>
     some(:new_log) => <NameDialog
       title="Start a new log"

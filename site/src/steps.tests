@@ -25,3 +25,10 @@ pub fn charted(tab: BrowserTab) -> List<Text> {
     tab.attribute(css("#chart .day:nth-of-type({i + 1})"), "data-tip") else ""
   })
 }
+
+pub fn import_rows(tab: BrowserTab, rows: Str) {
+  pick(tab, "Import past figures…")
+  tab.type("What’s being counted?", "Floods")
+  tab.paste("Rows of CSV", rows)
+  tab.click("Import the rows")
+}

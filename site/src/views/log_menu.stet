@@ -1,6 +1,8 @@
+import browser
 import icons { Icon }
 import widgets/dialog
 import widgets/menus
+import ../rules/archive
 import ../state/shelf
 import ./name_dialog { NameDialog }
 
@@ -19,7 +21,11 @@ action delete_open_log() {
   }
 }
 
-pub view LogMenu(on.start) {
+fn download_backup() {
+  Files.download(File([archive.to_csv(shelf.current.log)], "{shelf.current.name}.csv"))
+}
+
+pub view LogMenu(on.start, on.import_figures) {
   var is_renaming = false
 
   <menus.Menu>
@@ -34,6 +40,8 @@ pub view LogMenu(on.start) {
     </menus.RadioItem>
     <hr/>
     <menus.MenuItem on.click={on.start()}>"Start a new log…"</menus.MenuItem>
+    <menus.MenuItem on.click={on.import_figures()}>"Import past figures…"</menus.MenuItem>
+    <menus.MenuItem on.click={download_backup()}>"Download a backup (CSV)"</menus.MenuItem>
     if not shelf.is_sample {
       <hr/>
       <menus.MenuItem on.click={@is_renaming = true}>"Rename this log…"</menus.MenuItem>

@@ -1,0 +1,1 @@
+textarea { height: 8rem; font-family: ui-monospace, monospace }

@@ -1,0 +1,37 @@
+import test_tabs { css, open_tab }
+import ../steps { charted, import_rows, pick }
+
+with test_tabs
+
+test "a backup has the whole log, wherever the slider is, and can be imported" {
+  tab = open_tab("/")
+  chart = charted(tab)
+  tab.type("Morning", "2")
+  pick(tab, "Download a backup (CSV)")
+  backup = tab.downloads()[0]
+  expect backup.name == "Storm damage claims.csv"
+  tab.add_file("Restored.csv", "text/csv", backup.body)
+  pick(tab, "Import past figures…")
+  tab.drop_files(css(".drop-zone"), ["Restored.csv"])
+  expect tab.is_visible("Restored, as of Sunday, Feb 28, 2027") and tab.count(css("dialog")) == 0
+  expect charted(tab) == chart
+}
+
+test "a bad row is named, and nothing is imported until it's mended" {
+  tab = open_tab("/")
+  import_rows(tab, "morning,date,count\n2027-02-02,2027-02-01,5\n2027-03-02,2027-02-01,9")
+  expect tab.is_visible("Nothing was imported. Line 3: 2027-03-02 hasn’t happened yet.")
+  tab.type("Rows of CSV", tab.value("Rows of CSV").replace("03-02", "02-03"))
+  tab.click("Import the rows")
+  expect charted(tab) == ["Mon, Feb 1: 9 reported, not firm"]
+  tab.click("Logs")
+  expect tab.texts(css("[role=menuitemradio]")) == ["Floods", "The sample"]
+}
+
+test "a file that isn't text is refused" {
+  tab = open_tab("/")
+  tab.add_file("claims.xlsx", "application/zip", [0xff, 0xfe, 0x80])
+  pick(tab, "Import past figures…")
+  tab.drop_files(css(".drop-zone"), ["claims.xlsx"])
+  expect tab.is_visible("That file isn’t text. Save it as CSV first.")
+}
