@@ -26,3 +26,8 @@ h1, h2 { font-family: var(--font-heading) }
   letter-spacing: 0.08em;
   text-transform: uppercase;
 }
+
+.panel { padding-top: 0.6rem; border-top: 2px solid var(--foreground) }
+.panel h2 { flex: 1; margin: 0; font-size: 1.25rem; line-height: 2rem }
+.panel > header { display: flex; align-items: center }
+.panel > p { min-height: 3lh; margin: 0.1rem 0 0.7rem; color: var(--muted-foreground) }

@@ -1,5 +1,8 @@
 // Steps that several page tests share. Their clock starts on Monday, March 1, 2027.
-import test_tabs { BrowserTab, css }
+import test_tabs { BrowserTab, css, open_tab }
+import ./rules/archive
+import ./rules/helpers { log_of }
+import ./rules/logbook { Edition }
 
 pub fn pick(tab: BrowserTab, item: Str) {
   tab.click("Logs")
@@ -31,4 +34,11 @@ pub fn import_rows(tab: BrowserTab, rows: Str) {
   tab.type("What’s being counted?", "Floods")
   tab.paste("Rows of CSV", rows)
   tab.click("Import the rows")
+}
+
+// Opens a log of these editions, in which day 0 is January 1, 2027.
+pub fn open_log(editions: [Edition], browser: Str = "tab") -> BrowserTab {
+  tab = open_tab("/", browser: browser)
+  import_rows(tab, archive.to_csv(log_of(editions)).replace("1970-", "2027-"))
+  tab
 }

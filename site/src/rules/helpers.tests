@@ -38,3 +38,14 @@ pub fn log_of(editions: [Edition]) -> Logbook {
 pub fn outlook_for(totals: [Int]) -> Outlook {
   Outlook(log_of(office(totals, usual_percents)), totals.size)
 }
+
+// Twenty mornings, whose last three days will total 100, 50 and 150. Two days began slowly and two
+// quickly, which gives the newest day's estimate a range.
+pub fn uneven_office() -> List<Edition> {
+  var editions = office(List.filled(18, 100) + [50, 150], usual_percents)
+  for (day, first_count) in [(0, 30), (1, 50), (2, 50), (15, 30)] {
+    editions[day].figures[min(day, 6)].count = first_count
+  }
+
+  editions
+}

@@ -17,7 +17,7 @@ text { fill: var(--muted-foreground); font-size: 0.75rem; font-variant-numeric: 
 .ink-range { stroke: var(--estimate) }
 
 .backdrop { fill: var(--foreground); fill-opacity: 0 }
-.day:hover .backdrop { fill-opacity: 0.08 }
+.day:hover .backdrop, .followed .backdrop { fill-opacity: 0.08 }
 
 .legend {
   display: flex;

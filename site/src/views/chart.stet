@@ -1,11 +1,11 @@
-import ../rules/calendar { short_date, weekday_date }
+import ../rules/calendar { Day, short_date, weekday_date }
 import ../rules/dips { Recent }
 import ../rules/outlook { Outlook }
 import ../rules/plot { Area, Ink, Plot, day_width }
 import ../rules/reading { Reading }
 
 // The drawing is placed in percentages and has no viewBox, so its text is one size at any width.
-pub view Chart(outlook: Outlook) {
+pub view Chart(outlook: Outlook, followed: Day?, on.pick: Day) {
   live frame = Plot(outlook)
 
   <Legend/>
@@ -22,7 +22,14 @@ pub view Chart(outlook: Outlook) {
       </pattern>
       if outlook.recent is some(recent) { <IncompleteZone frame={@frame} recent={recent}/> }
       <Axes frame={@frame}/>
-      for reading in @frame.readings { <Column frame={@frame} reading={reading}/> }
+      for reading in @frame.readings {
+        <Column
+          frame={@frame}
+          reading={reading}
+          class.followed={followed == reading.day}
+          on.click={on.pick(reading.day)}
+        />
+      }
       if outlook.recent is some(recent) { <Level frame={@frame} recent={recent}/> }
     </svg>
   </div>
@@ -90,8 +97,8 @@ view Level(frame: Plot, recent: Recent) {
   }
 }
 
-view Column(frame: Plot, reading: Reading) {
-  <g class="day" data-tip={describe(reading)}>
+view Column(frame: Plot, reading: Reading, ...g) {
+  <g class="day" data-tip={describe(reading)} ...>
     <rect
       class="backdrop"
       x="{frame.x(reading.day) - day_width / 2.0}%"

@@ -1,18 +1,23 @@
 // One log, as it stood on one morning.
-import ../rules/calendar { full_date }
+import ../rules/calendar { Day, full_date }
 import ../rules/logbook { Logbook }
 import ../rules/note { note_for }
 import ../rules/outlook { Outlook }
+import ../rules/reading { Reading }
 import ./chart { Chart }
+import ./day_panel { DayPanel }
 import ./desk_note { DeskNote }
+import ./pace_panel { PacePanel }
 import ./timeline { Timeline }
 
 // The log can't be empty. Give this a key that changes with the log, to return to its last morning.
 pub view Story(name: Str, log: Logbook) {
   var position: Int = log.mornings().size - 1
+  var picked: Day? = none
 
   live mornings = log.mornings()
   live known = Outlook(log, @mornings[@position])
+  live followed = day_to_follow(@known, @picked)
   live words = note_for(@known)
   live dateline = "{name}, as of {full_date(@known.morning)}"
 
@@ -22,9 +27,22 @@ pub view Story(name: Str, log: Logbook) {
   </hgroup>
   <div class="lead">
     <div>
-      <Chart outlook={@known}/>
+      <Chart outlook={@known} followed={@followed?.day} on.pick={@picked = value}/>
       <Timeline mornings={@mornings} position={edit @position}/>
     </div>
     <DeskNote note={@words} dateline={@dateline}/>
   </div>
+  <div class="panels">
+    <PacePanel learned={@known.learned}/>
+    if @followed is some(followed) {
+      <DayPanel outlook={@known} reading={followed} on.pick={@picked = value}/>
+    }
+  </div>
+}
+
+// Unless one was picked, it's the first day after the firm ones, which has the most growth to show.
+fn day_to_follow(known: Outlook, picked: Day?) -> Reading? {
+  if picked is some(day) and known.reading_for(day) is some(found) { return found }
+  after_firm = (known.readings.find_last_where(it => it.is_firm()) else -1) + 1
+  if after_firm < known.readings.size { known.readings[after_firm] } else { known.readings.last() }
 }

@@ -1,0 +1,28 @@
+// The small bar charts in the panels.
+
+pub view Bars(label: Str, children: view()) {
+  <ul aria-label={label} tabindex="0">children()</ul>
+}
+
+// `reported` and `estimated` are out of `longest`. As in the chart, an estimate is hatched.
+pub view Bar(
+  label: Str,
+  reported: Int,
+  estimated: Int? = none,
+  longest: Int,
+  is_firm: Bool = false,
+  children: view(),
+) {
+  live scale = 100.0 / F64(max(1, longest))
+
+  <li>
+    <span>"{label} "</span>
+    <span class="track">
+      <span class="solid" class.firm={is_firm} style.width="{F64(reported) * @scale}%"></span>
+      if estimated is some(total) {
+        <span class="hatched" style.width="{F64(total - reported) * @scale}%"></span>
+      }
+    </span>
+    <span class="figure">children()</span>
+  </li>
+}

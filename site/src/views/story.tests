@@ -1,0 +1,81 @@
+import test_tabs { BrowserTab, css }
+import ../rules/helpers { edition, office, uneven_office, usual_percents }
+import ../steps { charted, open_log }
+
+with test_tabs
+
+// The counts at the bottom and the top of a shape, measured against the drawn axis of 0 to 200.
+fn measured(tab: BrowserTab, selector: Str) -> (Int, Int) {
+  grid = tab.bounding_boxes(css("#chart .grid")).map(line => line.y + line.height / 2.0)
+  per_pixel = 200.0 / (grid[0] - grid[4])
+  shape = tab.bounding_box(css("#chart {selector}"))
+  ends = [shape.y + shape.height, shape.y].map(
+    y => ((grid[0] - y) * per_pixel).round().to_int_clamped(-999, 999)
+  )
+  (ends[0], ends[1])
+}
+
+test "bars are as tall as their reported counts, and estimates are hatched above them" {
+  tab = open_log(uneven_office())
+  tab.resize(1280, 1000)
+  expect tab.texts(css(".count-label")) == ["0", "50", "100", "150", "200"]
+  expect tab.texts(css(".day-label"))[..2] == ["Jan 4", "Jan 11"]
+  expect tab.texts(css(".zone-label")) == ["Last firm day: Jan 18"]
+  expect tab.count(css("#chart .ink-firm")) == 18 and tab.count(css("#chart .ink-estimate")) == 2
+  expect measured(tab, ".day:nth-of-type(18) .ink-firm") == (0, 96)
+  expect measured(tab, ".day:nth-of-type(20) .ink-incomplete") == (0, 60)
+  expect measured(tab, ".day:nth-of-type(20) .ink-estimate") == (60, 150)
+  expect measured(tab, ".day:nth-of-type(20) .ink-range") == (120, 200)
+  expect measured(tab, ".level") == (99, 99)
+  expect tab.attribute(css(".day:nth-of-type(20) .ink-estimate"), "fill") == "url(#hatching)"
+  expect charted(tab).last() == "Wed, Jan 20: 60 reported, estimated to settle near 150"
+
+  columns = tab.bounding_boxes(css(".backdrop"))
+  label = tab.bounding_boxes(css(".day-label"))[0]
+  expect columns[3].x < label.x + label.width / 2.0 < columns[4].x
+  expect (tab.bounding_box(css(".zone")).x - columns[18].x).abs() < 1.0
+}
+
+test "a past morning looks just as it would if the log had ended there" {
+  editions =
+    office(List.filled(18, 100) + List.filled(6, 5000), usual_percents) + [edition(25, [(2, 900)])]
+  mornings = each(3, 18)
+  (then, now) = (open_log(editions[..mornings]), open_log(editions, browser: "other"))
+  now.type("Morning", "{mornings - 1}")
+  shown = css("hgroup, aside, #chart text, .panel")
+  expect now.texts(shown) == then.texts(shown)
+  expect charted(now) == charted(then) and charted(now).size == mornings
+}
+
+test "a fall is announced only once its days are firm" {
+  tab = open_log(office(List.filled(18, 100) + [25, 25, 25, 25], usual_percents))
+  expect tab.texts(css("#trend-note"))
+    == ["On firm days the count fell 22%: 700 for Jan 7–13, then 549 for Jan 14–20."]
+  tab.type("Morning", "19")
+  expect tab.texts(css("h1")) == ["It’s too early to call the recent dip"]
+  expect not tab.screen().contains("fell")
+}
+
+test "the learned shares are listed" {
+  expect open_log(uneven_office()).texts(css("#pace li")) == [
+    "After 1 day 40% (30–50)",
+    "After 2 days 80% (80–80)",
+    "After 3 days 96% (96–96)",
+    "After 4 days settled",
+  ]
+}
+
+test "every version of a day is listed, even one that was corrected" {
+  tab = open_log(uneven_office() + [edition(20, [(18, 44)])])
+  expect tab.texts(css("#versions li"))
+    == ["On Jan 20 20", "On Jan 21 corrected 40", "On Jan 21 44", "Estimate ≈ 55"]
+  tab.click("Next day")
+  expect tab.has_text(css("#versions"), "It’s likely to settle between 120 and 200.")
+  tab.click(css("#chart .day:nth-of-type(18)"))
+  expect tab.is_visible("Every version of Mon, Jan 18")
+  expect tab.texts(css("#versions li")) == ["On Jan 19 40", "On Jan 20 80", "On Jan 21 96"]
+  tab.click("Previous morning")
+  expect tab.texts(css("#versions li")) == ["On Jan 19 40", "On Jan 20 80", "Estimate ≈ 100"]
+  tab.type("Morning", "0")
+  expect tab.is_visible("Every version of Fri, Jan 1")
+}
