@@ -25,6 +25,10 @@ pub fn Outlook.new(log: Logbook, morning: Day) -> Outlook {
   work_out(log.entered_by(morning), morning)
 }
 
+pub fn Outlook.back_on(self, morning: Day) -> Outlook {
+  work_out(@editions.filter(edition => edition.morning <= morning), morning)
+}
+
 fn work_out(take editions: List<Edition>, morning: Day) -> Outlook {
   proved require every edition in editions { edition.morning <= morning }
 

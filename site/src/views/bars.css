@@ -11,7 +11,8 @@ ul {
 
 li { display: grid; grid-column: 1 / -1; grid-template-columns: subgrid; align-items: center; margin: 0 }
 
-.track { display: flex; height: 0.85rem }
+.tick { position: absolute; inset-block: -3px; width: 3px; translate: -50%; background: var(--firm) }
+.track { position: relative; display: flex; height: 0.85rem }
 .figure { text-align: end }
 
 .solid { background: var(--incomplete); print-color-adjust: exact }

@@ -8,6 +8,7 @@ import ./chart { Chart }
 import ./day_panel { DayPanel }
 import ./desk_note { DeskNote }
 import ./pace_panel { PacePanel }
+import ./record_panel { RecordPanel }
 import ./timeline { Timeline }
 
 // The log can't be empty. Give this a key that changes with the log, to return to its last morning.
@@ -37,6 +38,7 @@ pub view Story(name: Str, log: Logbook) {
     if @followed is some(followed) {
       <DayPanel outlook={@known} reading={followed} on.pick={@picked = value}/>
     }
+    <RecordPanel outlook={@known}/>
   </div>
 }
 

@@ -79,3 +79,20 @@ test "every version of a day is listed, even one that was corrected" {
   tab.type("Morning", "0")
   expect tab.is_visible("Every version of Fri, Jan 1")
 }
+
+test "earlier estimates are checked as they were first made" {
+  tab = open_log(uneven_office())
+
+  // Jan 16 began at 30 when 40% was usual, so it was put at 75, in a range from 60 to 75.
+  expect tab.texts(css("#record li"))[3..] == [
+    "Jan 15 ≈ 100 firm at 100",
+    "Jan 16 ≈ 75 firm at 100",
+    "Jan 17 ≈ 100 firm at 100",
+    "Jan 18 ≈ 100 firm at 96",
+  ]
+  expect tab.texts(css("#record p")) == [
+    "First estimates missed the firm count by 4 on average, and first figures by 61. The likely range was right for 6 of 7.",
+  ]
+  expect tab.attribute(css("#record li:nth-child(5) .solid"), "style") == "width: 30%;"
+  expect tab.attribute(css("#record li:nth-child(5) .hatched"), "style") == "width: 45%;"
+}

@@ -1,0 +1,36 @@
+// Checks the estimates of earlier mornings against the days that have since become firm.
+import ./calendar { Day }
+import ./logbook { Count }
+import ./outlook { Outlook }
+import ./reading { Estimate, Reading }
+import ./revisions { revisions_of }
+
+const days_checked = 7
+
+// A day's first figure, the estimate that was made from it that morning, and its firm count.
+pub data Check { key day: Day, first: Count, estimate: Estimate, firm: Count }
+
+pub fn checks_for(outlook: Outlook) -> List<Check> {
+  firm = outlook.readings.filter(it => it.is_firm())
+  firm[max(0, firm.size - days_checked)..].filter_map(it => check_day(outlook, it))
+}
+
+fn check_day(outlook: Outlook, now: Reading) -> Check? {
+  first_morning = try revisions_of(outlook, now.day).first()?.morning
+  then = try outlook.back_on(first_morning).reading_for(now.day)
+  Check { day: now.day, first: then.reported, estimate: try then.estimate(), firm: now.reported }
+}
+
+pub fn summary(checks: [Check]) -> Text {
+  if checks.is_empty() {
+    return "When a day that had an estimate becomes firm, the two are compared here."
+  }
+
+  estimate_miss = average(checks.map(it => (it.estimate.likely - it.firm).abs()))
+  first_miss = average(checks.map(it => (it.first - it.firm).abs()))
+  in_range = checks.count(it => it.estimate.low <= it.firm <= it.estimate.high)
+  "First estimates missed the firm count by {estimate_miss.with_commas()} on average, and first figures by {first_miss.with_commas()}. "
+    + "The likely range was right for {in_range} of {checks.size}."
+}
+
+fn average(numbers: [Int]) -> Int { (numbers.sum() + numbers.size / 2) / numbers.size }
