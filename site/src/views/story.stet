@@ -6,6 +6,7 @@ import ../rules/outlook { Outlook }
 import ../rules/reading { Reading }
 import ./chart { Chart }
 import ./day_panel { DayPanel }
+import ./day_table { DayTable }
 import ./desk_note { DeskNote }
 import ./pace_panel { PacePanel }
 import ./record_panel { RecordPanel }
@@ -40,6 +41,7 @@ pub view Story(name: Str, log: Logbook) {
     }
     <RecordPanel outlook={@known}/>
   </div>
+  <DayTable name={name} outlook={@known}/>
 }
 
 // Unless one was picked, it's the first day after the firm ones, which has the most growth to show.

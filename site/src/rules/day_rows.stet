@@ -1,0 +1,51 @@
+// An outlook as rows, for the table and for a spreadsheet. Estimates have columns of their own.
+import csv
+import fields
+import time
+import ./calendar { date_of }
+import ./outlook { Outlook }
+import ./reading { Reading }
+
+pub data DayRow {
+  date: time.Date,
+  reported: Int,
+  estimate: Int?,
+  estimate_low: Int?,
+  estimate_high: Int?,
+  status: Text,
+  last_checked: time.Date,
+}
+
+pub DayRow is fields.Fields
+DayRow is csv.Csv
+
+pub fn rows_for(outlook: Outlook) -> List<DayRow> {
+  outlook.readings.map(reading => DayRow {
+    date: date_of(reading.day),
+    reported: reading.reported,
+    estimate: reading.estimate()?.likely,
+    estimate_low: reading.estimate()?.low,
+    estimate_high: reading.estimate()?.high,
+    status: status_of(outlook, reading),
+    last_checked: date_of(reading.day + reading.age),
+  })
+}
+
+fn status_of(outlook: Outlook, reading: Reading) -> Text {
+  if outlook.recent?.cause_for(reading.day) is some(cause) { return cause.label }
+  match reading.standing {
+    :firm => "Firm"
+    :growing(_) => "Still growing"
+    :unknown(_) => "Not firm"
+  }
+}
+
+pub fn to_csv(rows: [DayRow]) -> Text {
+  var out = csv.Writer.for_people(',')
+  out.write_header<DayRow>()
+  for row in rows {
+    out.write_record(row) catch _ { panic("each field fits in a cell") }
+  }
+
+  out.take_text()
+}
