@@ -70,7 +70,7 @@ view OpenLog() {
         "There are no figures yet. Each morning, enter the latest official count for every recent date, including those that haven’t changed."
       </p>
       <p>
-        "Estimates begin once five days have been followed until they stop growing. The log is kept in this browser."
+        "Estimates begin once seven days have been followed until they stop growing. The log is kept in this browser."
       </p>
       <div class="row">
         <button on.click={@form = :entry}>"Enter the first figures"</button>

@@ -4,7 +4,12 @@ import ./logbook { Count }
 
 // Shares are in hundredths of a percent, so that all the arithmetic is exact.
 pub const whole = 10_000
-pub const min_examples = 5
+
+// A day is firm once even slow days have had 95% of their total in by its age.
+pub const firm_share = 9500
+
+// A week of mornings sees each weekday once.
+const min_examples = 7
 
 // Only the latest days are learned from, since an office's habits change.
 const max_examples = 28
@@ -18,8 +23,8 @@ const max_settling_age = 120
 
 pub type Share = Int where 0 <= it <= whole
 
-// How much of a day's total is in at some age. About one day in ten is slower than `slow`, and one
-// in ten is faster than `fast`.
+// How much of a day's total is in at some age. Only the odd day is slower than `slow`, or faster
+// than `fast`.
 pub data Pace { slow: Share, usual: Share, fast: Share } where slow <= usual <= fast
 
 // There's a place for each age at which figures still change. It's none if too few days were seen
@@ -46,23 +51,29 @@ pub fn learn(histories: [History]) -> Delays? {
   none
 }
 
-// Whether four in five of the days that were checked again after this age had held still.
+// How many of these examples may be set aside as typos or freaks. It's fewer than one a week, or a
+// weekday that's always late would be set aside too.
+fn odd_ones(examples: Int) -> Int { examples / 14 }
+
+// Of the days that were checked again after this age, four in five have to have held still, and
+// only the odd one may have grown by more than a firm day can.
 fn holds_still_from(histories: [History], age: Int) -> Bool {
-  var checked = 0, checked_at_age = 0, still = 0
+  var checked = 0, checked_at_age = 0, still = 0, grown = 0
   for _, history in reverse histories {
     version = history.first_from(age) else continue
     if history.latest.age - version.age < still_days { continue }
     checked += 1
     if version.age == age { checked_at_age += 1 }
     if is_within(still_percent, version.count, history.latest.count) { still += 1 }
+    if version.count * whole < history.latest.count * firm_share { grown += 1 }
     if checked >= max_examples and checked_at_age >= min_examples { break }
   }
 
   // Figures of exactly one age come from different mornings, so a quiet weekend isn't enough.
-  checked_at_age >= min_examples and still * 5 >= checked * 4
+  checked_at_age >= min_examples and still * 5 >= checked * 4 and grown <= odd_ones(checked_at_age)
 }
 
-pub fn is_within(percent: u8, earlier: Count, later: Count) -> Bool {
+fn is_within(percent: u8, earlier: Count, later: Count) -> Bool {
   (later - earlier).abs() * 100 <= later * percent
 }
 
@@ -71,8 +82,8 @@ fn pace_among(settled: [History], age: Int) -> Pace? {
   all_shares = settled.filter_map(history => share_at(history, age))
   if all_shares.size < min_examples { return none }
   shares = all_shares[max(0, all_shares.size - max_examples)..].sorted()
-  last = shares.size - 1
-  Pace { slow: shares[last / 10], usual: shares[last / 2], fast: shares[last - last / 10] }
+  (last, odd) = (shares.size - 1, odd_ones(shares.size))
+  Pace { slow: shares[odd], usual: shares[last / 2], fast: shares[last - odd] }
 }
 
 fn share_at(history: History, age: Int) -> Share? {

@@ -13,10 +13,10 @@ test "it learns the share that's in at each age" {
   expect usual_shares(office(List.filled(20, 100), usual_percents)) == learned
 }
 
-test "it waits until five days have held still for three more" {
+test "it waits until seven days have held still for three more" {
   expect usual_shares([]) is none
-  expect usual_shares(office(List.filled(10, 100), usual_percents)) is none
-  expect usual_shares(office(List.filled(11, 100), usual_percents)) == learned
+  expect usual_shares(office(List.filled(12, 100), usual_percents)) is none
+  expect usual_shares(office(List.filled(13, 100), usual_percents)) == learned
 }
 
 test "it learns nothing from days that were dropped while they were still growing" {
@@ -44,7 +44,7 @@ test "mornings that were skipped don't change what's learned" {
   expect usual_shares(weekdays) == learned
 }
 
-test "slow and fast leave out the outer tenths of the latest 28 settled days" {
+test "slow and fast leave out two each of the latest 28 settled days" {
   // Day 0 has 10% in on its first morning, day 1 has 11%, and so on. Days 9 to 36 are learned from.
   var editions = office(List.filled(40, 100), usual_percents)
   for day in 0..40 { editions[day].figures[min(day, 6)].count = 10 + day }

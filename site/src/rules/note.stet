@@ -49,7 +49,7 @@ fn firm_days(readings: [Reading]) -> Text {
 
 fn recent_days(outlook: Outlook) -> Text {
   if outlook.learned is none {
-    return "Any dip may only be delay. Estimates begin once five days have been followed until they stop growing."
+    return "Any dip may only be delay. Estimates begin once seven days have been followed until they stop growing."
   }
 
   recent = outlook.recent else return "It takes seven firm days to tell what counts as a dip."

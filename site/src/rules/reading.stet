@@ -1,11 +1,14 @@
 // Decides whether a day is firm, and if it isn't, where it's likely to settle.
 import ./calendar { Day }
-import ./delays { Delays, Pace, whole }
+import ./delays { Delays, Pace, firm_share, whole }
 import ./history { History }
 import ./logbook { Count }
 
-// A day is firm once even slow days have had 95% of their total in by its age.
-pub const firm_share = 9500
+// A figure has stalled if it hasn't moved since an age when even fast days had less than this in.
+const stalled_share = 8000
+
+// A stalled figure is believed once it's this many days past the settling age.
+const days_of_patience = 7
 
 pub data Estimate { low: Int, likely: Int, high: Int } where low <= likely <= high
 
@@ -14,6 +17,7 @@ pub table Doubt  | reason: Str {
   unfamiliar_age | "Too few settled days were checked at this age."
   too_little_in  | "Too little is in at this age to scale up."
   just_jumped    | "Its last revision was unusually large, so it needs another check."
+  stalled        | "It stopped growing unusually early, so its reports may be held up."
 }
 
 pub type Standing = firm | growing(Estimate) | unknown(Doubt)
@@ -51,7 +55,9 @@ fn standing_of(history: History, learned: Delays?) -> Standing {
   known = learned else return :unknown(:still_learning)
   pace = known.pace_at(history.latest.age) else return :unknown(:unfamiliar_age)
   if pace.slow >= firm_share {
-    return if has_just_jumped(history, known) { :unknown(:just_jumped) } else { :firm }
+    if has_just_jumped(history, known) { return :unknown(:just_jumped) }
+    if has_stalled(history, known) { return :unknown(:stalled) }
+    return :firm
   }
 
   if pace.slow == 0 or history.latest.count == 0 { return :unknown(:too_little_in) }
@@ -64,6 +70,17 @@ fn has_just_jumped(history: History, known: Delays) -> Bool {
   previous = history.earlier.last() else return false
   pace = known.pace_at(previous.age) else return false
   previous.count * whole < history.latest.count * (pace.slow - (whole - firm_share))
+}
+
+// When an office shuts for a holiday, its figures grow old without growing complete.
+fn has_stalled(history: History, known: Delays) -> Bool {
+  latest = history.latest
+  if latest.count == 0 or latest.age >= known.settling_age() + days_of_patience { return false }
+  history.earlier.any(version => {
+    version.count == latest.count
+      and known.pace_at(version.age) is some(pace)
+      and pace.fast < stalled_share
+  })
 }
 
 fn scale_up(count: Count, pace: Pace) -> Estimate {

@@ -32,3 +32,9 @@ test "an old day that has just jumped isn't firm until it's been checked again" 
 test "a large revision is no surprise if the figure before it was young" {
   expect standing(9, 100, earlier: [Version { age: 2, count: 35 }]) == :firm
 }
+
+test "a figure that stopped growing early isn't believed until a week past settling" {
+  stuck = [Version { age: 2, count: 40 }, Version { age: 3, count: 40 }]
+  expect standing(each(4, 11), 40, earlier: stuck) == :unknown(:stalled)
+  expect standing(12, 40, earlier: stuck) == :firm
+}

@@ -1,4 +1,5 @@
 import ./helpers { log_of, office, outlook_for }
+import ./logbook { Edition }
 import ./outlook { Outlook }
 
 expect direction_of(1000, 900) == :fell
@@ -35,4 +36,34 @@ test "a count that never falls is never said to, however late it arrives" (
   for morning in log.mornings() { expect Outlook(log, morning).trend?.direction != :fell }
 
   expect Outlook(log, 30).trend is not none
+}
+
+fn announces_a_fall(editions: [Edition]) -> Bool {
+  log = log_of(editions)
+  log.mornings().any(morning => Outlook(log, morning).trend?.direction == :fell)
+}
+
+test "one slow day in each week isn't taken for a fall" {
+  slow_weekday = each(0..7)
+  var editions = office(List.filled(45, 1000), List.filled(14, 100))
+  for edit edition in editions {
+    morning = edition.morning
+    for edit figure in edition.figures {
+      if figure.day % 7 == slow_weekday and morning - figure.day < 3 { figure.count = 50 }
+    }
+  }
+
+  // The log may have begun with one day, or with two weeks of them.
+  expect not announces_a_fall(editions[each(0, 13)..])
+}
+
+test "an office that closes for a week isn't taken for a fall" {
+  percents = [24, 46, 66, 81, 91, 97] + List.filled(14, 100)
+  var editions = office(List.filled(50, 1000), percents)
+  at_closing = Map.of(editions[29].figures, figure => (figure.day, figure.count))
+  for closed in 30..37 {
+    for edit figure in editions[closed].figures { figure.count = at_closing.get(figure.day) else 0 }
+  }
+
+  expect not announces_a_fall(editions)
 }

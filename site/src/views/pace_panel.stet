@@ -1,5 +1,4 @@
-import ../rules/delays { Delays, percent, whole }
-import ../rules/reading { firm_share }
+import ../rules/delays { Delays, firm_share, percent, whole }
 import ./bars { Bar, Bars }
 
 pub view PacePanel(learned: Delays?) {
@@ -12,7 +11,7 @@ pub view PacePanel(learned: Delays?) {
       <Paces known={known}/>
     } else {
       <p>
-        "Nothing has been learned yet. Keep entering each date until its figure has held still for at least three days. It takes five such dates."
+        "Nothing has been learned yet. Keep entering each date until its figure has held still for at least three days. It takes seven such dates."
       </p>
     }
   </section>

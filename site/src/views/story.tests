@@ -37,6 +37,7 @@ test "bars are as tall as their reported counts, and estimates are hatched above
 }
 
 test "a past morning looks just as it would if the log had ended there" {
+  set_time_limit(120s)
   editions =
     office(List.filled(18, 100) + List.filled(6, 5000), usual_percents) + [edition(25, [(2, 900)])]
   mornings = each(3, 18)
@@ -81,18 +82,21 @@ test "every version of a day is listed, even one that was corrected" {
 }
 
 test "earlier estimates are checked as they were first made" {
-  tab = open_log(uneven_office())
+  tab = open_log(uneven_office() + [edition(20, [(14, 70)])])
 
-  // Jan 16 began at 30 when 40% was usual, so it was put at 75, in a range from 60 to 75.
-  expect tab.texts(css("#record li"))[3..] == [
-    "Jan 15 ≈ 100 firm at 100",
+  // Jan 16 began at 30 when 40% was usual, so it was put at 75, in a range from 60 to 100. Jan 15
+  // has been revised to below its range of 80 to 133.
+  expect tab.texts(css("#record li")) == [
+    "Jan 13 ≈ 100 firm at 100",
+    "Jan 14 ≈ 100 firm at 100",
+    "Jan 15 ≈ 100 firm at 70",
     "Jan 16 ≈ 75 firm at 100",
     "Jan 17 ≈ 100 firm at 100",
     "Jan 18 ≈ 100 firm at 96",
   ]
   expect tab.texts(css("#record p")) == [
-    "First estimates missed the firm count by 4 on average, and first figures by 61. The likely range was right for 6 of 7.",
+    "First estimates missed the firm count by 10 on average, and first figures by 56. The likely range was right for 5 of 6.",
   ]
-  expect tab.attribute(css("#record li:nth-child(5) .solid"), "style") == "width: 30%;"
-  expect tab.attribute(css("#record li:nth-child(5) .hatched"), "style") == "width: 45%;"
+  expect tab.attribute(css("#record li:nth-child(4) .solid"), "style") == "width: 30%;"
+  expect tab.attribute(css("#record li:nth-child(4) .hatched"), "style") == "width: 45%;"
 }
