@@ -24,8 +24,10 @@ const max_settling_age = 120
 pub type Share = Int where 0 <= it <= whole
 
 // How much of a day's total is in at some age. Only the odd day is slower than `slow`, or faster
-// than `fast`.
-pub data Pace { slow: Share, usual: Share, fast: Share } where slow <= usual <= fast
+// than `fast`. If slow days have nothing in at all, as at a weekend, `slow_once_begun` is how slow
+// the others get.
+pub data Pace { slow: Share, usual: Share, fast: Share, slow_once_begun: Share? = none }
+  where slow <= (slow_once_begun else slow) <= usual <= fast
 
 // There's a place for each age at which figures still change. It's none if too few days were seen
 // at that age.
@@ -83,7 +85,9 @@ fn pace_among(settled: [History], age: Int) -> Pace? {
   if all_shares.size < min_examples { return none }
   shares = all_shares[max(0, all_shares.size - max_examples)..].sorted()
   (last, odd) = (shares.size - 1, odd_ones(shares.size))
-  Pace { slow: shares[odd], usual: shares[last / 2], fast: shares[last - odd] }
+  (slow, usual, fast) = (shares[odd], shares[last / 2], shares[last - odd])
+  slow_once_begun = if slow == 0 { shares.first_where(share => 0 < share <= usual) } else { none }
+  Pace { slow, usual, fast, slow_once_begun }
 }
 
 fn share_at(history: History, age: Int) -> Share? {

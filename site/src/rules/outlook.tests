@@ -20,3 +20,14 @@ test "a figure that nobody has checked doesn't become firm by waiting" {
   stale = Outlook(log_of(editions), 40).reading_for(19) else panic("day 19 has a figure")
   expect stale.reported == 40 and stale.estimate()?.likely == 100
 }
+
+test "silent weekends don't stop the other days from being estimated" {
+  var editions = office(List.filled(31, 100), usual_percents)
+  for day in 0..31 {
+    if day % 7 >= 5 { editions[day].figures[min(day, 6)].count = 0 }
+  }
+
+  log = log_of(editions)
+  expect Outlook(log, 31).readings[30].estimate()?.likely == 100
+  expect Outlook(log, 28).readings[27].standing == :unknown(:too_little_in)
+}

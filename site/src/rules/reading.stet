@@ -60,8 +60,8 @@ fn standing_of(history: History, learned: Delays?) -> Standing {
     return :firm
   }
 
-  if pace.slow == 0 or history.latest.count == 0 { return :unknown(:too_little_in) }
-  :growing(scale_up(history.latest.count, pace))
+  estimate = scale_up(history.latest.count, pace) else return :unknown(:too_little_in)
+  :growing(estimate)
 }
 
 // Whether the last revision added clearly more than even a slow day had left to come. An office
@@ -83,13 +83,13 @@ fn has_stalled(history: History, known: Delays) -> Bool {
   })
 }
 
-fn scale_up(count: Count, pace: Pace) -> Estimate {
-  require pace.slow > 0
-
+fn scale_up(count: Count, pace: Pace) -> Estimate? {
+  slow = pace.slow_once_begun else pace.slow
+  if count == 0 or slow == 0 { return none }
   Estimate {
     low: total_for(count, pace.fast),
     likely: total_for(count, pace.usual),
-    high: total_for(count, pace.slow),
+    high: total_for(count, slow),
   }
 }
 
