@@ -32,7 +32,7 @@ pub view Story(name: Str, log: Logbook) {
       <Chart outlook={@known} followed={@followed?.day} on.pick={@picked = value}/>
       <Timeline mornings={@mornings} position={edit @position}/>
     </div>
-    <DeskNote note={@words} dateline={@dateline}/>
+    <DeskNote outlook={@known} dateline={@dateline}/>
   </div>
   <div class="panels">
     <PacePanel learned={@known.learned}/>

@@ -100,3 +100,17 @@ test "earlier estimates are checked as they were first made" {
   expect tab.attribute(css("#record li:nth-child(4) .solid"), "style") == "width: 30%;"
   expect tab.attribute(css("#record li:nth-child(4) .hatched"), "style") == "width: 45%;"
 }
+
+test "the downloaded chart keeps estimates hatched, and says which days are firm" {
+  tab = open_log(uneven_office())
+  tab.click("Download the chart")
+  svg = tab.downloads()[0].text()
+
+  // Zero is at y = 430, and a count is 1.5 high. Jan 20 has 60 reported, and an estimate of 150.
+  expect svg.contains(
+    "stroke-dasharray='none'><rect x='421.0' y='340.0' width='14.3' height='90.0'/>"
+  )
+  hatched = svg.lines().last_where(line => line.starts_with("<g fill='url(#hatching)'")) else ""
+  expect hatched.contains("<rect x='421.0' y='205.0' width='14.3' height='135.0'/>")
+  expect svg.contains("Figures are firm through Jan 18.")
+}

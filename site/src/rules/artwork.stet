@@ -1,0 +1,82 @@
+// The chart as an SVG file, for the graphics desk to finish. It has the same marks and inks as the
+// page, and carries the note about firm days with it.
+import markup
+import ./calendar { short_date }
+import ./note { note_for }
+import ./outlook { Outlook }
+import ./plot { Area, Ink, Plot, axis_label, marks_for }
+
+const plot_area = Area { x: 70.0, y: 130.0, width: 900.0, height: 300.0 }
+
+pub fn to_svg(outlook: Outlook, dateline: Str) -> Text {
+  (frame, words) = (Plot(outlook), note_for(outlook))
+  drawing: Html = """
+    <svg xmlns="http://www.w3.org/2000/svg" viewBox="0 0 1000 510" font-family="Helvetica, Arial, sans-serif" font-size="13" fill="#555">
+    <defs><pattern id="hatching" width="4" height="4" patternUnits="userSpaceOnUse" patternTransform="rotate(45)">
+    <rect width="1.2" height="4" fill="{Ink.estimate.stroke}" opacity="0.5"/>
+    </pattern></defs>
+    <rect width="1000" height="510" fill="white"/>
+    <text x="30" y="46" font-family="Georgia, serif" font-size="28" font-weight="bold" fill="#111">{words.headline}</text>
+    <text x="30" y="70">{dateline}</text>
+    <g id="legend">{legend()}</g>
+    <g id="axes">{axes(frame)}</g>
+    <g id="days">{days(frame)}</g>
+    <text x="30" y="488">{words.firm}</text>
+    </svg>
+    """
+  drawing.text()
+}
+
+fn across(percent: F64) -> F64 { plot_area.x + percent * plot_area.width / 100.0 }
+fn down(percent: F64) -> F64 { plot_area.y + percent * plot_area.height / 100.0 }
+
+fn legend() -> List<Html> {
+  var parts = List<Html>()
+  for i, ink in Ink.all {
+    (right, width) = (42.0 + 130.0 * F64(i), if ink is :range { 0.0 } else { 12.0 })
+    parts.push(shape(ink, Area { x: right - width, y: 91.0, width, height: 12.0 }))
+    parts.push("<text x='{right + 6.0}' y='102'>{ink.label}</text>")
+  }
+
+  parts
+}
+
+fn axes(frame: Plot) -> List<Html> {
+  var parts = List<Html>()
+  for count in frame.grid_counts() {
+    y = down(frame.y(count))
+    parts.push("<line x1='{across(0.0)}' x2='{across(100.0)}' y1='{y}' y2='{y}' stroke='#ddd'/>")
+    parts.push("<text x='{across(-1.0)}' y='{y + 4.0}' text-anchor='end'>{axis_label(count)}</text>")
+  }
+
+  for day in frame.mondays() {
+    parts.push("<text x='{across(frame.x(day))}' y='450' text-anchor='middle'>{short_date(day)}</text>")
+  }
+
+  parts
+}
+
+fn days(frame: Plot) -> List<Html> {
+  var parts = List<Html>()
+  for reading in frame.readings {
+    for mark in marks_for(reading) {
+      area = frame.area(reading.day, mark)
+      (x, y) = (across(area.x), down(area.y))
+      (width, height) = (across(area.x + area.width) - x, down(area.y + area.height) - y)
+      parts.push(shape(mark.ink, Area { x, y, width, height }))
+    }
+  }
+
+  parts
+}
+
+fn shape(ink: Ink, area: Area) -> Html {
+  (x, y) = (area.x.to_fixed(1), area.y.to_fixed(1))
+  outline: Html = if ink is :range {
+    "<line x1='{x}' x2='{x}' y1='{y}' y2='{(area.y + area.height).to_fixed(1)}' stroke-width='2'/>"
+  } else {
+    "<rect x='{x}' y='{y}' width='{area.width.to_fixed(1)}' height='{area.height.to_fixed(1)}'/>"
+  }
+
+  "\n<g fill='{ink.fill}' stroke='{ink.stroke}' stroke-dasharray='{ink.dashes}'>{outline}</g>"
+}
