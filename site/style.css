@@ -5,15 +5,13 @@
 :root {
   --radius: 5px;
   --font-heading: "Iowan Old Style", Charter, "Bitstream Charter", Georgia, serif;
-  --paper: light-dark(#fbf9f4, #171614);
+  --background: light-dark(#fbf9f4, #171614);
   --rule: light-dark(#e4dfd3, #34312c);
   --shade: light-dark(#f4eee0, #24211c);
   --firm: light-dark(#33597f, #86b1dc);
   --incomplete: light-dark(#8fb0cf, #476787);
   --estimate: light-dark(#ad4c0c, #f29a5a);
 }
-
-body { background: var(--paper) }
 
 h1, h2 { font-family: var(--font-heading) }
 

@@ -28,3 +28,7 @@
 .first-morning h1 { font-size: 2.4rem }
 .first-morning p { margin: 1rem 0; font: 1.1rem/1.5 var(--font-heading) }
 .first-morning .row { justify-content: center }
+
+@media (width < 34rem) {
+  .enter { width: 100% }
+}

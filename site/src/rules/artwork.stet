@@ -46,11 +46,15 @@ fn axes(frame: Plot) -> List<Html> {
   for count in frame.grid_counts() {
     y = down(frame.y(count))
     parts.push("<line x1='{across(0.0)}' x2='{across(100.0)}' y1='{y}' y2='{y}' stroke='#ddd'/>")
-    parts.push("<text x='{across(-1.0)}' y='{y + 4.0}' text-anchor='end'>{axis_label(count)}</text>")
+    parts.push(
+      "<text x='{across(-1.0)}' y='{y + 4.0}' text-anchor='end'>{axis_label(count)}</text>"
+    )
   }
 
   for day in frame.mondays() {
-    parts.push("<text x='{across(frame.x(day))}' y='450' text-anchor='middle'>{short_date(day)}</text>")
+    parts.push(
+      "<text x='{across(frame.x(day))}' y='450' text-anchor='middle'>{short_date(day)}</text>"
+    )
   }
 
   parts

@@ -3,8 +3,6 @@ import ./calendar { Day, date_of }
 import ./outlook { Outlook }
 import ./reading { Reading }
 
-pub const days_shown = 49
-
 // Reported counts are solid and blue. Estimates are orange, dashed and never solid, so the two can
 // be told apart in black and white too.
 pub table Ink | label: Str        | fill: Literal    | stroke: Literal | dashes: Literal {
@@ -57,20 +55,20 @@ claim every reported: Ink {
   }
 }
 
-pub data Plot { first_day: Day, readings: List<Reading>, step: Int, top: Int }
+pub data Plot { first_day: Day, weeks: Size, readings: List<Reading>, step: Int, top: Int }
 
 pub data Area { x: F64, y: F64, width: F64, height: F64 }
 
 // The days hold their places until the plot is full, so that a replay shows each bar growing. The
 // scale comes from the outlook alone, or a tall axis would give away a peak that's still to come.
-pub fn Plot.new(outlook: Outlook) -> Plot {
+pub fn Plot.new(outlook: Outlook, weeks: Size = 7) -> Plot {
   oldest = outlook.readings.first()?.day else outlook.morning
   newest = outlook.readings.last()?.day else outlook.morning
-  first_day = max(oldest, newest - days_shown + 1)
+  first_day = max(oldest, newest - weeks * 7 + 1)
   readings = outlook.readings.filter(it => it.day >= first_day)
   tallest = room_needed(readings)
   step = round_step(tallest)
-  Plot { first_day, readings, step, top: tallest.ceil_div(step) * step }
+  Plot { first_day, weeks, readings, step, top: tallest.ceil_div(step) * step }
 }
 
 // A very wide range runs off the top, so that it doesn't flatten the bars.
@@ -92,15 +90,15 @@ fn round_step(tallest: Int) -> Int {
   }
 }
 
-pub const day_width = 100.0 / F64(days_shown)
+pub fn Plot.day_width(self) -> F64 { 100.0 / F64(@weeks * 7) }
 
 // The middle of a day's column.
-pub fn Plot.x(self, day: Int) -> F64 { (F64(day - @first_day) + 0.5) * day_width }
+pub fn Plot.x(self, day: Int) -> F64 { (F64(day - @first_day) + 0.5) * @day_width() }
 
 pub fn Plot.y(self, count: Int) -> F64 { 100.0 - F64(min(count, @top)) * 100.0 / F64(@top) }
 
 pub fn Plot.area(self, day: Day, mark: Mark) -> Area {
-  width = if mark.ink is :range { 0.0 } else { day_width * 0.78 }
+  width = if mark.ink is :range { 0.0 } else { @day_width() * 0.78 }
   Area { x: @x(day) - width / 2.0, y: @y(mark.to), width, height: @y(mark.from) - @y(mark.to) }
 }
 
@@ -108,13 +106,13 @@ pub fn Plot.grid_counts(self) -> List<Int> { List.filled_by(@top / @step + 1, i 
 
 pub fn Plot.mondays(self) -> List<Day> {
   first = @first_day + (8 - date_of(@first_day).weekday()) % 7
-  List.filled_by(days_shown / 7, week => Day(first + week * 7))
+  List.filled_by(@weeks, week => Day(first + week * 7))
 }
 
 // The left edge of a day's column, and the right edge of the newest day's.
 pub fn Plot.span_from(self, day: Int) -> (F64, F64) {
   newest = @readings.last()?.day else @first_day
-  (F64(max(0, day - @first_day)) * day_width, F64(newest + 1 - @first_day) * day_width)
+  (F64(max(0, day - @first_day)) * @day_width(), F64(newest + 1 - @first_day) * @day_width())
 }
 
 pub fn axis_label(count: Int) -> Text {

@@ -30,7 +30,3 @@ text { fill: var(--muted-foreground); font-size: 0.75rem; font-variant-numeric: 
 }
 .legend li { display: flex; align-items: center; gap: 0.4rem; margin: 0 }
 .legend svg { width: 0.85rem; height: 0.85rem }
-
-@media (width < 40rem) {
-  .day-label:nth-of-type(even) { display: none }
-}

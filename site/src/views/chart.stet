@@ -1,12 +1,21 @@
 import ../rules/calendar { Day, short_date, weekday_date }
 import ../rules/dips { Recent }
 import ../rules/outlook { Outlook }
-import ../rules/plot { Area, Ink, Plot, day_width }
+import ../rules/plot { Area, Ink, Plot }
 import ../rules/reading { Reading }
 
 // The drawing is placed in percentages and has no viewBox, so its text is one size at any width.
 pub view Chart(outlook: Outlook, followed: Day?, on.pick: Day) {
-  live frame = Plot(outlook)
+  var weeks = weeks_that_fit()
+
+  live frame = Plot(outlook, weeks: @weeks)
+
+  task follow_the_window {
+    loop {
+      await Window.wait_for(["resize"])
+      @weeks = weeks_that_fit()
+    }
+  }
 
   <Legend/>
   <div class="plot">
@@ -33,6 +42,10 @@ pub view Chart(outlook: Outlook, followed: Day?, on.pick: Day) {
       if outlook.recent is some(recent) { <Level frame={@frame} recent={recent}/> }
     </svg>
   </div>
+}
+
+fn weeks_that_fit() -> Size {
+  if Window.size().0 < 640 { 3 } else { 7 }
 }
 
 view Legend() {
@@ -101,8 +114,8 @@ view Column(frame: Plot, reading: Reading, ...g) {
   <g class="day" data-tip={describe(reading)} ...>
     <rect
       class="backdrop"
-      x="{frame.x(reading.day) - day_width / 2.0}%"
-      width="{day_width}%"
+      x="{frame.x(reading.day) - frame.day_width() / 2.0}%"
+      width="{frame.day_width()}%"
       height="100%"
     />
     for mark in plot.marks_for(reading) key mark.ink {

@@ -3,6 +3,8 @@ h2:first-child { border-top: 2px solid var(--foreground) }
 
 p { margin: 0.25rem 0 1rem; font: 1.06rem/1.45 var(--font-heading) }
 
+.row { --gap: 0.4rem }
+
 @media print {
-  button { display: none }
+  .row { display: none }
 }

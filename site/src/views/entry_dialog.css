@@ -1,6 +1,6 @@
 .entry { width: 34rem }
 
-.lines { max-height: 46vh; overflow-y: auto; scroll-padding-top: 2.5rem; border-block: 1px solid var(--rule) }
+.lines { max-height: 46vh; overflow-y: auto; scroll-padding-top: 2.5rem; border-top: 1px solid var(--rule) }
 
 .line {
   display: grid;

@@ -2,7 +2,7 @@ hgroup { margin: 1.5rem 0 1.25rem; overflow-wrap: anywhere }
 
 h1 { font-size: clamp(1.6rem, 3.3vw, 2.6rem); line-height: 1.15; letter-spacing: -0.015em }
 
-.lead { display: grid; grid-template-columns: minmax(0, 1fr) 18rem; gap: 1.75rem 2.5rem }
+.lead { display: grid; grid-template-columns: minmax(0, 1fr) 19rem; gap: 1.75rem 2.5rem }
 
 .panels {
   display: grid;
