@@ -89,6 +89,9 @@ pub view EntryDialog(edit unsaved: Draft, on.close) {
               @unsaved.typed[day] = value
               @problem = ""
             }
+            on.next={Window.focus(
+              if @rows.get(row + 1) is some(next) { "count-{next}" } else { "save" }
+            )}
             on.paste_lines={paste_at(row, value)}
           />
         }
@@ -104,7 +107,7 @@ pub view EntryDialog(edit unsaved: Draft, on.close) {
       if not @problem.is_empty() { <p class="alert danger" role="alert">{@problem}</p> }
       <footer>
         <button type="button" on.click={on.close()}>"Close"</button>
-        <button class="primary">"Save the figures"</button>
+        <button id="save" class="primary">"Save the figures"</button>
       </footer>
     </form>
   </dialog.Dialog>
@@ -116,6 +119,7 @@ view Line(
   text: Text,
   is_first: Bool,
   on.type: Text,
+  on.next,
   on.paste_lines: Text,
 ) {
   live count = draft.read_count(text)
@@ -133,6 +137,8 @@ view Line(
       aria-describedby="remark-{day}"
       value={text}
       on.input={on.type(value)}
+      // As in a spreadsheet, Enter goes down a row. It would otherwise save half a morning.
+      on.keydown.enter.prevent={on.next()}
       on.paste={
         if event.text.trim().has('\n') or event.text.trim().has('\t') {
           event.prevent_default()

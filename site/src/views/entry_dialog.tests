@@ -120,3 +120,13 @@ test "saving from a past morning goes to today, and Undo goes back" {
   tab.click("Undo")
   expect tab.is_visible("Storm damage claims, as of Sunday, Feb 28, 2027")
 }
+
+test "Enter goes down a row, and then to the button" {
+  tab = new_log()
+  tab.click("Enter today’s figures")
+  tab.type("Sun, Feb 28", "12")
+  tab.press("enter")
+  expect tab.is_focused("Sat, Feb 27")
+  tab.press_in("Mon, Feb 15", "enter")
+  expect tab.is_focused("Save the figures") and charted(tab).is_empty()
+}
