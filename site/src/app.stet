@@ -63,7 +63,7 @@ view Notices() {
 view OpenLog() {
   shelf.NamedLog { name, log } = shelf.current
 
-  if log.editions.is_empty() {
+  if shelf.is_empty {
     <div class="first-morning">
       <h1>{name}</h1>
       <p>
@@ -75,7 +75,7 @@ view OpenLog() {
       <div class="row">
         <button on.click={@form = :entry}>"Enter the first figures"</button>
         <button class="ghost" on.click={@form = :past_figures}>
-          "Import old bulletins as another log"
+          "Import old bulletins"
         </button>
       </div>
     </div>

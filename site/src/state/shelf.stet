@@ -25,6 +25,7 @@ pub live unreadable_count = @saved.unreadable.size
 pub live open_id: Text = if @saved.all.has(@chosen_id) { @chosen_id } else { sample_id }
 pub live is_sample = @open_id == sample_id
 pub live current = @saved.all.get(@open_id) else NamedLog { name: sample.name, log: @sample_log }
+pub live is_empty = @current.log.editions.is_empty()
 
 // The id and the name of each saved log, in order of name.
 pub live names = @saved.all.map((id, it) => (id, it.name)).sorted_by(pair => pair.1.lower_ascii())
@@ -38,6 +39,11 @@ pub fn create(name: Str, log: Logbook) {
   id = "{page.uuid()}"
   @saved.set(id, NamedLog { name, log })
   open(id)
+}
+
+// Past figures fill the open log if it's empty. They're never merged into one that has a past.
+pub fn import_log(name: Str, log: Logbook) {
+  if @is_empty { @saved.set(@open_id, NamedLog { name, log }) } else { create(name, log) }
 }
 
 pub fn rename(id: Str, name: Str) { @saved.change(id, it => it.name = name) }

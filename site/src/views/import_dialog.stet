@@ -10,7 +10,7 @@ const example =
   "morning,date,count\n2027-01-05,2027-01-04,48\n2027-01-06,2027-01-04,97\n2027-01-06,2027-01-05,51"
 
 pub view ImportDialog(on.close) {
-  var name = ""
+  var name: Text = if shelf.is_empty { shelf.current.name } else { "" }
   var rows = ""
   var problem = ""
 
@@ -20,7 +20,7 @@ pub view ImportDialog(on.close) {
       return
     }
 
-    shelf.create(if @name.is_blank() { default_name } else { @name.trim() }, log)
+    shelf.import_log(if @name.is_blank() { default_name } else { @name.trim() }, log)
     on.close()
   }
 

@@ -1,5 +1,5 @@
 import test_tabs { css, open_tab }
-import ../steps { charted, import_rows, pick }
+import ../steps { charted, import_rows, pick, start_log }
 
 with test_tabs
 
@@ -34,4 +34,17 @@ test "a file that isn't text is refused" {
   pick(tab, "Import past figures…")
   tab.drop_files(css(".drop-zone"), ["claims.xlsx"])
   expect tab.is_visible("That file isn’t text. Save it as CSV first.")
+}
+
+test "an import fills an empty log, and never replaces one that has figures" {
+  tab = open_tab("/")
+  start_log(tab, "Fires")
+  tab.click("Import old bulletins")
+  tab.paste("Rows of CSV", example)
+  tab.click("Import the rows")
+  import_rows(tab, "morning,date,count\n2027-02-02,2027-02-01,5")
+  tab.click("Logs")
+  expect tab.texts(css("[role=menuitemradio]")) == ["Fires", "Floods", "The sample"]
+  tab.click("Fires")
+  expect charted(tab) == ["Mon, Jan 4: 97 reported, not firm", "Tue, Jan 5: 51 reported, not firm"]
 }

@@ -1,0 +1,1 @@
+section { display: grid; grid-template-columns: minmax(0, 1fr); gap: 0.6rem }
