@@ -74,9 +74,7 @@ view OpenLog() {
       </p>
       <div class="row">
         <button on.click={@form = :entry}>"Enter the first figures"</button>
-        <button class="ghost" on.click={@form = :past_figures}>
-          "Import old bulletins"
-        </button>
+        <button class="ghost" on.click={@form = :past_figures}>"Import old bulletins"</button>
       </div>
     </div>
   } else {

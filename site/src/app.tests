@@ -1,4 +1,8 @@
-import test_tabs { css, open_tab }
+import test_tabs { BrowserTab, css, open_blank_tab, open_tab }
+import ./rules/archive
+import ./rules/helpers { log_of, office }
+import ./rules/logbook { max_count }
+import ./steps { charted, enter, import_rows, start_log }
 
 with test_tabs
 
@@ -18,4 +22,37 @@ test "a phone gets three weeks, and nothing sticks out" {
   expect not tab.overflows_horizontally(css("html"))
   tab.click("Enter today’s figures")
   expect not tab.overflows_horizontally(css(".lines"))
+}
+
+test "three years of the largest counts can be shown" {
+  set_time_limit(120s)
+  editions = office(List.filled(1100, max_count), [1, 50] + List.filled(12, 100))
+  tab = open_tab("/")
+  import_rows(tab, archive.to_csv(log_of(editions)))
+  tab.click("Previous morning")
+  expect tab.texts(css(".count-label")) == ["0", "200M", "400M", "600M", "800M", "1000M"]
+  expect tab.texts(css("#days .estimated"))[0] == "≈ 999,999,900"
+}
+
+fn open_in(zone: Str) -> BrowserTab {
+  tab = open_blank_tab()
+  tab.set_time_zone(zone)
+  tab.visit("/")
+  tab
+}
+
+test "a device whose date has gone back can't rewrite the past" {
+  a_day_ahead = open_in("Pacific/Kiritimati")
+  start_log(a_day_ahead, "Floods")
+  enter(a_day_ahead, [("Fri, Feb 26", "10")])
+  tab = open_in("Pacific/Pago_Pago")
+  enter(tab, [("Fri, Feb 26", "20")])
+  expect tab.is_visible("This device’s date is earlier than the figures’. Check its clock.")
+  tab.click("Close")
+  expect charted(tab) == ["Fri, Feb 26: 10 reported, not firm"]
+}
+
+test "random use doesn't break the page" {
+  set_time_limit(120s)
+  open_tab("/").run_random_steps(150)
 }

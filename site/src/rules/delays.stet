@@ -95,7 +95,7 @@ fn share_at(history: History, age: Int) -> Share? {
   if version.age != age { return none }
 
   // A figure that was later revised downward had nothing more to come.
-  min(whole, version.count * whole / history.latest.count)
+  min(whole, (2 * version.count * whole / history.latest.count + 1) / 2)
 }
 
 pub fn percent(share: Share) -> Int { (share + 50) / 100 }

@@ -28,7 +28,7 @@ pub fn marks_for(reading: Reading) -> List<Mark> {
     if mark.ink is :firm { reading.standing is :firm }
   }
 
-  // An estimate is drawn, and no solid ink has its fill or its outline.
+  // An estimate is always drawn, in its own ink.
   claim if reading.standing is :growing(estimate) {
     any mark in result { mark.ink is :estimate and mark.to == estimate.likely }
   }
@@ -47,6 +47,7 @@ pub fn marks_for(reading: Reading) -> List<Mark> {
   ]
 }
 
+// No estimate has the fill or the outline of a reported count.
 claim every reported: Ink {
   every estimated: Ink {
     if reported.is_solid() and not estimated.is_solid() {

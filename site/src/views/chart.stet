@@ -111,7 +111,8 @@ view Level(frame: Plot, recent: Recent) {
 }
 
 view Column(frame: Plot, reading: Reading, ...g) {
-  <g class="day" data-tip={describe(reading)} ...>
+  // A click is only a shortcut. The keyboard reaches each day through the panel of versions.
+  <g class="day" role="presentation" data-tip={describe(reading)} ...>
     <rect
       class="backdrop"
       x="{frame.x(reading.day) - frame.day_width() / 2.0}%"
