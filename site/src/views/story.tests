@@ -114,3 +114,14 @@ test "the downloaded chart keeps estimates hatched, and says which days are firm
   expect hatched.contains("<rect x='421.0' y='205.0' width='14.3' height='135.0'/>")
   expect svg.contains("Figures are firm through Jan 18.")
 }
+
+test "the panels' bars are as long as their figures" {
+  tab = open_log(uneven_office())
+  tab.click("Next day")
+
+  // Jan 20 has 60 of an estimated 150, and Jan 18 is firm at 96 on a scale of 100.
+  expect tab.attribute(css("#pace li:first-child .solid"), "style") == "width: 40%;"
+  expect tab.attribute(css("#versions li:last-child .solid"), "style") == "width: 40%;"
+  expect tab.attribute(css("#versions .hatched"), "style") == "width: 60%;"
+  expect tab.attribute(css("#record li:last-child .tick"), "style") == "left: 96%;"
+}
