@@ -1,5 +1,5 @@
 // Puts an outlook into words that could run beside the chart.
-import ./calendar { list_days, short_date, span }
+import ./calendar { Day, list_days, short_date, span }
 import ./dips { Recent }
 import ./outlook { Outlook }
 import ./reading { Reading }
@@ -41,10 +41,17 @@ fn headline(outlook: Outlook) -> Text {
 fn firm_days(readings: [Reading]) -> Text {
   last = readings.find_last_where(it => it.is_firm()) else return "No day is firm yet."
   exceptions = readings[..last].filter(it => not it.is_firm()).map(it => it.day)
-  except = if exceptions.is_empty() { "" } else { ", except for {list_days(exceptions)}" }
+  except = if exceptions.is_empty() { "" } else { ", except for {briefly(exceptions)}" }
   firm = "Figures are firm through {short_date(readings[last].day)}{except}."
   rest = readings[last + 1..].map(it => it.day)
   if rest.is_empty() { firm } else { "{firm} Reports for {list_days(rest)} are still coming in." }
+}
+
+// A patchy archive can leave more days unchecked than a sentence can name.
+fn briefly(days: [Day]) -> Text {
+  listed = list_days(days)
+  if listed.size <= 50 { return listed }
+  "{days.size} days between {short_date(days[0])} and {short_date(days[days.size - 1])}"
 }
 
 fn recent_days(outlook: Outlook) -> Text {

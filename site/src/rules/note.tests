@@ -48,3 +48,5 @@ test "a rise from nothing has no percentage" {
   expect note_for(outlook_for(totals)).trend
     == "On firm days the count rose: 0 for Jan 11–17, then 696 for Jan 18–24."
 }
+
+expect briefly([0, 2, 4, 6, 8, 10, 12, 14]) == "8 days between Jan 1 and Jan 15"
