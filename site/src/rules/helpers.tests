@@ -49,3 +49,44 @@ pub fn uneven_office() -> List<Edition> {
 
   editions
 }
+
+// Dates in November and December of 2026.
+pub fn nov(day: Int) -> Day { 20_757 + day }
+pub fn dec(day: Int) -> Day { nov(30 + day) }
+
+pub const quick_percents = [85, 97]
+
+// An office that has 200 claims a day from October 25, 2026, and `later_total` from November 26.
+// Each morning has the 21 dates before it, and a day is complete once it's older than `percents`.
+pub fn claims_office(percents: [Int], last_morning: Day, later_total: Int = 200) -> List<Edition> {
+  first_day = nov(1) - 7
+  var editions = List<Edition>()
+  for morning in first_day + 1..=last_morning {
+    var figures = List<Figure>()
+    for day in max(first_day, morning - 21)..morning {
+      total = if day < nov(26) { 200 } else { later_total }
+      figures.push(Figure { day, count: total * (percents.get(morning - day - 1) else 100) / 100 })
+    }
+
+    editions.push(Edition { morning, figures })
+  }
+
+  editions
+}
+
+// On the mornings from `first` to `last`, each date repeats the morning before, or is 0 if it's new.
+pub fn frozen(take editions: List<Edition>, first: Day, last: Day) -> List<Edition> {
+  eve = editions.last_where(it => it.morning < first) else panic("the office has been open")
+  at_closing = Map.of(eve.figures, figure => (figure.day, figure.count))
+  for edit closed in editions {
+    if closed.morning < first or closed.morning > last { continue }
+    for edit figure in closed.figures { figure.count = at_closing.get(figure.day) else 0 }
+  }
+
+  editions
+}
+
+// The quick office, shut on the mornings of November 27 to 30.
+pub fn thanksgiving(last_morning: Day) -> List<Edition> {
+  frozen(claims_office(quick_percents, last_morning), nov(27), nov(30))
+}
