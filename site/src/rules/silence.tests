@@ -1,9 +1,15 @@
-import ./calendar { Day, date_of }
+import ./calendar { Day, date_of, short_date }
 import ./day_rows { rows_for }
-import ./helpers { claims_office, dec, edition, frozen, log_of, nov, quick_percents, thanksgiving }
+import ./delays
+import ./helpers {
+  claims_office, dec, edition, frozen, log_of, nov, office, quick_percents, thanksgiving,
+}
+import ./history { histories }
 import ./logbook { Edition }
 import ./note { Note, note_for }
 import ./outlook { Outlook }
+import ./reading { read_day }
+import ./trend { firm_trend }
 
 fn seen_on(morning: Day, editions: [Edition]) -> Outlook { Outlook(log_of(editions), morning) }
 fn note_on(morning: Day, editions: [Edition]) -> Note { note_for(seen_on(morning, editions)) }
@@ -64,4 +70,115 @@ test "a count that has really stopped is believed after 14 days of silence" {
     == "Figures are firm through Nov 26. Reports for Nov 27–Dec 11 are still coming in. No figure has changed since Nov 28."
   expect note_on(dec(13), editions).firm
     == "Figures are firm through Dec 11. Reports for Dec 12 are still coming in."
+}
+
+type Percent = Int where 0 <= it <= 100
+type ClosingDay = Int where 2 <= it <= 30
+type DaysShut = Int where 1 <= it <= 14
+
+test "no closure of up to 14 days makes an incomplete day firm, or a steady count fall" (
+  arrivals: [Percent; 6],
+  days_to_arrive: u8,
+  closing: ClosingDay,
+  days_shut: DaysShut,
+) {
+  percents = arrivals[..days_to_arrive % 7].map(it => Int(it)).sorted() + List.filled(21, 100)
+  log = log_of(frozen(office(List.filled(55, 1000), percents), closing, closing + days_shut - 1))
+  for morning in closing..closing + days_shut + 7 {
+    outlook = Outlook(log, morning)
+    expect outlook.trend?.direction != :fell
+    expect outlook.readings.all(it => it.reported >= 950 or not it.is_firm())
+  }
+
+  expect Outlook(log, 55).trend is not none
+}
+
+// A plain model of the rule, which shares no code with it.
+fn figure_by(editions: [Edition], morning: Int, day: Day) -> Int {
+  for _, saved in reverse editions {
+    if saved.morning > morning { continue }
+    if saved.figures.last_where(it => it.day == day) is some(figure) { return figure.count }
+  }
+
+  0
+}
+
+fn mornings_with_a_change(editions: [Edition]) -> List<Day> {
+  changed = editions.filter(saved => {
+    saved.figures.any(it => {
+      figure_by(editions, saved.morning, it.day) != figure_by(editions, saved.morning - 1, it.day)
+    })
+  })
+
+  changed.map(saved => saved.morning)
+}
+
+// The last morning with a change, if this morning is set aside.
+fn silent_since(changes: [Day], morning: Day) -> Day? {
+  if changes.has(morning) { return none }
+  changes.last_where(change => morning - 14 <= change < morning)
+}
+
+type Age = Int where 0 <= it <= 4
+type Days = Int where 1 <= it <= 16
+
+table Entry | count: Int {
+  zero      | 0
+  partial   | 170
+  complete  | 200
+}
+
+// Only `enter` stays on the same morning, so two in a row may be a correction.
+type Step = enter(Age, Entry) | repeat_figures(Days) | stay_away(Days)
+type Steps = List<Step> where it.size <= 8
+
+fn editions_after(days_open: Int, steps: Steps) -> List<Edition> {
+  var editions = office(List.filled(days_open, 200), quick_percents + [100, 100, 100, 100])
+  var today = days_open
+  for step in steps {
+    match step {
+      :enter(age, entry) => editions.push(edition(today, [(today - age, entry.count)]))
+      :stay_away(days) => today += days
+      :repeat_figures(days) => for _ in 0..days {
+        today += 1
+        recent = List.filled_by(6, i => today - 1 - i)
+        editions.push(edition(today, recent.map(day => (day, figure_by(editions, today, day)))))
+      }
+    }
+  }
+
+  editions
+}
+
+test "a morning that's set aside is kept, but is judged as if nobody had checked" (
+  is_new_log: Bool,
+  steps: Steps,
+) {
+  days_open = if is_new_log { 0 } else { 16 }
+  log = log_of(editions_after(days_open, steps))
+  changes = mornings_with_a_change(log.editions)
+  for morning in log.mornings().filter(it => it >= days_open) {
+    (outlook, entered) = (Outlook(log, morning), log.entered_by(morning))
+    days = histories(entered.filter(it => silent_since(changes, it.morning) is none))
+    learned = delays.learn(days)
+    judged = days.map(day => read_day(day, learned))
+    expect outlook.learned == learned and outlook.trend == firm_trend(judged)
+    for shown in outlook.readings {
+      if judged.first_where(it => it.day == shown.day) is some(expected) {
+        expect shown.standing == expected.standing
+      } else {
+        expect shown.reported == 0 and shown.standing is :unknown(_)
+      }
+    }
+
+    expect rows_for(outlook).map(row => (row.date, row.reported, row.last_checked))
+      == histories(entered)
+        .map(it => (date_of(it.day), Int(it.latest.count), date_of(it.day + it.latest.age)))
+    firm = note_for(outlook).firm
+    if silent_since(changes, morning) is some(change) {
+      expect firm.ends_with(". No figure has changed since {short_date(change)}.")
+    } else {
+      expect not firm.contains("No figure")
+    }
+  }
 }
