@@ -18,13 +18,15 @@ The page opens on a made-up sample. Press **Replay**, or drag the slider, to see
 
 ## How it decides
 
+- **Silent mornings.** A morning is silent if none of its figures differs from that date's figure before that morning. A new date entered as 0 is no difference, and only the last version of a corrected figure counts. A silent morning is set aside if it's at most 14 days after the last morning that wasn't silent. Later ones count, so that a count which has really stopped is believed in the end, and so do any before a log's first change.
+- **A morning that's set aside** is as if nobody had checked, for the shares, the estimates and which days are firm. A date that was entered only on such mornings shows as 0 reported, isn't firm and has no estimate, though it can be a dip. The morning keeps its place on the slider, in a day's versions, under "Last checked" and in the backup, and its note says when a figure last changed.
 - **Settling.** Nothing is firm or estimated until seven dates have been seen to stop growing from some age on, over at least three more days.
 - **Shares.** For each younger age, it ranks the shares that the latest 28 settled days had in. A count divided by the middle share is the estimate. The slowest and fastest shares give the likely range, after one in 14 at each end is set aside.
-- **Firm.** A day is firm once even slow days had 95% in by its age. A figure's age is counted to the morning on which it was last entered. A day that has just jumped, or that stopped growing unusually early, is held back.
+- **Firm.** A day is firm once even slow days had 95% in by its age. A figure's age is counted to the last morning on which it was entered, apart from those set aside. A day that has just jumped, or that stopped growing unusually early, is held back.
 - **Dips.** A day after the last firm one is a dip if it's more than a tenth below the average of the last seven firm days. It's "probably delay" if its estimate isn't that low, and otherwise "too early to call".
 - **The trend** compares the two halves of the latest 14 firm days in a row. A change has to be at least a tenth, and too large to put down to chance.
 
-It expects the office to go on as it has. It can't see growth that comes after you stop checking a date, and it has no separate shares for each weekday, so slow weekends just widen the range.
+It expects the office to go on as it has. It can't see growth that comes after you stop checking a date, and it has no separate shares for each weekday, so slow weekends just widen the range. A closure of over 14 days, or an office that slows to a trickle, can still pass for a fall.
 
 ## The rules, and how they're checked
 

@@ -2,7 +2,7 @@
 import csv
 import fields
 import time
-import ./calendar { date_of }
+import ./calendar { Day, date_of }
 import ./outlook { Outlook }
 import ./reading { Reading }
 
@@ -20,6 +20,7 @@ pub DayRow is fields.Fields
 DayRow is csv.Csv
 
 pub fn rows_for(outlook: Outlook) -> List<DayRow> {
+  checked = last_checks(outlook)
   outlook.readings.map(reading => DayRow {
     date: date_of(reading.day),
     reported: reading.reported,
@@ -27,8 +28,18 @@ pub fn rows_for(outlook: Outlook) -> List<DayRow> {
     estimate_low: reading.estimate()?.low,
     estimate_high: reading.estimate()?.high,
     status: status_of(outlook, reading),
-    last_checked: date_of(reading.day + reading.age),
+    last_checked: date_of(checked[reading.day]),
   })
+}
+
+// The last morning on which each day was entered, even if that morning is set aside.
+fn last_checks(outlook: Outlook) -> Map<Day, Day> {
+  var checked = Map<Day, Day>()
+  for edition in outlook.editions {
+    for figure in edition.figures { checked[figure.day] = edition.morning }
+  }
+
+  checked
 }
 
 fn status_of(outlook: Outlook, reading: Reading) -> Text {

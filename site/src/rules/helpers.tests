@@ -74,7 +74,8 @@ pub fn claims_office(percents: [Int], last_morning: Day, later_total: Int = 200)
   editions
 }
 
-// On the mornings from `first` to `last`, each date repeats the morning before, or is 0 if it's new.
+// On the mornings from `first` to `last`, each date repeats the morning before, or is 0 if it's
+// new.
 pub fn frozen(take editions: List<Edition>, first: Day, last: Day) -> List<Edition> {
   eve = editions.last_where(it => it.morning < first) else panic("the office has been open")
   at_closing = Map.of(eve.figures, figure => (figure.day, figure.count))

@@ -10,7 +10,7 @@ pub data Note { headline: Text, firm: Text, recent: Text, trend: Text }
 pub fn note_for(outlook: Outlook) -> Note {
   Note {
     headline: headline(outlook),
-    firm: firm_days(outlook.readings),
+    firm: firm_days(outlook.readings) + silence_so_far(outlook.unchanged_since),
     recent: recent_days(outlook),
     trend: trend_so_far(outlook.trend),
   }
@@ -52,6 +52,11 @@ fn briefly(days: [Day]) -> Text {
   listed = list_days(days)
   if listed.size <= 50 { return listed }
   "{days.size} days between {short_date(days[0])} and {short_date(days[days.size - 1])}"
+}
+
+fn silence_so_far(unchanged_since: Day?) -> Text {
+  last_change = unchanged_since else return ""
+  " No figure has changed since {short_date(last_change)}."
 }
 
 fn recent_days(outlook: Outlook) -> Text {

@@ -6,6 +6,7 @@ import ./dips { Recent, find_dips }
 import ./history { histories }
 import ./logbook { Edition, Logbook }
 import ./reading { Reading, read_day }
+import ./silence { Changes }
 import ./trend { Trend, firm_trend }
 
 pub type Outlook {
@@ -15,6 +16,8 @@ pub type Outlook {
   pub readonly readings: List<Reading>,
   pub readonly recent: Recent?,
   pub readonly trend: Trend?,
+  // If this morning is set aside, it's the last one on which a figure changed.
+  pub readonly unchanged_since: Day?,
 }
   claim every edition in @editions { edition.morning <= @morning }
   claim @trend == firm_trend(@readings)
@@ -32,9 +35,11 @@ pub fn Outlook.back_on(self, morning: Day) -> Outlook {
 fn work_out(take editions: List<Edition>, morning: Day) -> Outlook {
   proved require every edition in editions { edition.morning <= morning }
 
-  days = histories(editions)
+  changes = Changes(editions)
+  days = histories(editions.filter(it => not changes.sets_aside(it.morning)))
   learned = delays.learn(days)
-  readings = days.map(day => read_day(day, learned))
+  var readings = days.map(day => read_day(day, learned))
+  add_unheard_days(edit readings, editions.filter(it => changes.sets_aside(it.morning)))
   Outlook {
     morning,
     editions,
@@ -42,6 +47,16 @@ fn work_out(take editions: List<Edition>, morning: Day) -> Outlook {
     readings,
     recent: find_dips(readings),
     trend: firm_trend(readings),
+    unchanged_since: changes.closed_since(morning),
+  }
+}
+
+// A date that's only in editions that are set aside stands at 0, since anything else is a change.
+fn add_unheard_days(edit readings: List<Reading>, set_aside: [Edition]) {
+  for day in set_aside.flat_map(edition => edition.figures.map(figure => figure.day)) {
+    at = readings.partition_point(it => it.day < day)
+    if readings.get(at)?.day == day { continue }
+    readings.insert(at, Reading { day, reported: 0, standing: :unknown(:unheard) })
   }
 }
 

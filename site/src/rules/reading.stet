@@ -18,11 +18,12 @@ pub table Doubt  | reason: Str {
   too_little_in  | "Too little is in at this age to scale up."
   just_jumped    | "Its last revision was unusually large, so it needs another check."
   stalled        | "It stopped growing unusually early, so its reports may be held up."
+  unheard        | "It was entered only on mornings when no figure changed."
 }
 
 pub type Standing = firm | growing(Estimate) | unknown(Doubt)
 
-pub data Reading { key day: Day, reported: Count, age: Size, standing: Standing }
+pub data Reading { key day: Day, reported: Count, standing: Standing }
 
 pub fn Reading.is_firm(self) -> Bool { @standing is :firm }
 
@@ -46,7 +47,6 @@ pub fn read_day(history: History, learned: Delays?) -> Reading {
   Reading {
     day: history.day,
     reported: history.latest.count,
-    age: history.latest.age,
     standing: standing_of(history, learned),
   }
 }

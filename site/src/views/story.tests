@@ -1,6 +1,6 @@
 import test_tabs { BrowserTab, css }
-import ../rules/helpers { edition, office, uneven_office, usual_percents }
-import ../steps { charted, open_log }
+import ../rules/helpers { dec, edition, office, thanksgiving, uneven_office, usual_percents }
+import ../steps { charted, open_log, pick }
 
 with test_tabs
 
@@ -55,6 +55,32 @@ test "a fall is announced only once its days are firm" {
   tab.type("Morning", "19")
   expect tab.texts(css("h1")) == ["It’s too early to call the recent dip"]
   expect not tab.screen().contains("fell")
+}
+
+test "a holiday's mornings are kept and shown, and its zeros aren't firm" {
+  tab = open_log(thanksgiving(dec(1)))
+  expect not tab.screen().contains("No figure has changed")
+  tab.click("Previous morning")
+  expect tab.texts(css("#dateline, #firm-note, #trend-note")) == [
+    "Floods, as of Monday, Nov 30, 2026",
+    "Figures are firm through Nov 24. Reports for Nov 25–29 are still coming in. No figure has changed since Nov 26.",
+    "On firm days the count shows no clear change: 1,400 for Nov 11–17, then 1,394 for Nov 18–24.",
+  ]
+  expect charted(tab).last_items(4)[0] == "Thu, Nov 26: 0 reported, not firm"
+  expect tab.texts(css("#days tbody :is(td, th)"))[..36].chunks(6).map(row => row.join("|")) == [
+    "Sun, Nov 29|0|||Too early to call|Nov 30",
+    "Sat, Nov 28|0|||Too early to call|Nov 30",
+    "Fri, Nov 27|0|||Too early to call|Nov 30",
+    "Thu, Nov 26|0|||Too early to call|Nov 30",
+    "Wed, Nov 25|170|≈ 200|200–200|Probably delay|Nov 30",
+    "Tue, Nov 24|194|||Firm|Nov 30",
+  ]
+  tab.click("Next day")
+  expect tab.has_text(css("#versions"), "It was entered only on mornings when no figure changed.")
+  expect tab.texts(css("#versions li"))
+    == ["On Nov 27 0", "On Nov 28 0", "On Nov 29 0", "On Nov 30 0"]
+  pick(tab, "Download a backup (CSV)")
+  expect tab.downloads()[0].text().lines().has("2026-11-30,2026-11-29,0")
 }
 
 test "the learned shares are listed" {
