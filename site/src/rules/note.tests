@@ -1,4 +1,6 @@
-import ./helpers { edition, log_of, office, outlook_for, usual_percents }
+import ./helpers {
+  claims_office, dec, edition, log_of, nov, office, outlook_for, quick_percents, usual_percents,
+}
 
 fn note_after(last_totals: [Int]) -> Note {
   note_for(outlook_for(List.filled(18, 100) + last_totals))
@@ -28,6 +30,23 @@ test "the headline follows the dips" {
   prompt = Outlook(log_of(office(List.filled(20, 100), [100, 100, 100, 100])), 20)
   expect note_for(prompt).headline == "The latest figures are firm"
   expect note_for(prompt).firm == "Figures are firm through Jan 20."
+}
+
+test "a fall that ends on the last firm day is the headline" {
+  log = log_of(claims_office(quick_percents, dec(4), later_total: 100))
+  expect note_for(Outlook(log, nov(28))).headline == "It’s too early to call the recent dip"
+  expect note_for(Outlook(log, nov(29))).headline == "The count fell 15% in the week to Nov 27"
+  expect note_for(Outlook(log, dec(4))).headline == "The count fell 50% in the week to Dec 2"
+}
+
+test "a fall that ends before the last firm day isn't the headline" {
+  var editions = claims_office(quick_percents, dec(8), later_total: 100)
+  for edit saved in editions { saved.figures.retain(figure => figure.day != dec(3)) }
+  note = note_for(Outlook(log_of(editions), dec(8)))
+  expect note.firm.starts_with("Figures are firm through Dec 6. ")
+  expect note.trend
+    == "On firm days the count fell 50%: 1,400 for Nov 19–25, then 700 for Nov 26–Dec 2."
+  expect note.headline == "The recent dip is probably only reporting delay"
 }
 
 test "a young log says that it's still learning" {

@@ -1,5 +1,7 @@
 import test_tabs { BrowserTab, css }
-import ../rules/helpers { dec, edition, office, thanksgiving, uneven_office, usual_percents }
+import ../rules/helpers {
+  claims_office, dec, edition, office, quick_percents, thanksgiving, uneven_office, usual_percents,
+}
 import ../steps { charted, open_log, pick }
 
 with test_tabs
@@ -55,6 +57,22 @@ test "a fall is announced only once its days are firm" {
   tab.type("Morning", "19")
   expect tab.texts(css("h1")) == ["It’s too early to call the recent dip"]
   expect not tab.screen().contains("fell")
+}
+
+test "a real fall heads the page, the copied note and the downloaded chart" {
+  tab = open_log(claims_office(quick_percents, dec(4), later_total: 100))
+  headline = "The count fell 50% in the week to Dec 2"
+  expect tab.texts(css("h1")) == [headline]
+  expect tab.has_text(
+    css("#recent-note"),
+    "Late reports should lift Dec 3 to about that level or above.",
+  )
+  tab.click("Copy the note")
+  expect (tab.copied() else "").starts_with(
+    "Floods, as of Friday, Dec 4, 2026: {headline}. Figures"
+  )
+  tab.click("Download the chart")
+  expect tab.downloads()[0].text().contains(">{headline}</text>")
 }
 
 test "a holiday's mornings are kept and shown, and its zeros aren't firm" {
