@@ -3,11 +3,17 @@ import ./calendar { Day, list_days, short_date, span }
 import ./dips { Recent }
 import ./outlook { Outlook }
 import ./reading { Reading }
-import ./trend { Trend }
+import ./trend { Trend, firm_trend }
 
 pub data Note { headline: Text, firm: Text, recent: Text, trend: Text }
 
 pub fn note_for(outlook: Outlook) -> Note {
+  // The headline announces a fall just when firm days show one that ends on the last of them.
+  claim result.headline.starts_with("The count fell")
+    == (firm_trend(outlook.readings) is some(trend)
+      and trend.direction is :fell
+      and outlook.readings.last_where(it => it.standing is :firm)?.day == trend.later.last)
+
   Note {
     headline: headline(outlook),
     firm: firm_days(outlook.readings) + silence_so_far(outlook.unchanged_since),

@@ -49,6 +49,25 @@ test "a fall that ends before the last firm day isn't the headline" {
   expect note.headline == "The recent dip is probably only reporting delay"
 }
 
+test "the headline and the trend agree about a fall, whatever the incomplete days show" (
+  later_totals: [u8; 10],
+) {
+  totals = List.filled(16, 200) + later_totals.map(it => Int(it))
+  log = log_of(office(totals, usual_percents))
+  for morning in log.mornings() {
+    outlook = Outlook(log, morning)
+    note = note_for(outlook)
+    if note.trend.strip_prefix("On firm days the count fell ") is some(rest)
+        and outlook.recent is some(recent)
+        and outlook.trend?.later.last == recent.last_firm {
+      expect note.headline
+        == "The count fell {rest.cut(':').0} in the week to {short_date(recent.last_firm)}"
+    } else {
+      expect not note.headline.contains("fell")
+    }
+  }
+}
+
 test "a young log says that it's still learning" {
   note = note_for(outlook_for([100, 100, 100]))
   expect note.headline == "Still learning how late these figures arrive"
