@@ -25,6 +25,7 @@ The page opens on a made-up sample. Press **Replay**, or drag the slider, to see
 - **Firm.** A day is firm once even slow days had 95% in by its age. A figure's age is counted to the last morning on which it was entered, apart from those set aside. A day that has just jumped, or that stopped growing unusually early, is held back.
 - **Dips.** A day after the last firm one is a dip if it's more than a tenth below the average of the last seven firm days. It's "probably delay" if its estimate isn't that low, and otherwise "too early to call".
 - **The trend** compares the two halves of the latest 14 firm days in a row. A change has to be at least a tenth, and too large to put down to chance.
+- **The headline** gives the trend's fall if its later week ends on the last firm day, as in "The count fell 50% in the week to Dec 2". Otherwise it's about the dips.
 
 It expects the office to go on as it has. It can't see growth that comes after you stop checking a date, and it has no separate shares for each weekday, so slow weekends just widen the range. A closure of over 14 days, or an office that slows to a trickle, can still pass for a fall.
 

@@ -25,6 +25,10 @@ pub fn note_for(outlook: Outlook) -> Note {
 pub fn Note.text(self) -> Text { "{@headline}. {@firm} {@recent} {@trend}" }
 
 fn headline(outlook: Outlook) -> Text {
+  if outlook.trend is some(trend) and trend.direction is :fell and is_current(trend, outlook) {
+    return "The count {describe_change(trend)} in the week to {short_date(trend.later.last)}"
+  }
+
   if outlook.learned is none { return "Still learning how late these figures arrive" }
   recent = outlook.recent else return "Too few days are firm to judge the rest"
   if recent.dips.is_empty() {
@@ -42,6 +46,11 @@ fn headline(outlook: Outlook) -> Text {
 
   if recent.days_with(:delay).is_empty() { return "It’s too early to call the recent dip" }
   "Delay probably explains part of the recent dip"
+}
+
+// A gap in the firm days leaves the trend behind, since it needs fourteen in a row.
+fn is_current(trend: Trend, outlook: Outlook) -> Bool {
+  outlook.readings.last_where(it => it.is_firm())?.day == trend.later.last
 }
 
 fn firm_days(readings: [Reading]) -> Text {
@@ -94,17 +103,20 @@ fn explain_dips(recent: Recent) -> Text {
 }
 
 fn trend_so_far(found: Trend?) -> Text {
-  Trend { earlier, later, direction } =
-    found else return "It takes 14 firm days in a row to call a rise or a fall."
+  trend = found else return "It takes 14 firm days in a row to call a rise or a fall."
+  totals = [trend.earlier, trend.later].map(
+    week => "{week.total.with_commas()} for {span(week.first, week.last)}"
+  )
+  "On firm days the count {describe_change(trend)}: {totals.join(", then ")}."
+}
+
+fn describe_change(trend: Trend) -> Text {
+  Trend { earlier, later, direction } = trend
   gap = (later.total - earlier.total).abs()
   size = if earlier.total == 0 { "" } else { " {(gap * 200 / earlier.total + 1) / 2}%" }
-  change: Text = match direction {
+  match direction {
     :fell => "fell{size}"
     :rose => "rose{size}"
     :unclear => "shows no clear change"
   }
-
-  totals =
-    [earlier, later].map(week => "{week.total.with_commas()} for {span(week.first, week.last)}")
-  "On firm days the count {change}: {totals.join(", then ")}."
 }
