@@ -16,7 +16,7 @@ pub fn note_for(outlook: Outlook) -> Note {
 
   Note {
     headline: headline(outlook),
-    firm: firm_days(outlook.readings) + silence_so_far(outlook.unchanged_since),
+    firm: firm_days(outlook.readings) + silence_so_far(outlook.unchanged_since()),
     recent: recent_days(outlook),
     trend: trend_so_far(outlook.trend),
   }

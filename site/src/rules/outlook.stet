@@ -16,8 +16,7 @@ pub type Outlook {
   pub readonly readings: List<Reading>,
   pub readonly recent: Recent?,
   pub readonly trend: Trend?,
-  // If this morning is set aside, it's the last one on which a figure changed.
-  pub readonly unchanged_since: Day?,
+  changes: Changes,
 }
   claim every edition in @editions { edition.morning <= @morning }
   claim @trend == firm_trend(@readings)
@@ -25,17 +24,18 @@ pub type Outlook {
 pub fn Outlook.new(log: Logbook, morning: Day) -> Outlook {
   claim result.morning == morning and result.editions == log.entered_by(morning)
 
-  work_out(log.entered_by(morning), morning)
+  editions = log.entered_by(morning)
+  work_out(Changes(editions), editions, morning)
 }
 
+// The changes needn't be found again, since later ones have no say in which mornings are set aside.
 pub fn Outlook.back_on(self, morning: Day) -> Outlook {
-  work_out(@editions.filter(edition => edition.morning <= morning), morning)
+  work_out(@changes, @editions.filter(edition => edition.morning <= morning), morning)
 }
 
-fn work_out(take editions: List<Edition>, morning: Day) -> Outlook {
+fn work_out(take changes: Changes, take editions: List<Edition>, morning: Day) -> Outlook {
   proved require every edition in editions { edition.morning <= morning }
 
-  changes = Changes(editions)
   days = histories(editions.filter(it => not changes.sets_aside(it.morning)))
   learned = delays.learn(days)
   var readings = days.map(day => read_day(day, learned))
@@ -47,7 +47,7 @@ fn work_out(take editions: List<Edition>, morning: Day) -> Outlook {
     readings,
     recent: find_dips(readings),
     trend: firm_trend(readings),
-    unchanged_since: changes.closed_since(morning),
+    changes,
   }
 }
 
@@ -61,6 +61,9 @@ fn add_unheard_days(edit readings: List<Reading>, set_aside: [Edition]) {
 }
 
 pub fn Outlook.reading_for(self, day: Int) -> Reading? { @readings.last_where(it => it.day == day) }
+
+// If this morning is set aside, this is the last one on which a figure changed.
+pub fn Outlook.unchanged_since(self) -> Day? { @changes.closed_since(@morning) }
 
 // Nothing that's entered after a morning changes anything in the outlook for that morning.
 pub proof fn the_past_stays_as_it_was(

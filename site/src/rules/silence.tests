@@ -163,6 +163,7 @@ test "a morning that's set aside is kept, but is judged as if nobody had checked
     learned = delays.learn(days)
     judged = days.map(day => read_day(day, learned))
     expect outlook.learned == learned and outlook.trend == firm_trend(judged)
+    expect Outlook(log, 999).back_on(morning).readings == outlook.readings
     for shown in outlook.readings {
       if judged.first_where(it => it.day == shown.day) is some(expected) {
         expect shown.standing == expected.standing
