@@ -44,7 +44,15 @@ The proofs are about the functions in site/src/rules, for calls that return. Tha
 
 **No decline is announced on the strength of days that are still expected to grow substantially.**
 - Proved: a trend's totals are the reported counts of 14 firm days in a row, and a day that isn't firm has no effect on the comparison. A day is firm only if the learned slow share for its age is at least 95%. A fall would still be one if the later week had only 95% in.
-- Only tested: learning the shares, the size of an estimate, that a real fall does get announced, and the note's wording. Tests check that a count which isn't falling is never said to, under generated delays, with one slow weekday, and when the office shuts for a week.
+- Only tested: learning the shares, the size of an estimate, that a real fall does show in the trend, and the note's wording. Tests check that a count which isn't falling is never said to, under generated delays, with one slow weekday, and when the office shuts for up to 14 days.
+
+**A morning that's set aside never makes a day firm, and never changes the learned shares, an estimate or the trend.**
+- Proved: a morning is set aside just when the rule above says so. In the view of any morning, the shares, firm days, estimates and trend are those that the log gives with such mornings taken out.
+- Only tested: that their dates and figures are still shown, the date in "No figure has changed since", and that the panel of earlier estimates sets aside the same mornings.
+
+**The headline announces a fall only when firm days alone show it.**
+- Proved: the headline begins "The count fell" just when the trend of the firm days is a fall that ends on the last firm day.
+- Only tested: its percentage and date, that the days are in order, and that it heads the page, the copied note and the downloaded chart.
 
 ## The code
 

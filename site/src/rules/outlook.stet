@@ -6,7 +6,7 @@ import ./dips { Recent, find_dips }
 import ./history { histories }
 import ./logbook { Edition, Logbook }
 import ./reading { Reading, read_day }
-import ./silence { Changes }
+import ./silence { Changes, is_set_aside }
 import ./trend { Trend, firm_trend }
 
 pub type Outlook {
@@ -21,8 +21,25 @@ pub type Outlook {
   claim every edition in @editions { edition.morning <= @morning }
   claim @trend == firm_trend(@readings)
 
+spec fn is_judged_from(outlook: Outlook, heeded: [Edition]) -> Bool {
+  days = histories(heeded)
+  readings = days.map(day => read_day(day, outlook.learned))
+  outlook.learned == delays.learn(days)
+    and outlook.readings.filter(it => it.standing is :firm)
+      == readings.filter(it => it.standing is :firm)
+    and outlook.readings.filter(it => it.standing is :growing(_))
+      == readings.filter(it => it.standing is :growing(_))
+    and outlook.trend == firm_trend(readings)
+}
+
 pub fn Outlook.new(log: Logbook, morning: Day) -> Outlook {
   claim result.morning == morning and result.editions == log.entered_by(morning)
+
+  // The shares, firm days, estimates and trend are those of the mornings that aren't set aside.
+  claim is_judged_from(
+    result,
+    result.editions.filter(it => not is_set_aside(result.editions, it.morning)),
+  )
 
   editions = log.entered_by(morning)
   work_out(Changes(editions), editions, morning)
@@ -35,6 +52,8 @@ pub fn Outlook.back_on(self, morning: Day) -> Outlook {
 
 fn work_out(take changes: Changes, take editions: List<Edition>, morning: Day) -> Outlook {
   proved require every edition in editions { edition.morning <= morning }
+  claim result.morning == morning and result.editions == editions
+  claim is_judged_from(result, editions.filter(it => not changes.sets_aside(it.morning)))
 
   days = histories(editions.filter(it => not changes.sets_aside(it.morning)))
   learned = delays.learn(days)
@@ -53,6 +72,11 @@ fn work_out(take changes: Changes, take editions: List<Edition>, morning: Day) -
 
 // A date that's only in editions that are set aside stands at 0, since anything else is a change.
 fn add_unheard_days(edit readings: List<Reading>, set_aside: [Edition]) {
+  claim readings.filter(it => it.standing is :firm)
+    == (old readings).filter(it => it.standing is :firm)
+  claim readings.filter(it => it.standing is :growing(_))
+    == (old readings).filter(it => it.standing is :growing(_))
+
   for day in set_aside.flat_map(edition => edition.figures.map(figure => figure.day)) {
     at = readings.partition_point(it => it.day < day)
     if readings.get(at)?.day == day { continue }
@@ -75,4 +99,6 @@ pub proof fn the_past_stays_as_it_was(
   require now.editions == then.editions + since
   require every edition in since { edition.morning > morning }
   claim Outlook(now, morning) == Outlook(then, morning)
+
+  prove identical(now.entered_by(morning), then.entered_by(morning))
 }

@@ -1,36 +1,107 @@
 // The figures can't tell a closed office from a day with nothing to count. So a morning on which
 // none of them changed is set aside, until the silence has lasted too long to be a closure.
 import ./calendar { Day }
-import ./logbook { Count, Edition }
+import ./logbook { Count, Edition, Figure }
+
+part proofs/silence
 
 const max_days_closed = 14
+
+// A date's figure at the end of a morning, or 0 if it had none.
+spec fn figure_by(editions: [Edition], morning: Int, day: Day) -> Int {
+  last_count(figures_in(editions.filter(it => it.morning <= morning)), day) else 0
+}
+
+spec fn figures_in(editions: [Edition]) -> [Figure] { editions.flat_map(it => it.figures) }
+
+spec fn last_count(figures: [Figure], day: Day) -> Count? {
+  figures.filter(it => it.day == day).last()?.count
+}
+
+spec fn is_silent(editions: [Edition], morning: Day) -> Bool {
+  every day: Day {
+    figure_by(editions, morning, day) == figure_by(editions, morning - 1, day)
+  }
+}
+
+pub spec fn is_set_aside(editions: [Edition], morning: Day) -> Bool {
+  is_silent(editions, morning) and any earlier: Day {
+    morning - 14 <= earlier < morning and not is_silent(editions, earlier)
+  }
+}
+
+spec fn is_in_order(editions: [Edition]) -> Bool {
+  every i in 0..editions.size {
+    every j in 0..i { editions[j].morning <= editions[i].morning }
+  }
+}
 
 // The mornings on which some figure changed. All the others are silent.
 pub type Changes { mornings: Set<Day> }
 
 pub fn Changes.new(editions: [Edition]) -> Changes {
-  var mornings = Set<Day>(), before = Map<Day, Count>(), entered = Map<Day, Count>()
+  proved require is_in_order(editions)
+  claim every morning: Day {
+    result.sets_aside(morning) == is_set_aside(editions, morning)
+  }
+
+  var mornings = Set<Day>(), counts = Map<Day, Count>(), start = 0
   for at, edition in editions {
-    for figure in edition.figures { entered[figure.day] = figure.count }
+    invariant starts_a_morning(editions, start, at)
+    invariant every day: Day {
+      counts.get(day) == last_count(figures_in(editions[..start]), day)
+    }
+
+    invariant every morning: Day {
+      mornings.has(morning)
+        == (editions[..start].any(it => it.morning == morning) and not is_silent(editions, morning))
+    }
 
     // A morning is judged once all its corrections are in.
     if editions.get(at + 1)?.morning == edition.morning { continue }
-    for day, count in entered {
-      if count == (before.get(day) else 0) { continue }
-      before[day] = count
-      mornings.add(edition.morning)
-    }
+    proof figures_across_a_morning(editions, start, at)
+    figures = editions[start..at + 1].flat_map(it => it.figures)
+    if revise(edit counts, figures) { mornings.add(edition.morning) }
+    start = at + 1
+  }
 
-    entered.clear()
+  prove every morning: Day { mornings.has(morning) != is_silent(editions, morning) } by {
+    silent_if_unchecked(editions, morning)
   }
 
   Changes { mornings }
 }
 
+// Returns whether any date ends up with another count than it had.
+fn revise(edit counts: Map<Day, Count>, figures: [Figure]) -> Bool {
+  claim every day: Day {
+    counts.get(day) == (last_count(figures, day) else (old counts).get(day))
+  }
+
+  claim result == any day: Day { (counts.get(day) else 0) != ((old counts).get(day) else 0) }
+
+  before = figures.map(it => Figure { day: it.day, count: counts.get(it.day) else 0 })
+  for at, figure in figures {
+    invariant every day: Day {
+      counts.get(day) == (last_count(figures[..at], day) else (old counts).get(day))
+    }
+
+    counts[figure.day] = figure.count
+  }
+
+  before.any(it => counts[it.day] != it.count)
+}
+
 // For a morning that's set aside, this is the last one that wasn't silent.
 pub fn Changes.closed_since(self, morning: Day) -> Day? {
+  claim (result is not none)
+    == (not @mornings.has(morning)
+      and any earlier: Day { morning - 14 <= earlier < morning and @mornings.has(earlier) })
+
   if @mornings.has(morning) { return none }
   for days in 1..=max_days_closed {
+    invariant every earlier in @mornings { earlier <= morning - days or earlier > morning }
+
     if Day.of(morning - days) is some(earlier) and @mornings.has(earlier) { return earlier }
   }
 
