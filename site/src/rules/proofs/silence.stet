@@ -30,19 +30,12 @@ proof fn figures_across_a_morning(editions: [Edition], first: Int, last: Int) {
   entered_by_is_a_prefix(editions, morning - 1, first)
   entered_by_is_a_prefix(editions, morning, last + 1)
   prove editions[..last + 1] == editions[..first] + editions[first..last + 1]
-  prove figures_in(editions[..last + 1])
-    == figures_in(editions[..first]) + figures_in(editions[first..last + 1])
 }
 
 proof fn entered_by_is_a_prefix(editions: [Edition], morning: Int, size: Int) {
   require 0 <= size <= editions.size
   require every i in 0..editions.size { (editions[i].morning <= morning) == (i < size) }
   claim editions.filter(it => it.morning <= morning) == editions[..size]
-
-  prove editions == editions[..size] + editions[size..]
-
-  filter_all(editions[..size], it => it.morning <= morning)
-  filter_none(editions[size..], it => it.morning <= morning)
 }
 
 proof fn silent_if_unchecked(editions: [Edition], morning: Day) {
