@@ -1,30 +1,45 @@
 // The chart as an SVG file, for the graphics desk to finish. It has the same marks and inks as the
 // page, and carries the note about firm days with it.
 import markup
+import unicode/wrapping
 import ./calendar { short_date }
 import ./note { note_for }
 import ./outlook { Outlook }
 import ./plot { Area, Ink, Plot, axis_label, marks_for }
 
 const plot_area = Area { x: 70.0, y: 130.0, width: 900.0, height: 300.0 }
+const letters_in_line = 150.0
+const line_height = 18
 
 pub fn to_svg(outlook: Outlook, dateline: Str) -> Text {
   (frame, words) = (Plot(outlook), note_for(outlook))
+  note = note_lines(words.firm)
+  height = 492 + line_height * note.size
   drawing: Html = """
-    <svg xmlns="http://www.w3.org/2000/svg" viewBox="0 0 1000 510" font-family="Helvetica, Arial, sans-serif" font-size="13" fill="#555">
+    <svg xmlns="http://www.w3.org/2000/svg" viewBox="0 0 1000 {height}" font-family="Helvetica, Arial, sans-serif" font-size="13" fill="#555">
     <defs><pattern id="hatching" width="4" height="4" patternUnits="userSpaceOnUse" patternTransform="rotate(45)">
     <rect width="1.2" height="4" fill="{Ink.estimate.stroke}" opacity="0.5"/>
     </pattern></defs>
-    <rect width="1000" height="510" fill="white"/>
+    <rect width="1000" height="{height}" fill="white"/>
     <text x="30" y="46" font-family="Georgia, serif" font-size="28" font-weight="bold" fill="#111">{words.headline}</text>
     <text x="30" y="70">{dateline}</text>
     <g id="legend">{legend()}</g>
     <g id="axes">{axes(frame)}</g>
     <g id="days">{days(frame)}</g>
-    <text x="30" y="488">{words.firm}</text>
+    {note}
     </svg>
     """
   drawing.text()
+}
+
+// SVG doesn't wrap text, so a long note would run off the edge.
+fn note_lines(note: Str) -> List<Html> {
+  var parts = List<Html>()
+  for i, line in wrapping.at_spaces(note, letters_in_line, word => F64(word.char_count())) {
+    parts.push("<text x='30' y='{488 + line_height * i}'>{line}</text>")
+  }
+
+  parts
 }
 
 fn across(percent: F64) -> F64 { plot_area.x + percent * plot_area.width / 100.0 }

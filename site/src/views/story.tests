@@ -1,6 +1,7 @@
 import test_tabs { BrowserTab, css }
 import ../rules/helpers {
-  claims_office, dec, edition, office, quick_percents, thanksgiving, uneven_office, usual_percents,
+  claims_office, dec, edition, nov, office, quick_percents, thanksgiving, uneven_office,
+  usual_percents,
 }
 import ../steps { charted, open_log, pick }
 
@@ -157,6 +158,21 @@ test "the downloaded chart keeps estimates hatched, and says which days are firm
   hatched = svg.lines().last_where(line => line.starts_with("<g fill='url(#hatching)'")) else ""
   expect hatched.contains("<rect x='421.0' y='205.0' width='14.3' height='135.0'/>")
   expect svg.contains("Figures are firm through Jan 18.")
+}
+
+test "a long note is wrapped in the downloaded chart" {
+  var editions = thanksgiving(nov(30))
+  checked_once = [11, 13, 15, 17, 19].map(day => nov(day))
+  for edit saved in editions {
+    yesterday = saved.morning - 1
+    saved.figures.retain(it => it.day == yesterday or not checked_once.has(it.day))
+  }
+
+  tab = open_log(editions)
+  tab.click("Download the chart")
+  svg = tab.downloads()[0].text()
+  expect svg.contains(`viewBox="0 0 1000 528"`)
+  expect svg.contains("No figure has</text><text x='30' y='506'>changed since Nov 26.</text>")
 }
 
 test "the panels' bars are as long as their figures" {
