@@ -8,24 +8,49 @@ pub type Direction = fell | rose | unclear
 pub data Week { first: Day, last: Day, total: Int }
 pub data Trend { earlier: Week, later: Week, direction: Direction }
 
-// The week is seven firm days in a row, and its total is what was reported for them.
-spec fn is_firm_week(week: Week, readings: [Reading]) -> Bool {
-  firm = readings.filter(it => it.standing is :firm)
-  week.last == week.first + 6 and any start in 0..=firm.size - 7 {
-    week.total == firm[start..start + 7].sum(it => Int(it.reported))
-      and every i in start..start + 7 { firm[i].day == week.first + i - start }
+spec fn starts_a_fortnight(days: [Reading], start: Int) -> Bool {
+  0 <= start <= days.size - 14
+    and every i in start..start + 14 { days[i].day == days[start].day + i - start }
+}
+
+// The week has the dates of these seven days, and its total is what was reported for them.
+spec fn is_week_from(week: Week, days: [Reading], start: Int) -> Bool {
+  0 <= start <= days.size - 7
+    and week.first == days[start].day
+    and week.last == week.first + 6
+    and week.total == days[start..start + 7].sum(it => Int(it.reported))
+}
+
+spec fn halves_the_last_fortnight(trend: Trend, days: [Reading]) -> Bool {
+  any start in 0..days.size {
+    starts_a_fortnight(days, start)
+      and is_week_from(trend.earlier, days, start)
+      and is_week_from(trend.later, days, start + 7)
+      and every later in start + 1..days.size { not starts_a_fortnight(days, later) }
   }
+}
+
+// The change is at least a tenth, and over twice the square root of the two totals' sum.
+pub spec fn is_clear_change(earlier: Int, later: Int) -> Bool {
+  gap = (later - earlier).abs()
+  gap * 10 >= earlier and gap * gap > 4 * (earlier + later)
 }
 
 // Compares the halves of the latest fourteen firm days in a row.
 pub fn firm_trend(readings: [Reading]) -> Trend? {
+  spec firm = readings.filter(it => it.standing is :firm)
+  claim (result is not none) == any start in 0..firm.size { starts_a_fortnight(firm, start) }
   claim if result is some(trend) {
-    is_firm_week(trend.earlier, readings)
-      and is_firm_week(trend.later, readings)
-      and trend.later.first == trend.earlier.last + 1
+    halves_the_last_fortnight(trend, firm) and trend.later.first == trend.earlier.last + 1
   }
 
-  // A fall still stands if the later week turns out to have had only 95% of its reports in.
+  claim if result is some(Trend { earlier, later, direction }) {
+    is_clear = is_clear_change(earlier.total, later.total)
+    (direction is :fell) == (is_clear and later.total < earlier.total)
+      and (direction is :rose) == (is_clear and later.total > earlier.total)
+  }
+
+  // After a fall, the later week is still the lower if it had only 95% of its reports in.
   claim if result is some(trend) and trend.direction is :fell {
     trend.later.total * 100 < trend.earlier.total * 95
   }

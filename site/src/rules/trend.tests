@@ -6,6 +6,8 @@ expect direction_of(1000, 900) == :fell
 expect direction_of(1000, 901) == :unclear
 expect direction_of(1000, 1100) == :rose
 expect direction_of(10, 7) == :unclear
+expect direction_of(60, 40) == :unclear  // The gap is exactly twice the root of the sum.
+expect direction_of(60, 39) == :fell
 expect direction_of(0, 0) == :unclear
 expect direction_of(6_999_999_993, 0) == :fell
 
