@@ -16,6 +16,12 @@ pub data Edition { morning: Day, figures: List<Figure> }
 
 pub Edition is Json
 
+pub spec fn is_in_order(editions: [Edition]) -> Bool {
+  every i in 0..editions.size {
+    every j in 0..i { editions[j].morning <= editions[i].morning }
+  }
+}
+
 pub type Logbook { pub readonly editions: List<Edition> }
   claim every i in 1..@editions.size { @editions[i - 1].morning <= @editions[i].morning }
 

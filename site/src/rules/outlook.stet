@@ -4,7 +4,7 @@ import ./calendar { Day }
 import ./delays { Delays }
 import ./dips { Recent, find_dips }
 import ./history { histories }
-import ./logbook { Edition, Logbook }
+import ./logbook { Edition, Logbook, is_in_order }
 import ./reading { Reading, read_day }
 import ./silence { Changes, is_set_aside }
 import ./trend { Trend, firm_trend }
@@ -19,9 +19,12 @@ pub type Outlook {
   changes: Changes,
 }
   claim every edition in @editions { edition.morning <= @morning }
+  claim is_in_order(@editions)
   claim @trend == firm_trend(@readings)
 
 spec fn is_judged_from(outlook: Outlook, heeded: [Edition]) -> Bool {
+  require is_in_order(heeded)
+
   days = histories(heeded)
   readings = days.map(day => read_day(day, outlook.learned))
   outlook.learned == delays.learn(days)
@@ -51,6 +54,7 @@ pub fn Outlook.back_on(self, morning: Day) -> Outlook {
 }
 
 fn work_out(take changes: Changes, take editions: List<Edition>, morning: Day) -> Outlook {
+  proved require is_in_order(editions)
   proved require every edition in editions { edition.morning <= morning }
   claim result.morning == morning and result.editions == editions
   claim is_judged_from(result, editions.filter(it => not changes.sets_aside(it.morning)))

@@ -1,4 +1,5 @@
-import ./history { Version }
+import ./helpers { edition }
+import ./history { Version, histories }
 
 const known = Delays {
   paces: [
@@ -11,7 +12,8 @@ const known = Delays {
 }
 
 fn standing(age: Size, count: Count, earlier: List<Version> = []) -> Standing {
-  read_day(History { day: 0, earlier, latest: Version { age, count } }, known).standing
+  versions = earlier + [Version { age, count }]
+  read_day(histories(versions.map(it => edition(it.age, [(0, it.count)])))[0], known).standing
 }
 
 expect standing(0, 50) == :unknown(:unfamiliar_age)

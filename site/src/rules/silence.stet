@@ -1,7 +1,7 @@
 // The figures can't tell a closed office from a day with nothing to count. So a morning on which
 // none of them changed is set aside, until the silence has lasted too long to be a closure.
 import ./calendar { Day }
-import ./logbook { Count, Edition, Figure }
+import ./logbook { Count, Edition, Figure, is_in_order }
 
 part proofs/silence
 
@@ -27,12 +27,6 @@ spec fn is_silent(editions: [Edition], morning: Day) -> Bool {
 pub spec fn is_set_aside(editions: [Edition], morning: Day) -> Bool {
   is_silent(editions, morning) and any earlier: Day {
     morning - 14 <= earlier < morning and not is_silent(editions, earlier)
-  }
-}
-
-spec fn is_in_order(editions: [Edition]) -> Bool {
-  every i in 0..editions.size {
-    every j in 0..i { editions[j].morning <= editions[i].morning }
   }
 }
 
