@@ -36,6 +36,8 @@ pub data Delays { paces: List<Pace?> }
 pub fn Delays.settling_age(self) -> Size { @paces.size }
 
 pub fn Delays.pace_at(self, age: Size) -> Pace? {
+  claim if age < @paces.size { result == @paces[age] } else { result?.slow == 10_000 }
+
   if age < @paces.size { @paces[age] } else { Pace { slow: whole, usual: whole, fast: whole } }
 }
 

@@ -31,6 +31,29 @@ pub fn Reading.estimate(self) -> Estimate? {
   if @standing is :growing(estimate) { estimate } else { none }
 }
 
+// The version before the last had a share of it that's over five points below the slow one.
+spec fn is_after_a_jump(history: History, known: Delays) -> Bool {
+  history.earlier.last() is some(previous)
+    and known.pace_at(previous.age) is some(pace)
+    and previous.count * 10_000 < history.latest.count * (pace.slow - 500)
+}
+
+// The count is what it was at an age when fast days had under 80%, and isn't a week past settling.
+spec fn is_stalled(history: History, known: Delays) -> Bool {
+  history.latest.count > 0
+    and history.latest.age < known.paces.size + 7
+    and any version in history.earlier {
+      version.count == history.latest.count
+        and known.pace_at(version.age) is some(pace)
+        and pace.fast < 8000
+    }
+}
+
+// No whole number is nearer than `total` to the count divided by the share.
+spec fn is_scaled_up(total: Int, count: Int, share: Int) -> Bool {
+  share > 0 and (total * share - count * 10_000).abs() * 2 <= share
+}
+
 pub fn read_day(history: History, learned: Delays?) -> Reading {
   claim result.day == history.day and result.reported == history.latest.count
 
@@ -39,6 +62,35 @@ pub fn read_day(history: History, learned: Delays?) -> Reading {
     learned is some(known)
       and known.pace_at(history.latest.age) is some(pace)
       and (whole - pace.slow) * 20 <= whole
+  }
+
+  // Any such day is firm, unless it has just jumped or has stalled.
+  claim if learned is some(known)
+      and known.pace_at(history.latest.age) is some(pace)
+      and pace.slow >= 9500 {
+    (result.standing is :firm)
+      == not (is_after_a_jump(history, known) or is_stalled(history, known))
+  }
+
+  // No day is held back for good. A week past settling, one check without growth makes it firm.
+  claim if learned is some(known)
+      and history.latest.age >= known.paces.size + 7
+      and history.earlier.last() is some(previous)
+      and previous.count >= history.latest.count {
+    result.standing is :firm
+  }
+
+  // A younger day has an estimate just when there's a count to scale up, and a share to do it by.
+  spec pace_now = learned?.pace_at(history.latest.age)
+  claim (result.standing is :growing(_))
+    == (pace_now is some(pace)
+      and pace.slow < 9500
+      and result.reported > 0
+      and (pace.slow_once_begun else pace.slow) > 0)
+  claim if result.standing is :growing(estimate) and pace_now is some(pace) {
+    is_scaled_up(estimate.low, result.reported, pace.fast)
+      and is_scaled_up(estimate.likely, result.reported, pace.usual)
+      and is_scaled_up(estimate.high, result.reported, pace.slow_once_begun else pace.slow)
   }
 
   // No estimate takes away reports that are already in.
@@ -94,4 +146,8 @@ fn scale_up(count: Count, pace: Pace) -> Estimate? {
 }
 
 // The total of which `count` is this share, to the nearest whole number.
-fn total_for(count: Count, share: Int) -> Int { (2 * count * whole / share + 1) / 2 }
+fn total_for(count: Count, share: Int) -> Int {
+  claim if share > 0 { is_scaled_up(result, count, share) }
+
+  (2 * count * whole / share + 1) / 2
+}
