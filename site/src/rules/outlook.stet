@@ -3,7 +3,7 @@
 import ./calendar { Day }
 import ./delays { Delays }
 import ./dips { Recent, find_dips }
-import ./history { histories }
+import ./history { History, histories }
 import ./logbook { Edition, Logbook, is_in_order }
 import ./reading { Reading, read_day }
 import ./silence { Changes, is_set_aside }
@@ -20,12 +20,33 @@ pub type Outlook {
 }
   claim every edition in @editions { edition.morning <= @morning }
   claim is_in_order(@editions)
+  claim every morning: Day {
+    if morning <= @morning {
+      @changes.sets_aside(morning) == is_set_aside(@editions, morning)
+    }
+  }
+
+  // The shares, firm days, estimates and trend are those of the mornings that aren't set aside.
+  claim @learned == delays.learn(histories(heeded(@editions)))
+  claim @readings
+    == with_unheard_days(read_days(histories(heeded(@editions)), @learned), set_aside(@editions))
+  claim @recent == find_dips(@readings)
   claim @trend == firm_trend(@readings)
 
-spec fn is_judged_from(outlook: Outlook, heeded: [Edition]) -> Bool {
-  require is_in_order(heeded)
+spec fn heeded(editions: [Edition]) -> [Edition] {
+  claim if is_in_order(editions) { is_in_order(result) }
 
-  days = histories(heeded)
+  editions.filter(it => not is_set_aside(editions, it.morning))
+}
+
+spec fn set_aside(editions: [Edition]) -> [Edition] {
+  editions.filter(it => is_set_aside(editions, it.morning))
+}
+
+spec fn is_judged_from(outlook: Outlook, editions: [Edition]) -> Bool {
+  require is_in_order(editions)
+
+  days = histories(editions)
   readings = days.map(day => read_day(day, outlook.learned))
   outlook.learned == delays.learn(days)
     and outlook.readings.filter(it => it.standing is :firm)
@@ -50,19 +71,51 @@ pub fn Outlook.new(log: Logbook, morning: Day) -> Outlook {
 
 // The changes needn't be found again, since later ones have no say in which mornings are set aside.
 pub fn Outlook.back_on(self, morning: Day) -> Outlook {
+  proved require morning <= @morning
+
+  claim result.morning == morning
+    and result.editions == @editions.filter(it => it.morning <= morning)
+
+  prove every earlier: Day {
+    if earlier <= morning {
+      is_set_aside(@editions.filter(it => it.morning <= morning), earlier)
+        == is_set_aside(@editions, earlier)
+    }
+  } by {
+    silence.later_mornings_have_no_say(@editions, morning, earlier)
+  }
+
   work_out(@changes, @editions.filter(edition => edition.morning <= morning), morning)
 }
 
 fn work_out(take changes: Changes, take editions: List<Edition>, morning: Day) -> Outlook {
   proved require is_in_order(editions)
   proved require every edition in editions { edition.morning <= morning }
-  claim result.morning == morning and result.editions == editions
-  claim is_judged_from(result, editions.filter(it => not changes.sets_aside(it.morning)))
+  proved require every earlier: Day {
+    if earlier <= morning {
+      changes.sets_aside(earlier) == is_set_aside(editions, earlier)
+    }
+  }
 
+  claim result.morning == morning and result.editions == editions
+  claim is_judged_from(result, heeded(editions))
+
+  proof filter_same(
+    editions,
+    it => not changes.sets_aside(it.morning),
+    it => not is_set_aside(editions, it.morning),
+  )
+  proof filter_same(
+    editions,
+    it => changes.sets_aside(it.morning),
+    it => is_set_aside(editions, it.morning),
+  )
   days = histories(editions.filter(it => not changes.sets_aside(it.morning)))
   learned = delays.learn(days)
-  var readings = days.map(day => read_day(day, learned))
-  add_unheard_days(edit readings, editions.filter(it => changes.sets_aside(it.morning)))
+  readings = with_unheard_days(
+    read_days(days, learned),
+    editions.filter(it => changes.sets_aside(it.morning)),
+  )
   Outlook {
     morning,
     editions,
@@ -74,18 +127,24 @@ fn work_out(take changes: Changes, take editions: List<Edition>, morning: Day) -
   }
 }
 
+fn read_days(days: [History], learned: Delays?) -> List<Reading> {
+  days.map(day => read_day(day, learned))
+}
+
 // A date that's only in editions that are set aside stands at 0, since anything else is a change.
-fn add_unheard_days(edit readings: List<Reading>, set_aside: [Edition]) {
-  claim readings.filter(it => it.standing is :firm)
+fn with_unheard_days(take readings: List<Reading>, unheeded: [Edition]) -> List<Reading> {
+  claim result.filter(it => it.standing is :firm)
     == (old readings).filter(it => it.standing is :firm)
-  claim readings.filter(it => it.standing is :growing(_))
+  claim result.filter(it => it.standing is :growing(_))
     == (old readings).filter(it => it.standing is :growing(_))
 
-  for day in set_aside.flat_map(edition => edition.figures.map(figure => figure.day)) {
+  for day in unheeded.flat_map(edition => edition.figures.map(figure => figure.day)) {
     at = readings.partition_point(it => it.day < day)
     if readings.get(at)?.day == day { continue }
     readings.insert(at, Reading { day, reported: 0, standing: :unknown(:unheard) })
   }
+
+  readings
 }
 
 pub fn Outlook.reading_for(self, day: Int) -> Reading? { @readings.last_where(it => it.day == day) }
@@ -105,4 +164,29 @@ pub proof fn the_past_stays_as_it_was(
   claim Outlook(now, morning) == Outlook(then, morning)
 
   prove identical(now.entered_by(morning), then.entered_by(morning))
+}
+
+// Looking back from a later morning gives the view that the earlier one really had.
+pub proof fn looking_back_is_faithful(log: Logbook, today: Day, morning: Day) {
+  require morning <= today
+  claim if Outlook(log, today) returns now
+      and now.back_on(morning) returns recalled
+      and Outlook(log, morning) returns then {
+    recalled.morning == then.morning
+      and recalled.editions == then.editions
+      and recalled.learned == then.learned
+      and recalled.readings == then.readings
+      and recalled.recent == then.recent
+      and recalled.trend == then.trend
+  }
+
+  silence.entered_by_twice(log.editions, today, morning)
+  if Outlook(log, today) returns now
+      and now.back_on(morning) returns recalled
+      and Outlook(log, morning) returns then {
+    prove identical(now.editions, log.editions.filter(it => it.morning <= today))
+    prove identical(then.editions, log.editions.filter(it => it.morning <= morning))
+    prove identical(recalled.editions, now.editions.filter(it => it.morning <= morning))
+    prove identical(recalled.editions, then.editions)
+  }
 }

@@ -30,6 +30,20 @@ pub spec fn is_set_aside(editions: [Edition], morning: Day) -> Bool {
   }
 }
 
+pub proof fn later_mornings_have_no_say(editions: [Edition], last: Day, morning: Day) {
+  require morning <= last
+  claim is_set_aside(editions.filter(it => it.morning <= last), morning)
+    == is_set_aside(editions, morning)
+
+  spec by_then = editions.filter(it => it.morning <= last)
+  prove every earlier: Day {
+    if earlier <= last { is_silent(by_then, earlier) == is_silent(editions, earlier) }
+  } by {
+    entered_by_twice(editions, last, earlier)
+    entered_by_twice(editions, last, earlier - 1)
+  }
+}
+
 // The mornings on which some figure changed. All the others are silent.
 pub type Changes { mornings: Set<Day> }
 

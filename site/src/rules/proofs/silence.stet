@@ -45,3 +45,15 @@ proof fn silent_if_unchecked(editions: [Edition], morning: Day) {
     filter_same(editions, it => it.morning <= morning, it => it.morning <= morning - 1)
   }
 }
+
+pub proof fn entered_by_twice(editions: [Edition], later: Int, earlier: Int) {
+  require earlier <= later
+  claim identical(
+    editions.filter(it => it.morning <= later).filter(it => it.morning <= earlier),
+    editions.filter(it => it.morning <= earlier),
+  )
+
+  if editions.size > 0 {
+    entered_by_twice(editions[..editions.size - 1], later, earlier)
+  }
+}
