@@ -1,5 +1,6 @@
 // Checks the estimates of earlier mornings against the days that have since become firm.
 import ./calendar { Day }
+import ./history { entered_for }
 import ./logbook { Count }
 import ./outlook { Outlook }
 import ./reading { Estimate, Reading }
@@ -10,12 +11,43 @@ const days_checked = 7
 // A day's first figure, the estimate that was made from it that morning, and its firm count.
 pub data Check { key day: Day, first: Count, estimate: Estimate, firm: Count }
 
+// How a day stood on the first morning that it was entered.
+spec fn as_first_seen(outlook: Outlook, day: Day) -> Reading? {
+  first = try entered_for(day, outlook.editions).first()
+  if day + first.age > outlook.morning { return none }
+  outlook.back_on(day + first.age).readings.last_where(it => it.day == day)
+}
+
 pub fn checks_for(outlook: Outlook) -> List<Check> {
+  claim every check in result {
+    as_first_seen(outlook, check.day)
+        == Reading { day: check.day, reported: check.first, standing: :growing(check.estimate) }
+      and outlook.readings.has(Reading { day: check.day, reported: check.firm, standing: :firm })
+  }
+
+  // None of the last seven firm days is left out if it had an estimate, however poor that was.
+  spec firm_days = outlook.readings.filter(it => it.standing is :firm)
+  claim every now in firm_days[max(0, firm_days.size - 7)..] {
+    if as_first_seen(outlook, now.day)?.standing is some(:growing(_)) {
+      result.any(it => it.day == now.day)
+    }
+  }
+
   firm = outlook.readings.filter(it => it.is_firm())
   firm[max(0, firm.size - days_checked)..].filter_map(it => check_day(outlook, it))
 }
 
 fn check_day(outlook: Outlook, now: Reading) -> Check? {
+  spec first_seen = as_first_seen(outlook, now.day)
+  claim if result is some(check) {
+    first_seen
+        == Reading { day: check.day, reported: check.first, standing: :growing(check.estimate) }
+      and check.day == now.day
+      and check.firm == now.reported
+  } else {
+    first_seen?.standing is not some(:growing(_))
+  }
+
   first_morning = try revisions_of(outlook, now.day).first()?.morning
   then = try outlook.back_on(first_morning).reading_for(now.day)
   Check { day: now.day, first: then.reported, estimate: try then.estimate(), firm: now.reported }

@@ -6,7 +6,7 @@ spec fn is_history_of(found: History?, day: Day, entered: [Version]) -> Bool {
 }
 
 // What was entered for a day, up to the first `done` figures of the edition at `at`.
-spec fn entered_before(editions: [Edition], at: Int, done: Int, day: Day) -> [Version] {
+pub spec fn entered_before(editions: [Edition], at: Int, done: Int, day: Day) -> [Version] {
   require 0 <= at < editions.size and 0 <= done <= editions[at].figures.size
 
   entered_for(day, editions[..at])
