@@ -3,11 +3,13 @@
 import ./calendar { Day }
 import ./delays { Delays }
 import ./dips { Recent, find_dips }
-import ./history { History, histories }
+import ./history { History, entered_for, histories }
 import ./logbook { Edition, Logbook, is_in_order }
-import ./reading { Reading, read_day }
-import ./silence { Changes, is_set_aside }
+import ./reading { Reading, is_by_day, is_scaled_up, read_day }
+import ./silence { Changes, heeded, is_set_aside }
 import ./trend { Trend, firm_trend }
+
+part proofs/outlook
 
 pub type Outlook {
   pub readonly morning: Day,
@@ -33,10 +35,26 @@ pub type Outlook {
   claim @recent == find_dips(@readings)
   claim @trend == firm_trend(@readings)
 
-spec fn heeded(editions: [Edition]) -> [Edition] {
-  claim if is_in_order(editions) { is_in_order(result) }
+  // Each day that has been entered is there once, in order, and no other day is.
+  claim is_by_day(@readings)
+  claim every day: Day {
+    @readings.any(it => it.day == day) == (entered_for(day, @editions).size > 0)
+  }
+  claim every shown in @readings { is_from_last_figure(shown, @editions, @learned) }
 
-  editions.filter(it => not is_set_aside(editions, it.morning))
+// The count is the last that was entered for the day. It's judged at the age that the day had on
+// the last morning when it was entered, leaving out those that are set aside.
+spec fn is_from_last_figure(shown: Reading, editions: [Edition], learned: Delays?) -> Bool {
+  opaque
+
+  age = entered_for(shown.day, heeded(editions)).last()?.age
+  found = if age is some(days) { learned?.pace_at(days) } else { none }
+  entered_for(shown.day, editions).last()?.count == shown.reported and match shown.standing {
+    :firm => found is some(pace) and pace.slow >= 9500
+    :growing(estimate) =>
+      found is some(pace) and is_scaled_up(estimate.likely, shown.reported, pace.usual)
+    :unknown(_) => true
+  }
 }
 
 spec fn set_aside(editions: [Edition]) -> [Edition] {
@@ -116,6 +134,17 @@ fn work_out(take changes: Changes, take editions: List<Edition>, morning: Day) -
     read_days(days, learned),
     editions.filter(it => changes.sets_aside(it.morning)),
   )
+  prove every day: Day {
+    readings.any(it => it.day == day) == (entered_for(day, editions).size > 0)
+  } by {
+    heeded_or_set_aside(editions, day)
+  }
+
+  prove every shown in readings { is_from_last_figure(shown, editions, learned) } by {
+    heeded_or_set_aside(editions, shown.day)
+    silence.no_count_is_lost(editions, shown.day)
+  }
+
   Outlook {
     morning,
     editions,
@@ -138,7 +167,12 @@ fn with_unheard_days(take readings: List<Reading>, unheeded: [Edition]) -> List<
   claim result.filter(it => it.standing is :growing(_))
     == (old readings).filter(it => it.standing is :growing(_))
 
-  for day in unheeded.flat_map(edition => edition.figures.map(figure => figure.day)) {
+  claim if is_by_day(old readings) { has_unheard_days(result, old readings, days_in(unheeded)) }
+
+  days = unheeded.flat_map(edition => edition.figures.map(figure => figure.day))
+  for done, day in days {
+    invariant if is_by_day(old readings) { has_unheard_days(readings, old readings, days[..done]) }
+
     at = readings.partition_point(it => it.day < day)
     if readings.get(at)?.day == day { continue }
     readings.insert(at, Reading { day, reported: 0, standing: :unknown(:unheard) })

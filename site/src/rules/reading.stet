@@ -25,6 +25,12 @@ pub type Standing = firm | growing(Estimate) | unknown(Doubt)
 
 pub data Reading { key day: Day, reported: Count, standing: Standing }
 
+pub spec fn is_by_day(readings: [Reading]) -> Bool {
+  every i in 0..readings.size {
+    every j in 0..i { readings[j].day < readings[i].day }
+  }
+}
+
 pub fn Reading.is_firm(self) -> Bool { @standing is :firm }
 
 pub fn Reading.estimate(self) -> Estimate? {
@@ -50,7 +56,7 @@ spec fn is_stalled(history: History, known: Delays) -> Bool {
 }
 
 // No whole number is nearer than `total` to the count divided by the share.
-spec fn is_scaled_up(total: Int, count: Int, share: Int) -> Bool {
+pub spec fn is_scaled_up(total: Int, count: Int, share: Int) -> Bool {
   share > 0 and (total * share - count * 10_000).abs() * 2 <= share
 }
 

@@ -1,6 +1,7 @@
 // The figures can't tell a closed office from a day with nothing to count. So a morning on which
 // none of them changed is set aside, until the silence has lasted too long to be a closure.
 import ./calendar { Day }
+import ./history { entered_for }
 import ./logbook { Count, Edition, Figure, is_in_order }
 
 part proofs/silence
@@ -28,6 +29,26 @@ pub spec fn is_set_aside(editions: [Edition], morning: Day) -> Bool {
   is_silent(editions, morning) and any earlier: Day {
     morning - 14 <= earlier < morning and not is_silent(editions, earlier)
   }
+}
+
+pub spec fn heeded(editions: [Edition]) -> [Edition] {
+  claim if is_in_order(editions) { is_in_order(result) }
+
+  editions.filter(it => not is_set_aside(editions, it.morning))
+}
+
+// Setting mornings aside hides no revision. Each date ends on the same count without them.
+pub proof fn no_count_is_lost(editions: [Edition], day: Day) {
+  require is_in_order(editions)
+  claim (entered_for(day, heeded(editions)).last()?.count else 0)
+    == (entered_for(day, editions).last()?.count else 0)
+
+  spec last = editions.last()?.morning else 0
+  heeded_figures_agree(editions, last, day)
+  filter_all(editions, it => it.morning <= last)
+  filter_all(heeded(editions), it => it.morning <= last)
+  last_entered_is_last_count(editions, day)
+  last_entered_is_last_count(heeded(editions), day)
 }
 
 pub proof fn later_mornings_have_no_say(editions: [Edition], last: Day, morning: Day) {

@@ -57,3 +57,58 @@ pub proof fn entered_by_twice(editions: [Edition], later: Int, earlier: Int) {
     entered_by_twice(editions[..editions.size - 1], later, earlier)
   }
 }
+
+proof fn last_entered_is_last_count(editions: [Edition], day: Day) {
+  claim entered_for(day, editions).last()?.count == last_count(figures_in(editions), day)
+
+  if editions.size > 0 {
+    last_entered_is_last_count(editions[..editions.size - 1], day)
+  }
+}
+
+proof fn one_more_morning(editions: [Edition], morning: Int) {
+  require is_in_order(editions)
+  claim identical(
+    editions.filter(it => it.morning <= morning),
+    editions.filter(it => it.morning <= morning - 1) + editions.filter(it => it.morning == morning),
+  )
+
+  if editions.last() is some(last) {
+    one_more_morning(editions[..editions.size - 1], morning)
+    if last.morning < morning { filter_none(editions, it => it.morning == morning) }
+  }
+}
+
+proof fn figure_after_a_morning(editions: [Edition], morning: Int, day: Day) {
+  require is_in_order(editions)
+  claim figure_by(editions, morning, day)
+    == (last_count(figures_in(editions.filter(it => it.morning == morning)), day)
+      else figure_by(editions, morning - 1, day))
+
+  one_more_morning(editions, morning)
+}
+
+proof fn heeded_on(editions: [Edition], among: [Edition], morning: Day) {
+  claim identical(
+    among.filter(it => not is_set_aside(editions, it.morning)).filter(it => it.morning == morning),
+    if is_set_aside(editions, morning) { [] } else { among.filter(it => it.morning == morning) },
+  )
+
+  if among.size > 0 { heeded_on(editions, among[..among.size - 1], morning) }
+}
+
+proof fn heeded_figures_agree(editions: [Edition], morning: Int, day: Day) {
+  require is_in_order(editions) and morning <= (editions.last()?.morning else 0)
+  decreases max(0, morning + 1 - (editions.first()?.morning else 0))
+  claim figure_by(heeded(editions), morning, day) == figure_by(editions, morning, day)
+
+  if editions.first() is some(first) and first.morning <= morning {
+    heeded_figures_agree(editions, morning - 1, day)
+    figure_after_a_morning(editions, morning, day)
+    figure_after_a_morning(heeded(editions), morning, day)
+    heeded_on(editions, editions, morning)
+  } else {
+    filter_none(editions, it => it.morning <= morning)
+    filter_none(heeded(editions), it => it.morning <= morning)
+  }
+}

@@ -1,0 +1,36 @@
+part of outlook
+
+spec fn days_in(editions: [Edition]) -> [Day] {
+  editions.flat_map(edition => edition.figures.map(figure => figure.day))
+}
+
+// `all` is `heard`, with a reading of 0 put in its place for each of these days that had none.
+spec fn has_unheard_days(all: [Reading], heard: [Reading], days: [Day]) -> Bool {
+  is_by_day(all)
+    and (every day: Day {
+      all.any(it => it.day == day) == (heard.any(it => it.day == day) or days.has(day))
+    })
+    and every shown in all {
+      heard.has(shown)
+        or (shown.reported == 0
+          and shown.standing is :unknown(_)
+          and not heard.any(it => it.day == shown.day))
+    }
+}
+
+proof fn heeded_or_set_aside(editions: [Edition], day: Day) {
+  claim (entered_for(day, editions).size > 0)
+    == (entered_for(day, heeded(editions)).size > 0 or days_in(set_aside(editions)).has(day))
+
+  entered_in_some_edition(editions, day)
+  entered_in_some_edition(heeded(editions), day)
+  entered_in_some_edition(set_aside(editions), day)
+}
+
+proof fn entered_in_some_edition(editions: [Edition], day: Day) {
+  spec is_entered = any edition in editions { edition.figures.any(it => it.day == day) }
+  claim (entered_for(day, editions).size > 0) == is_entered
+  claim days_in(editions).has(day) == is_entered
+
+  if editions.size > 0 { entered_in_some_edition(editions[..editions.size - 1], day) }
+}
