@@ -14,6 +14,23 @@ pub data Dip { day: Day, cause: Cause }
 pub data Recent { last_firm: Day, level: Int, dips: List<Dip> }
 
 pub fn find_dips(readings: [Reading]) -> Recent? {
+  spec firm_days = readings.filter(it => it.standing is :firm)
+  claim (result is none) == (firm_days.size < 7)
+  claim if result is some(recent) and firm_days.size >= 7 {
+    total = firm_days[firm_days.size - 7..].sum(it => Int(it.reported))
+    firm_days.last()?.day == recent.last_firm and (recent.level * 7 - total).abs() <= 3
+  }
+
+  // The dips are just the later days that are more than a tenth below the level.
+  claim if result is some(Recent { last_firm, level, dips }) {
+    low = readings.filter(it => it.day > last_firm and it.reported * 10 < level * 9)
+    dips.size == low.size and every i, dip in dips {
+      dip.day == low[i].day
+        and (dip.cause is :delay)
+          == (low[i].standing is :growing(estimate) and estimate.likely * 10 >= level * 9)
+    }
+  }
+
   firm = readings.filter(it => it.is_firm())
   if firm.size < 7 { return none }
   week = firm[firm.size - 7..]
