@@ -4,7 +4,7 @@ import fields
 import time
 import ./calendar { Day, date_of }
 import ./outlook { Outlook }
-import ./reading { Reading }
+import ./reading { Estimate, Reading }
 
 pub data DayRow {
   date: time.Date,
@@ -20,6 +20,16 @@ pub DayRow is fields.Fields
 DayRow is csv.Csv
 
 pub fn rows_for(outlook: Outlook) -> List<DayRow> {
+  claim result.size == outlook.readings.size
+  claim every i, row in result {
+    shown = outlook.readings[i]
+    row.reported == shown.reported and match shown.standing {
+      :growing(Estimate { low, likely, high }) =>
+        row.estimate == likely and row.estimate_low == low and row.estimate_high == high
+      else => row.estimate is none and row.estimate_low is none and row.estimate_high is none
+    }
+  }
+
   checked = last_checks(outlook)
   outlook.readings.map(reading => DayRow {
     date: date_of(reading.day),

@@ -63,8 +63,18 @@ pub fn Logbook.entered_by(self, morning: Day) -> List<Edition> {
 
 // The mornings on which something was entered, oldest first.
 pub fn Logbook.mornings(self) -> List<Day> {
+  claim every day: Day { result.has(day) == @editions.any(it => it.morning == day) }
+  claim every i in 1..result.size { result[i - 1] < result[i] }
+
   var mornings = List<Day>()
-  for edition in @editions {
+  for at, edition in @editions {
+    invariant every day: Day {
+      mornings.has(day) == @editions[..at].any(it => it.morning == day)
+    }
+
+    invariant mornings.last() == @editions[..at].last()?.morning
+    invariant every i in 1..mornings.size { mornings[i - 1] < mornings[i] }
+
     if mornings.last() != edition.morning { mornings.push(edition.morning) }
   }
 

@@ -3,9 +3,27 @@ import ./calendar { Day, list_days, short_date, span }
 import ./dips { Recent }
 import ./outlook { Outlook }
 import ./reading { Reading }
-import ./trend { Trend, firm_trend }
+import ./trend { Trend, Week, firm_trend }
 
 pub data Note { headline: Text, firm: Text, recent: Text, trend: Text }
+
+// The change as a percentage of the earlier week, to the nearest whole number.
+spec fn percent_change(trend: Trend) -> Int {
+  (earlier, later) = (trend.earlier.total, trend.later.total)
+  if earlier <= 0 { 0 } else { ((later - earlier).abs() * 200 + earlier) / (2 * earlier) }
+}
+
+spec fn week_in_words(week: Week) -> [u8] {
+  "{week.total.with_commas()} for {span(week.first, week.last)}"
+}
+
+spec fn fall_in_words(trend: Trend) -> [u8] {
+  "On firm days the count fell {percent_change(trend)}%: "
+    + week_in_words(trend.earlier)
+    + ", then "
+    + week_in_words(trend.later)
+    + "."
+}
 
 pub fn note_for(outlook: Outlook) -> Note {
   // The headline announces a fall just when firm days show one that ends on the last of them.
@@ -13,6 +31,31 @@ pub fn note_for(outlook: Outlook) -> Note {
     == (firm_trend(outlook.readings) is some(trend)
       and trend.direction is :fell
       and outlook.readings.last_where(it => it.standing is :firm)?.day == trend.later.last)
+
+  claim if result.headline.starts_with("The count fell") and outlook.trend is some(trend) {
+    result.headline
+      == "The count fell {percent_change(trend)}% in the week to {short_date(trend.later.last)}"
+  }
+
+  // The trend's sentence announces a fall or a rise just when firm days show one.
+  spec direction = firm_trend(outlook.readings)?.direction
+  claim result.trend.starts_with("On firm days the count fell") == (direction == :fell)
+  claim result.trend.starts_with("On firm days the count rose") == (direction == :rose)
+  claim if outlook.trend is some(trend) and trend.direction is :fell {
+    result.trend == fall_in_words(trend)
+  }
+
+  // The headline blames delay alone only if every dip is put down to it.
+  claim if result.headline == "The recent dip is probably only reporting delay" {
+    outlook.recent is some(recent)
+      and recent.dips.size > 0
+      and recent.dips.all(it => it.cause is :delay)
+  }
+
+  claim match outlook.readings.last_where(it => it.standing is :firm) {
+    some(last) => result.firm.starts_with("Figures are firm through {short_date(last.day)}")
+    none => result.firm.starts_with("No day is firm yet.")
+  }
 
   Note {
     headline: headline(outlook),
@@ -103,16 +146,31 @@ fn explain_dips(recent: Recent) -> Text {
 }
 
 fn trend_so_far(found: Trend?) -> Text {
+  claim result.starts_with("On firm days the count fell") == (found?.direction == :fell)
+  claim result.starts_with("On firm days the count rose") == (found?.direction == :rose)
+  claim if found is some(fall) and fall.direction is :fell and fall.earlier.total > 0 {
+    result == fall_in_words(fall)
+  }
+
   trend = found else return "It takes 14 firm days in a row to call a rise or a fall."
-  totals = [trend.earlier, trend.later].map(
-    week => "{week.total.with_commas()} for {span(week.first, week.last)}"
-  )
-  "On firm days the count {describe_change(trend)}: {totals.join(", then ")}."
+  "On firm days the count {describe_change(trend)}: {describe_week(trend.earlier)}, then {describe_week(trend.later)}."
+}
+
+fn describe_week(week: Week) -> Text {
+  "{week.total.with_commas()} for {span(week.first, week.last)}"
 }
 
 fn describe_change(trend: Trend) -> Text {
+  claim result.starts_with("fell") == (trend.direction is :fell)
+  claim result.starts_with("rose") == (trend.direction is :rose)
+  claim result.size >= 4
+  claim if trend.direction is :fell and trend.earlier.total > 0 {
+    result == "fell {percent_change(trend)}%"
+  }
+
   Trend { earlier, later, direction } = trend
   gap = (later.total - earlier.total).abs()
+  prove if earlier.total > 0 { (gap * 200 / earlier.total + 1) / 2 == percent_change(trend) }
   size = if earlier.total == 0 { "" } else { " {(gap * 200 / earlier.total + 1) / 2}%" }
   match direction {
     :fell => "fell{size}"

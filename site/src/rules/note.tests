@@ -1,6 +1,7 @@
 import ./helpers {
   claims_office, dec, edition, log_of, nov, office, outlook_for, quick_percents, usual_percents,
 }
+import ./logbook { Figure }
 
 fn note_after(last_totals: [Int]) -> Note {
   note_for(outlook_for(List.filled(18, 100) + last_totals))
@@ -57,6 +58,7 @@ test "the headline and the trend agree about a fall, whatever the incomplete day
   for morning in log.mornings() {
     outlook = Outlook(log, morning)
     note = note_for(outlook)
+    expect note.text().contains("fell") == (outlook.trend?.direction == :fell)
     if note.trend.strip_prefix("On firm days the count fell ") is some(rest)
         and outlook.recent is some(recent)
         and outlook.trend?.later.last == recent.last_firm {
@@ -73,6 +75,23 @@ test "a young log says that it's still learning" {
   expect note.headline == "Still learning how late these figures arrive"
   expect note.firm == "No day is firm yet."
   expect note.trend == "It takes 14 firm days in a row to call a rise or a fall."
+}
+
+test "with shares learned but under seven firm days, no dip is judged" {
+  // Just seven days are followed. Each later one has a figure on its own date, which isn't firm.
+  var editions = office(List.filled(10, 100), [100, 100, 100, 100])
+  for edit saved in editions {
+    saved.figures.retain(figure => figure.day < 7)
+    if saved.morning > 7 { saved.figures.push(Figure { day: saved.morning, count: 5 }) }
+  }
+
+  expect note_for(Outlook(log_of(editions), 10)).headline == "It’s too early to call the recent dip"
+
+  // Now the first day's last revision is a jump.
+  editions[2].figures[0].count = 50
+  note = note_for(Outlook(log_of(editions), 10))
+  expect note.headline == "Too few days are firm to judge the rest"
+  expect note.recent == "It takes seven firm days to tell what counts as a dip."
 }
 
 test "an older day that isn't firm is named" {

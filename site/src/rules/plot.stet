@@ -33,6 +33,15 @@ pub fn marks_for(reading: Reading) -> List<Mark> {
     any mark in result { mark.ink is :estimate and mark.to == estimate.likely }
   }
 
+  // It sits on top of the reported count, with its range. Nothing else is drawn like one.
+  claim if reading.standing is :growing(estimate) {
+    result.has(Mark { ink: :estimate, from: reading.reported, to: estimate.likely })
+      and result.has(Mark { ink: :range, from: estimate.low, to: estimate.high })
+      and result.size == 3
+  } else {
+    result.size == 1
+  }
+
   bar = Mark {
     ink: if reading.is_firm() { :firm } else { :incomplete },
     from: 0,
@@ -46,6 +55,9 @@ pub fn marks_for(reading: Reading) -> List<Mark> {
     Mark { ink: :range, from: estimate.low, to: estimate.high },
   ]
 }
+
+// The solid inks are just those of reported counts.
+claim every ink: Ink { ink.is_solid() == (ink is :firm | :incomplete) }
 
 // No estimate has the fill or the outline of a reported count.
 claim every reported: Ink {
