@@ -1,4 +1,4 @@
-import test_tabs { BrowserTab, css, open_tab, wait }
+import test_tabs { BrowserTab, css, open_blank_tab, open_tab, wait }
 import ../steps { charted, enter, pick, start_log }
 
 with test_tabs
@@ -129,4 +129,45 @@ test "Enter goes down a row, and then to the button" {
   expect tab.is_focused("Sat, Feb 27")
   tab.press_in("Mon, Feb 15", "enter")
   expect tab.is_focused("Save the figures") and charted(tab).is_empty()
+}
+
+// The page reads the clock once a minute, and will next do so half a minute after midnight.
+fn new_log_just_before_midnight() -> BrowserTab {
+  tab = open_blank_tab()
+  wait(15h - 30s)  // A test starts at 09:00.
+  tab.visit("/")
+  start_log(tab, "Floods")
+  wait(28s)
+  tab
+}
+
+test "a save just after midnight isn't backdated" {
+  tab = new_log_just_before_midnight()
+  tab.click("Enter today’s figures")
+  tab.type("Sun, Feb 28", "12")
+  wait(3s)
+  expect tab.is_visible("Figures as of Monday, Mar 1, 2027")
+  tab.click("Save the figures")
+  expect tab.is_visible("Floods, as of Tuesday, Mar 2, 2027")
+}
+
+test "a save can't be undone once midnight has passed" {
+  tab = new_log_just_before_midnight()
+  enter(tab, [("Sun, Feb 28", "12")])
+  wait(3s)
+  tab.click("Undo")
+  expect tab.is_visible("That can no longer be undone.")
+  expect tab.is_visible("Floods, as of Monday, Mar 1, 2027")
+  expect charted(tab) == ["Sun, Feb 28: 12 reported, not firm"]
+}
+
+test "Undo leaves both saves if another tab has saved since" {
+  first = new_log()
+  second = open_tab("/")
+  enter(first, [("Sun, Feb 28", "1")])
+  enter(second, [("Sat, Feb 27", "2")])
+  first.click("Undo")
+  expect first.is_visible("That can no longer be undone.")
+  expect charted(first)
+    == ["Sat, Feb 27: 2 reported, not firm", "Sun, Feb 28: 1 reported, not firm"]
 }
