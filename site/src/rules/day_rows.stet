@@ -30,6 +30,10 @@ pub fn rows_for(outlook: Outlook) -> List<DayRow> {
     }
   }
 
+  claim every i, row in result {
+    (row.status == "Firm") == (outlook.readings[i].standing is :firm)
+  }
+
   checked = last_checks(outlook)
   outlook.readings.map(reading => DayRow {
     date: date_of(reading.day),
@@ -53,6 +57,8 @@ fn last_checks(outlook: Outlook) -> Map<Day, Day> {
 }
 
 fn status_of(outlook: Outlook, reading: Reading) -> Text {
+  claim if outlook.readings.has(reading) { (result == "Firm") == (reading.standing is :firm) }
+
   if outlook.recent?.cause_for(reading.day) is some(cause) { return cause.label }
   match reading.standing {
     :firm => "Firm"

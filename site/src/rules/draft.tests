@@ -1,4 +1,4 @@
-import ./helpers { edition, log_of, outlook_for }
+import ./helpers { edition, log_of, office, outlook_for }
 
 expect ["0", " 1204 ", "1,204", "999,999,999"].filter_map(read_count)
   == [0, 1204, 1204, 999_999_999]
@@ -23,6 +23,14 @@ expect pasted("1970-01-09 2\n1970-01-09 3") fails Unreadable { why: "Jan 9 is th
 test "it asks for two weeks, and for older days that aren't firm" {
   today = Outlook(log_of([edition(5, [(4, 10)])]), 30)
   expect Draft {}.rows(today) == [29, 28, 27, 26, 25, 24, 23, 22, 21, 20, 19, 18, 17, 16, 4]
+}
+
+test "at a slow office, it asks for a week past the settling age" {
+  slow =
+    office(List.filled(40, 100), List.filled_by(11, age => 8 * (age + 1)) + List.filled(8, 100))
+  today = Outlook(log_of(slow), 41)
+  expect today.learned?.settling_age() == 12
+  expect Draft {}.rows(today) == List.filled_by(19, back => Day(40 - back))
 }
 
 test "blanks are left out unless they're marked unchanged" {

@@ -31,6 +31,8 @@ test "bars are as tall as their reported counts, and estimates are hatched above
   expect measured(tab, ".day:nth-of-type(20) .ink-range") == (120, 200)
   expect measured(tab, ".level") == (99, 99)
   expect tab.attribute(css(".day:nth-of-type(20) .ink-estimate"), "fill") == "url(#hatching)"
+  expect tab.attribute(css("#chart pattern"), "id") == "hatching"
+  expect tab.attribute(css(".day:nth-of-type(20) .ink-estimate"), "stroke-dasharray") == "3 2"
   expect charted(tab).last() == "Wed, Jan 20: 60 reported, estimated to settle near 150"
 
   columns = tab.bounding_boxes(css(".backdrop"))
@@ -157,6 +159,7 @@ test "the downloaded chart keeps estimates hatched, and says which days are firm
   )
   hatched = svg.lines().last_where(line => line.starts_with("<g fill='url(#hatching)'")) else ""
   expect hatched.contains("<rect x='421.0' y='205.0' width='14.3' height='135.0'/>")
+  expect svg.contains(`<pattern id="hatching"`)
   expect svg.contains("Figures are firm through Jan 18.")
 }
 
@@ -184,4 +187,30 @@ test "the panels' bars are as long as their figures" {
   expect tab.attribute(css("#versions li:last-child .solid"), "style") == "width: 40%;"
   expect tab.attribute(css("#versions .hatched"), "style") == "width: 60%;"
   expect tab.attribute(css("#record li:last-child .tick"), "style") == "left: 96%;"
+}
+
+test "the panels set each estimate apart, and draw only a firm figure as firm" {
+  tab = open_log(uneven_office())
+  expect tab.texts(css("#versions .estimated")) == ["≈ 50"]
+  expect tab.count(css("#versions .hatched")) == 1 and tab.count(css("#versions .firm")) == 0
+  expect tab.texts(css("#record .estimated"))
+    == ["≈ 100", "≈ 100", "≈ 100", "≈ 75", "≈ 100", "≈ 100"]
+  expect tab.count(css("#record .hatched")) == 6
+
+  tab.click("Previous day")
+  expect tab.has_text(css("#versions"), "It’s firm at 96.")
+  expect tab.count(css("#versions :is(.estimated, .hatched)")) == 0
+  expect tab.count(css("#versions .firm")) == 1
+    and tab.count(css("#versions li:last-child .firm")) == 1
+}
+
+test "an age at which slow days just miss 95% isn't shown as firm" {
+  var editions = office(List.filled(16, 1000), [98, 100, 100, 100, 100])
+  editions[0].figures[0].count = 949
+  editions[1].figures[1].count = 949
+  tab = open_log(editions)
+  expect tab.texts(css("#pace li")) == ["After 1 day 98% (94–98)", "After 2 days settled"]
+  expect tab.count(css("#pace .firm")) == 1 and tab.count(css("#pace li:last-child .firm")) == 1
+  expect tab.texts(css("#days tbody :is(td, th)"))[..6].join("|")
+    == "Sat, Jan 16|980|≈ 1,000|1,000–1,033|Still growing|Jan 17"
 }
