@@ -40,6 +40,22 @@ test "a count that never falls is never said to, however late it arrives" (
   expect Outlook(log, 30).trend is not none
 }
 
+test "a count that halves is said to fall, but only from days that have 95% in" (
+  arrivals: [Percent; 9],
+) {
+  totals = List.filled(24, 1000) + List.filled(16, 500)
+  log = log_of(office(totals, arrivals.map(it => Int(it)).sorted() + List.filled(12, 100)))
+  for morning in log.mornings() {
+    trend = Outlook(log, morning).trend else continue
+    Week { first, last, total } = trend.later
+    expect total * 100 >= totals[first..last + 1].sum() * 95
+    if last < 24 { expect trend.direction != :fell }
+    if 25 <= last <= 34 { expect trend.direction == :fell }
+  }
+
+  expect announces_a_fall(log.editions)
+}
+
 fn announces_a_fall(editions: [Edition]) -> Bool {
   log = log_of(editions)
   log.mornings().any(morning => Outlook(log, morning).trend?.direction == :fell)
