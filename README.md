@@ -20,9 +20,9 @@ The page opens on a made-up sample. Press **Replay**, or drag the slider, to see
 
 - **Silent mornings.** A morning is silent if none of its figures differs from that date's figure before that morning. A new date entered as 0 is no difference, and only the last version of a corrected figure counts. A silent morning is set aside if it's at most 14 days after the last morning that wasn't silent. Later ones count, so that a count which has really stopped is believed in the end, and so do any before a log's first change.
 - **A morning that's set aside** is as if nobody had checked, for the shares, the estimates and which days are firm. A date that was entered only on such mornings shows as 0 reported, isn't firm and has no estimate, though it can be a dip. The morning keeps its place on the slider, in a day's versions, under "Last checked" and in the backup, and its note says when a figure last changed.
-- **Settling.** Nothing is firm or estimated until seven dates have been seen to stop growing from some age on, over at least three more days.
+- **Settling.** Nothing is firm or estimated until seven dates have been seen to stop growing from some age on, over at least three more days. Of the latest dates that were followed for that long, four in five must have moved by at most 2%, and at most one in 14 may have had under 95% in.
 - **Shares.** For each younger age, it ranks the shares that the latest 28 settled days had in. A count divided by the middle share is the estimate. The slowest and fastest shares give the likely range, after one in 14 at each end is set aside.
-- **Firm.** A day is firm once even slow days had 95% in by its age. A figure's age is counted to the last morning on which it was entered, apart from those set aside. A day that has just jumped, or that stopped growing unusually early, is held back.
+- **Firm.** A day is firm once even slow days had 95% in by its age. A figure's age is counted to the last morning on which it was entered, apart from those set aside. A day is held back if it has just jumped, which means that its previous figure's share was over five points below the slow one. So is a count above 0 that has stalled where it was at an age when fast days had under 80% in, until it's a week past the settling age.
 - **Dips.** A day after the last firm one is a dip if it's more than a tenth below the average of the last seven firm days. It's "probably delay" if its estimate isn't that low, and otherwise "too early to call".
 - **The trend** compares the two halves of the latest 14 firm days in a row. A change has to be at least a tenth, and too large to put down to chance.
 - **The headline** gives the trend's fall if its later week ends on the last firm day, as in "The count fell 50% in the week to Dec 2". Otherwise it's about the dips.
@@ -31,31 +31,47 @@ It expects the office to go on as it has. It can't see growth that comes after y
 
 ## The rules, and how they're checked
 
-The proofs are about the functions in site/src/rules, for calls that return. That the views show what those functions give is only tested, by page tests that read back the text and measure the chart.
+The proofs are about the functions in site/src/rules, for calls that return. It isn't proved that they never panic. That the views show what those functions give is only tested, by page tests that read back the text and measure the chart.
+
+**Every version is kept, and a day's reported count is its last.**
+- Proved: a morning's view has each day that had been entered by then, once and in order, with the last count entered for it. A day's panel is given every version, with the corrected ones marked. The shares are learned from each day's last figure on each morning. The slider is given every morning in the log, in order.
+- Only tested: reading what's typed, pasted or imported, saving it in the browser, and the backup.
+- Checked at run time: a saved log is read only if its mornings are in order, its counts are in range, and no figure is for a date after its morning.
 
 **The view for a past morning uses only figures entered by then.**
 - Proved: figures from later mornings change nothing in a morning's counts, shares, estimates, firm days, dips or trend. Adding figures keeps all the earlier ones, and is refused just when the log already has a later morning. Undo removes only the last save, and never one from before today.
-- Only tested: the form dates its figures today, and the chart, its axis, the note and the panels of a past morning match those of a log that ended there.
+- Proved: "How earlier estimates did" has the count and the estimate that each day really had on the first morning it was entered. It leaves out none of the last seven firm days that had an estimate then. Its summary sentence is only tested.
+- Only tested: the form and Undo go by today's date, even just after midnight. The chart, its axis, the note and the panels of a past morning match those of a log that ended there.
 - The form can't backdate a figure. An import takes the file's word for its mornings, so it's never merged into a log that has figures.
 
+**The shares and the estimates are as "How it decides" says.**
+- Proved: the settling age is the first, up to 120 days, by which the days have held still, and nothing is learned just when there's none. Each younger age has the slow, middle and fast share of the latest 28 settled days, or none if fewer than seven were seen at that age.
+- Proved: a day that's too young to be firm has an estimate just when its count is above 0 and there's a slow share above 0 to scale it by. The estimate and its range are the count divided by the shares for its figure's age, to the nearest whole number.
+- Only tested, on made-up offices: that an estimate comes near the day's real total.
+
 **Estimates are always drawn differently from reported counts.**
-- Proved: each day in the chart gets one solid mark, which runs from zero to its reported count. An estimate gets a mark with another fill and outline, and is never below the reported count.
-- Only tested: turning marks into shapes on the page and in the SVG file, and setting estimates apart in the panels, the table and its CSV.
+- Proved: each day in the chart gets one solid mark, which runs from zero to its reported count. An estimate gets a mark above that with another fill and outline, and is never below the reported count. A day with no estimate gets no other mark. The table's rows keep reported counts and estimates in separate fields.
+- Only tested: which days the chart has room for, turning marks into shapes on the page and in the SVG file, and setting estimates apart in the panels, the table and its CSV.
+- Not checked: the colors and hatching that the style sheets give, which a page test can't read. Look at the page after you change those.
 
 **No decline is announced on the strength of days that are still expected to grow substantially.**
-- Proved: a trend's totals are the reported counts of 14 firm days in a row, and a day that isn't firm has no effect on the comparison. A day is firm only if the learned slow share for its age is at least 95%. A fall would still be one if the later week had only 95% in.
-- Only tested: learning the shares, the size of an estimate, that a real fall does show in the trend, and the note's wording. Tests check that a count which isn't falling is never said to, under generated delays, with one slow weekday, and when the office shuts for up to 14 days.
+- Proved: a day is firm just when the learned slow share for its last figure's age is at least 95%, and it hasn't just jumped or stalled. Below the settling age, that means that at most one in 14 of the days learned from had under 95% in by then. The table says "Firm" for just those days.
+- Proved: there's a trend just when there are 14 firm days in a row. Its totals are the reported counts of the latest such days, and a day that isn't firm has no effect on it. It's a fall or a rise just when the change is at least a tenth, and over twice the square root of the two totals' sum. After a fall, the later week would still be the lower if it had only 95% in.
+- Proved: the note's trend begins "On firm days the count fell" just when the trend is a fall, and then gives its percentage, totals and weeks. It says that the count rose just when the trend is a rise.
+- Proved: which days are dips, measured against the rounded average, and which of those are put down to delay. The headline calls the dip "probably only reporting delay" only if all of them are. "Figures are firm through" names the last firm day.
+- Only tested: how dates are spelled, the table's other statuses, and the rest of the note's wording, including that no other sentence says "fell".
+- No proof says that an office will go on as it has. Tests check that a count which isn't falling is never said to, under generated delays, with one slow weekday, and when the office shuts for up to 14 days. They also check that a count which halves is said to fall.
 
 **A morning that's set aside never makes a day firm, and never changes the learned shares, an estimate or the trend.**
-- Proved: a morning is set aside just when the rule above says so. In the view of any morning, the shares, firm days, estimates and trend are those that the log gives with such mornings taken out.
-- Only tested: that their dates and figures are still shown, the date in "No figure has changed since", and that the panel of earlier estimates sets aside the same mornings.
+- Proved: a morning is set aside just when the rule above says so. In the view of any morning, the shares, firm days, estimates and trend are those that the log gives with such mornings taken out. That holds for "How earlier estimates did" too. Their dates and counts stay in the view.
+- Only tested: the dates under "Last checked" and in "No figure has changed since".
 
 **The headline announces a fall only when firm days alone show it.**
-- Proved: the headline begins "The count fell" just when the trend of the firm days is a fall that ends on the last firm day.
-- Only tested: its percentage and date, that the days are in order, and that it heads the page, the copied note and the downloaded chart.
+- Proved: the headline begins "The count fell" just when the trend of the firm days is a fall that ends on the last firm day. It then gives that trend's percentage and last date.
+- Only tested: that it heads the page, the copied note and the downloaded chart.
 
 ## The code
 
-In site/src, rules/ has plain functions, state/ has the clock and the saved logs, and views/ draws them. Start at rules/outlook.stet. To check a change, run `stet prove --thorough` and `stet test --thorough --scripts`.
+In site/src, rules/ has plain functions, state/ has the clock and the saved logs, and views/ draws them. Start at rules/outlook.stet. The claims stand beside the code, and the lemmas that only serve a proof are in rules/proofs/. To check a change, run `stet prove --thorough` and `stet test --thorough --scripts`.
 
 The page uses Stet's look, icons, data table, dialogs, menus, toasts, tooltips and uploads. It leaves out the data table's editable grid, since the morning's figures are a form: each field stays open with its own remark, a pasted line goes to its date, and all are saved together. Stet has no part for charts, so those are drawn here.

@@ -67,14 +67,7 @@ pub fn Logbook.mornings(self) -> List<Day> {
   claim every i in 1..result.size { result[i - 1] < result[i] }
 
   var mornings = List<Day>()
-  for at, edition in @editions {
-    invariant every day: Day {
-      mornings.has(day) == @editions[..at].any(it => it.morning == day)
-    }
-
-    invariant mornings.last() == @editions[..at].last()?.morning
-    invariant every i in 1..mornings.size { mornings[i - 1] < mornings[i] }
-
+  for edition in @editions {
     if mornings.last() != edition.morning { mornings.push(edition.morning) }
   }
 

@@ -170,7 +170,6 @@ fn describe_change(trend: Trend) -> Text {
 
   Trend { earlier, later, direction } = trend
   gap = (later.total - earlier.total).abs()
-  prove if earlier.total > 0 { (gap * 200 / earlier.total + 1) / 2 == percent_change(trend) }
   size = if earlier.total == 0 { "" } else { " {(gap * 200 / earlier.total + 1) / 2}%" }
   match direction {
     :fell => "fell{size}"

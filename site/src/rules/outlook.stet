@@ -197,6 +197,8 @@ pub proof fn the_past_stays_as_it_was(
   require every edition in since { edition.morning > morning }
   claim Outlook(now, morning) == Outlook(then, morning)
 
+  filter_join(then.editions, since, it => it.morning <= morning)
+  filter_none(since, it => it.morning <= morning)
   prove identical(now.entered_by(morning), then.entered_by(morning))
 }
 

@@ -31,6 +31,7 @@ pub spec fn is_set_aside(editions: [Edition], morning: Day) -> Bool {
   }
 }
 
+// The log without the mornings that are set aside.
 pub spec fn heeded(editions: [Edition]) -> [Edition] {
   claim if is_in_order(editions) { is_in_order(result) }
 
@@ -45,12 +46,15 @@ pub proof fn no_count_is_lost(editions: [Edition], day: Day) {
 
   spec last = editions.last()?.morning else 0
   heeded_figures_agree(editions, last, day)
+
+  // In each of the two logs, a day's figure by the last morning is the last that was entered.
   filter_all(editions, it => it.morning <= last)
   filter_all(heeded(editions), it => it.morning <= last)
   last_entered_is_last_count(editions, day)
   last_entered_is_last_count(heeded(editions), day)
 }
 
+// Whether a morning is set aside doesn't depend on anything that was entered after it.
 pub proof fn later_mornings_have_no_say(editions: [Edition], last: Day, morning: Day) {
   require morning <= last
   claim is_set_aside(editions.filter(it => it.morning <= last), morning)

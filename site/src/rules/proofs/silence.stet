@@ -29,7 +29,6 @@ proof fn figures_across_a_morning(editions: [Edition], first: Int, last: Int) {
 
   entered_by_is_a_prefix(editions, morning - 1, first)
   entered_by_is_a_prefix(editions, morning, last + 1)
-  prove editions[..last + 1] == editions[..first] + editions[first..last + 1]
 }
 
 proof fn entered_by_is_a_prefix(editions: [Edition], morning: Int, size: Int) {
@@ -73,10 +72,7 @@ proof fn one_more_morning(editions: [Edition], morning: Int) {
     editions.filter(it => it.morning <= morning - 1) + editions.filter(it => it.morning == morning),
   )
 
-  if editions.last() is some(last) {
-    one_more_morning(editions[..editions.size - 1], morning)
-    if last.morning < morning { filter_none(editions, it => it.morning == morning) }
-  }
+  if editions.size > 0 { one_more_morning(editions[..editions.size - 1], morning) }
 }
 
 proof fn figure_after_a_morning(editions: [Edition], morning: Int, day: Day) {
