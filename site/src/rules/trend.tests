@@ -61,18 +61,42 @@ fn announces_a_fall(editions: [Edition]) -> Bool {
   log.mornings().any(morning => Outlook(log, morning).trend?.direction == :fell)
 }
 
-test "one slow day in each week isn't taken for a fall" {
-  slow_weekday = each(0..7)
-  var editions = office(List.filled(45, 1000), List.filled(14, 100))
+// On one weekday, the count stays at `early_count` until it's `delay` days old.
+fn with_slow_weekday(
+  take editions: List<Edition>,
+  weekday: Int,
+  early_count: Int,
+  delay: Int,
+) -> List<Edition> {
   for edit edition in editions {
     morning = edition.morning
     for edit figure in edition.figures {
-      if figure.day % 7 == slow_weekday and morning - figure.day < 3 { figure.count = 50 }
+      if figure.day % 7 == weekday and morning - figure.day < delay { figure.count = early_count }
     }
   }
 
+  editions
+}
+
+fn prompt_office(days: Int) -> List<Edition> {
+  office(List.filled(days, 1000), List.filled(14, 100))
+}
+
+test "one slow day in each week isn't taken for a fall" {
+  editions = with_slow_weekday(prompt_office(45), each(0..7), 50, 3)
+
   // The log may have begun with one day, or with two weeks of them.
   expect not announces_a_fall(editions[each(0, 13)..])
+}
+
+test "a weekday that's six days late isn't a fall in a log's third week" {
+  log = log_of(with_slow_weekday(prompt_office(17), 6, 50, 6))
+  expect Outlook(log, 17).trend?.direction != :fell
+}
+
+test "a weekday that has always been 13 days late isn't firm at a twentieth of its total" {
+  log = log_of(with_slow_weekday(prompt_office(60), 6, 50, 13))
+  expect Outlook(log, 60).readings.all(it => it.reported == 1000 or not it.is_firm())
 }
 
 test "an office that closes for a week isn't taken for a fall" {
