@@ -61,7 +61,7 @@ fn announces_a_fall(editions: [Edition]) -> Bool {
   log.mornings().any(morning => Outlook(log, morning).trend?.direction == :fell)
 }
 
-// On one weekday, the count stays at `early_count` until it's `delay` days old.
+// On one weekday, the count gets no higher than `early_count` until it's `delay` days old.
 fn with_slow_weekday(
   take editions: List<Edition>,
   weekday: Int,
@@ -71,7 +71,9 @@ fn with_slow_weekday(
   for edit edition in editions {
     morning = edition.morning
     for edit figure in edition.figures {
-      if figure.day % 7 == weekday and morning - figure.day < delay { figure.count = early_count }
+      if figure.day % 7 == weekday and morning - figure.day < delay {
+        figure.count = min(figure.count, early_count)
+      }
     }
   }
 
@@ -97,6 +99,36 @@ test "a weekday that's six days late isn't a fall in a log's third week" {
 test "a weekday that has always been 13 days late isn't firm at a twentieth of its total" {
   log = log_of(with_slow_weekday(prompt_office(60), 6, 50, 13))
   expect Outlook(log, 60).readings.all(it => it.reported == 1000 or not it.is_firm())
+}
+
+type Weekday = Int where 0 <= it <= 6
+
+// The form asks for two weeks of dates, so any editor would see this much delay.
+type DaysLate = Int where 2 <= it <= 14
+
+// Five weeks are enough to have seen each late weekday grow, several times.
+test "late weekdays never make a steady count fall, and aren't firm early once they're known" (
+  arrivals: [Percent; 2],
+  late: (Weekday, DaysLate, Percent),
+  also_late: (Weekday, DaysLate, Percent)?,
+  first_morning: DaysLate?,
+) {
+  percents = arrivals.map(it => Int(it)).sorted() + List.filled(19, 100)
+  var editions = office(List.filled(49, 1000), percents)
+  for (weekday, delay, early) in [late, also_late else late] {
+    editions = with_slow_weekday(editions, weekday, early * 10, delay)
+  }
+
+  log = log_of(editions.filter(it => it.morning >= (first_morning else 1)))
+  for morning in log.mornings() {
+    outlook = Outlook(log, morning)
+    expect outlook.trend?.direction != :fell
+    if morning >= 35 {
+      expect outlook.readings.all(it => it.reported >= 950 or not it.is_firm())
+    }
+  }
+
+  expect Outlook(log, 49).trend is not none
 }
 
 test "an office that closes for a week isn't taken for a fall" {
