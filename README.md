@@ -20,7 +20,7 @@ The page opens on a made-up sample. Press **Replay**, or drag the slider, to see
 
 - **Silent mornings.** A morning is silent if none of its figures differs from that date's figure before that morning. A new date entered as 0 is no difference, and only the last version of a corrected figure counts. A silent morning is set aside if it's at most 14 days after the last morning that wasn't silent. Later ones count, so that a count which has really stopped is believed in the end, and so do any before a log's first change.
 - **A morning that's set aside** is as if nobody had checked, for the shares, the estimates and which days are firm. A date that was entered only on such mornings shows as 0 reported, isn't firm and has no estimate, though it can be a dip. The morning keeps its place on the slider, in a day's versions, under "Last checked" and in the backup, and its note says when a figure last changed.
-- **Settling.** Nothing is firm or estimated until seven dates have been seen to stop growing from some age on, over at least three more days. Of the latest dates that were followed for that long, four in five must have moved by at most 2%, and at most one in 14 may have had under 95% in.
+- **Settling.** Nothing is firm or estimated until seven dates have been seen to stop growing from some age on, over at least three more days. Of the latest 35 dates that were followed for that long, four in five must have moved by at most 2%. Only the odd one may have had under 95% in: none until 21 have been seen at that age, then one, and two at 35.
 - **Shares.** For each younger age, it ranks the shares that the latest 28 settled days had in. A count divided by the middle share is the estimate. The slowest and fastest shares give the likely range, after one in 14 at each end is set aside.
 - **Firm.** A day is firm once even slow days had 95% in by its age. A figure's age is counted to the last morning on which it was entered, apart from those set aside. A day is held back if it has just jumped, which means that its previous figure's share was over five points below the slow one. So is a count above 0 that has stalled where it was at an age when fast days had under 80% in, until it's a week past the settling age.
 - **Dips.** A day after the last firm one is a dip if it's more than a tenth below the average of the last seven firm days. It's "probably delay" if its estimate isn't that low, and otherwise "too early to call".
@@ -60,7 +60,7 @@ The proofs are about the functions in site/src/rules, for calls that return. It 
 - Proved: the note's trend begins "On firm days the count fell" just when the trend is a fall, and then gives its percentage, totals and weeks. It says that the count rose just when the trend is a rise.
 - Proved: which days are dips, measured against the rounded average, and which of those are put down to delay. The headline calls the dip "probably only reporting delay" only if all of them are. "Figures are firm through" names the last firm day.
 - Only tested: how dates are spelled, the table's other statuses, and the rest of the note's wording, including that no other sentence says "fell".
-- No proof says that an office will go on as it has. Tests check that a count which isn't falling is never said to, under generated delays, with one slow weekday, and when the office shuts for up to 14 days. They also check that a count which halves is said to fall.
+- No proof says that an office will go on as it has. Tests check that a count which isn't falling is never said to, under generated delays, with one or two weekdays that are up to 14 days late, and when the office shuts for up to 14 days. They also check that a count which halves is said to fall.
 
 **A morning that's set aside never makes a day firm, and never changes the learned shares, an estimate or the trend.**
 - Proved: a morning is set aside just when the rule above says so. In the view of any morning, the shares, firm days, estimates and trend are those that the log gives with such mornings taken out. That holds for "How earlier estimates did" too. Their dates and counts stay in the view.

@@ -16,6 +16,10 @@ const min_examples = 7
 // Only the latest days are learned from, since an office's habits change.
 const max_examples = 28
 
+// The newest of the days that an age is judged by may hold still only because their growth is yet
+// to come. So this many more are judged, and they don't help to excuse a day that has grown.
+const newest_examples = 7
+
 // A figure has held still if it moved by no more than this, over at least this many days.
 const still_percent = 2
 const still_days = 3
@@ -109,11 +113,13 @@ fn holds_still_from(histories: [History], age: Int) -> Bool {
     if version.age == age { checked_at_age += 1 }
     if is_within(still_percent, version.count, history.latest.count) { still += 1 }
     if version.count * whole < history.latest.count * firm_share { grown += 1 }
-    if checked >= max_examples and checked_at_age >= min_examples { break }
+    if checked >= max_examples + newest_examples and checked_at_age >= min_examples { break }
   }
 
   // Figures of exactly one age come from different mornings, so a quiet weekend isn't enough.
-  checked_at_age >= min_examples and still * 5 >= checked * 4 and grown <= odd_ones(checked_at_age)
+  checked_at_age >= min_examples
+    and still * 5 >= checked * 4
+    and grown <= odd_ones(checked_at_age - newest_examples)
 }
 
 fn is_within(percent: u8, earlier: Count, later: Count) -> Bool {
@@ -177,13 +183,13 @@ spec fn count_grown(days: [History], age: Int) -> Int {
 }
 
 spec fn is_plenty(days: [History], age: Int) -> Bool {
-  count_followed(days, age) >= 28 and count_followed_at(days, age) >= 7
+  count_followed(days, age) >= 35 and count_followed_at(days, age) >= 7
 }
 
 spec fn held_still(days: [History], age: Int) -> Bool {
   count_followed_at(days, age) >= 7
     and count_still(days, age) * 5 >= count_followed(days, age) * 4
-    and count_grown(days, age) * 14 <= count_followed_at(days, age)
+    and count_grown(days, age) * 14 <= count_followed_at(days, age) - 7
 }
 
 // An age is judged by the latest days, going back only until there are plenty of them.

@@ -39,6 +39,20 @@ test "a mistyped figure doesn't change what's learned" {
   expect learn(histories(mistyped)) == learn(histories(clean))
 }
 
+// On the last morning, these days are revised up by half.
+fn shares_after_revising(mornings: Int, days: [Int]) -> List<Int?>? {
+  revision = edition(mornings, days.map(day => (day, 150)))
+  usual_shares(office(List.filled(mornings, 100), usual_percents) + [revision])
+}
+
+test "one day that grew late is put down as odd among 21, and two among 35" {
+  // The six newest days haven't yet been followed from the settling age.
+  expect shares_after_revising(26, [10]) is none
+  expect shares_after_revising(27, [10]) == learned
+  expect shares_after_revising(40, [10, 11]) is none
+  expect shares_after_revising(41, [10, 11]) == learned
+}
+
 test "mornings that were skipped don't change what's learned" {
   weekdays = office(List.filled(30, 100), usual_percents).filter(it => it.morning % 7 < 5)
   expect usual_shares(weekdays) == learned

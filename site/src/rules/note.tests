@@ -95,9 +95,9 @@ test "with shares learned but under seven firm days, no dip is judged" {
 }
 
 test "an older day that isn't firm is named" {
-  editions = office(List.filled(20, 100), usual_percents) + [edition(20, [(2, 150)])]
-  expect note_for(Outlook(log_of(editions), 20)).firm
-    .starts_with("Figures are firm through Jan 18, except for Jan 3.")
+  editions = office(List.filled(27, 100), usual_percents) + [edition(27, [(2, 150)])]
+  expect note_for(Outlook(log_of(editions), 27)).firm
+    .starts_with("Figures are firm through Jan 25, except for Jan 3.")
 }
 
 test "a rise from nothing has no percentage" {
