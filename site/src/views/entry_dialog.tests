@@ -88,6 +88,33 @@ test "a pasted column runs down the form, and each change is shown" {
   expect remarks(tab) == ["+5", "Lower than before", "Unchanged"]
 }
 
+const newest_dates: [Str; 4] = ["Sun, Feb 28", "Sat, Feb 27", "Fri, Feb 26", "Thu, Feb 25"]
+
+// What the first four fields hold after a paste in the first, if 5 had been typed in the second.
+fn after_pasting(text: Str) -> List<Text> {
+  tab = new_log()
+  tab.click("Enter today’s figures")
+  tab.type("Sat, Feb 27", "5")
+  tab.paste("Sun, Feb 28", text)
+  newest_dates.map(date => tab.value(date))
+}
+
+test "a single pasted line goes to its date" {
+  expect after_pasting("2027-02-26 97") == ["", "5", "97", ""]
+}
+
+test "a pasted column's only figure goes to its own row" {
+  expect after_pasting("\n\n97\n") == ["", "", "97", ""]
+}
+
+test "a blank line among dated ones erases nothing" {
+  expect after_pasting("2027-02-26 97\n\n2027-02-25 80") == ["", "5", "97", "80"]
+}
+
+test "the last pasted date can have a blank count" {
+  expect after_pasting("2027-02-26\t97\n2027-02-25\t\n") == ["", "5", "97", ""]
+}
+
 test "rows can be added for today and for older dates" {
   tab = new_log()
   tab.click("Enter today’s figures")
