@@ -75,9 +75,28 @@ pub fn Draft.paste(edit self, text: Str, rows: [Day], today: Day) {
   for day, count in read_lines(text, rows, today) { @typed[day] = count }
 }
 
+// Text that has no date and no second row is just for the field that it's pasted in.
+pub fn is_for_one_field(text: Str) -> Bool {
+  lines = lines_of(text)
+  lines.size <= 1 and not has_dates(lines)
+}
+
+// Blank lines at the end aren't rows, but any others are.
+fn lines_of(text: Str) -> List<Str> {
+  var lines = text.lines()
+  lines.truncate((lines.find_last_where(line => not line.is_blank()) else -1) + 1)
+  lines
+}
+
+fn has_dates(lines: [Str]) -> Bool { lines.any(line => split_off_date(line) is not none) }
+
 fn read_lines(text: Str, rows: [Day], today: Day) -> Map<Day, Text> {
+  lines = lines_of(text)
+  is_dated = has_dates(lines)
   var pasted = Map<Day, Text>()
-  for index, line in text.trim_end().lines() {
+  for index, line in lines {
+    // Among dated lines, a blank one doesn't stand for any date.
+    if is_dated and line.is_blank() { continue }
     (day, count) = if split_off_date(line) is some((date, rest)) {
       (read_day_up_to(today, date), rest)
     } else {

@@ -20,6 +20,60 @@ expect pasted("1/9/70\t2") fails Unreadable { why: "“1/9/70” isn’t a date 
 expect pasted("1970-01-12 2") fails Unreadable { why: "1970-01-12 hasn’t happened yet." }
 expect pasted("1970-01-09 2\n1970-01-09 3") fails Unreadable { why: "Jan 9 is there twice." }
 
+expect ["", "97", "1,204", " 97\t\r\n\r\n", "n/a"].all(is_for_one_field)
+
+// What the form's four fields hold after a paste in the first, if 5 had been typed in the second.
+fn after_pasting(text: Str) -> List<Text> {
+  rows: List<Day> = [19, 18, 17, 16]
+  var draft = Draft {}
+  draft.typed[18] = "5"
+  if is_for_one_field(text) { draft.typed[19] = text.trim() } else { draft.paste(text, rows, 20) }
+  rows.map(day => draft.text_for(day))
+}
+
+type Cell = Count?
+type FewCells = List<Cell> where it.size <= 3
+
+// A line that's spaced has a blank one before it.
+data DatedLine { cell: Cell, is_spaced: Bool }
+
+table Separator | text: Str {
+  tab           | "\t"
+  comma         | ","
+  semicolon     | ";"
+  space         | " "
+}
+
+fn written(cell: Cell) -> Text {
+  if cell is some(count) { "{count}" } else { "" }
+}
+
+test "each cell of a pasted column goes to its own row" (
+  above: FewCells,
+  last: Count,
+  ends_in_newline: Bool,
+) {
+  cells = (above + [last]).map(cell => written(cell))
+  ending = if ends_in_newline { "\n" } else { "" }
+  expect after_pasting(cells.join("\n") + ending)
+    == cells + ["", "5", "", ""][cells.size..].map(it => "{it}")
+}
+
+test "each pasted date gets its own cell, and no other date changes" (
+  lines: [DatedLine?; 4],
+  separator: Separator,
+) {
+  var text = "", expected: List<Text> = ["", "5", "", ""]
+  for row, found in lines {
+    line = found else continue
+    if line.is_spaced { text.add("\n") }
+    text.add("1970-01-{20 - row}{separator.text}{written(line.cell)}\n")
+    expected[row] = written(line.cell)
+  }
+
+  expect after_pasting(text) == expected
+}
+
 test "it asks for two weeks, and for older days that aren't firm" {
   today = Outlook(log_of([edition(5, [(4, 10)])]), 30)
   expect Draft {}.rows(today) == [29, 28, 27, 26, 25, 24, 23, 22, 21, 20, 19, 18, 17, 16, 4]

@@ -140,7 +140,7 @@ view Line(
       // As in a spreadsheet, Enter goes down a row. It would otherwise save half a morning.
       on.keydown.enter.prevent={on.next()}
       on.paste={
-        if event.text.trim().has('\n') or event.text.trim().has('\t') {
+        if not draft.is_for_one_field(event.text) {
           event.prevent_default()
           on.paste_lines(event.text)
         }

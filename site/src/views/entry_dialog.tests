@@ -1,5 +1,4 @@
 import test_tabs { BrowserTab, css, open_blank_tab, open_tab, wait }
-import ../rules/logbook { Count }
 import ../steps { charted, enter, pick, start_log }
 
 with test_tabs
@@ -100,6 +99,10 @@ fn after_pasting(text: Str) -> List<Text> {
   newest_dates.map(date => tab.value(date))
 }
 
+test "one pasted figure stays in its field" {
+  expect after_pasting("1,204") == ["1,204", "5", "", ""]
+}
+
 test "a single pasted line goes to its date" {
   expect after_pasting("2027-02-26 97") == ["", "5", "97", ""]
 }
@@ -114,49 +117,6 @@ test "a blank line among dated ones erases nothing" {
 
 test "the last pasted date can have a blank count" {
   expect after_pasting("2027-02-26\t97\n2027-02-25\t\n") == ["", "5", "97", ""]
-}
-
-type Cell = Count?
-type FewCells = List<Cell> where it.size <= 3
-
-// A line that's spaced has a blank one before it.
-data DatedLine { cell: Cell, is_spaced: Bool }
-
-table Separator | text: Str {
-  tab           | "\t"
-  comma         | ","
-  semicolon     | ";"
-  space         | " "
-}
-
-fn written(cell: Cell) -> Text {
-  if cell is some(count) { "{count}" } else { "" }
-}
-
-test "each cell of a pasted column goes to its own row" (
-  above: FewCells,
-  last: Count,
-  ends_in_newline: Bool,
-) {
-  cells = (above + [last]).map(cell => written(cell))
-  ending = if ends_in_newline { "\n" } else { "" }
-  expect after_pasting(cells.join("\n") + ending)
-    == cells + ["", "5", "", ""][cells.size..].map(it => "{it}")
-}
-
-test "each pasted date gets its own cell, and no other date changes" (
-  lines: [DatedLine?; 4],
-  separator: Separator,
-) {
-  var text = "", expected: List<Text> = ["", "5", "", ""]
-  for row, found in lines {
-    line = found else continue
-    if line.is_spaced { text.add("\n") }
-    text.add("2027-02-{28 - row}{separator.text}{written(line.cell)}\n")
-    expected[row] = written(line.cell)
-  }
-
-  expect after_pasting(text) == expected
 }
 
 test "rows can be added for today and for older dates" {
