@@ -65,6 +65,38 @@ test "a half-filled form outlasts Escape, and doesn't follow to another log" {
   expect tab.value("Sun, Feb 28") == ""
 }
 
+fn half_filled() -> BrowserTab {
+  tab = new_log()
+  tab.click("Enter today’s figures")
+  tab.type("Sun, Feb 28", "12")
+  wait(1s)
+  tab
+}
+
+test "a half-filled form outlasts a look at another log" {
+  tab = half_filled()
+  tab.press("escape")
+  pick(tab, "The sample")
+  pick(tab, "Floods")
+  tab.click("Enter today’s figures")
+  expect tab.value("Sun, Feb 28") == "12"
+}
+
+test "the browser asks before a reload loses a half-filled form" {
+  tab = half_filled()
+  tab.reload()
+  expect tab.browser_messages() == ["Leave site?"]
+}
+
+test "a form doesn't go on into the sample when another tab deletes its log" {
+  tab = half_filled()
+  other = open_tab("/")
+  pick(other, "Delete this log…")
+  other.click("Delete")
+  wait(1s)
+  expect tab.is_visible("Start your own log") and tab.count(css("dialog")) == 0
+}
+
 test "a form that's open over midnight keeps its dates, and is saved to the new morning" {
   tab = new_log()
   tab.click("Enter today’s figures")
