@@ -1,5 +1,5 @@
 import test_tabs { BrowserTab, css, open_blank_tab, open_tab, wait }
-import ../steps { charted, enter, pick, start_log }
+import ../steps { charted, enter, import_rows, pick, start_log }
 
 with test_tabs
 
@@ -95,6 +95,48 @@ test "a form doesn't go on into the sample when another tab deletes its log" {
   other.click("Delete")
   wait(1s)
   expect tab.is_visible("Start your own log") and tab.count(css("dialog")) == 0
+}
+
+type Detour = save_in_sample | save_in_new_log | import_log | rename | next_day
+type Ending = leave | save | erase
+
+test "typed figures stay with their log, and the browser asks just while they're unsaved" {
+  (detour, ending) = (each(Detour.all), each(Ending.all))
+  tab = half_filled()
+  tab.press("escape")
+  var name = "Floods"
+  match detour {
+    :save_in_sample => {
+      pick(tab, "The sample")
+      enter(tab, [("Sat, Feb 27", "7")])
+    }
+    :save_in_new_log => {
+      start_log(tab, "Fires")
+      enter(tab, [("Sat, Feb 27", "7")])
+    }
+    :import_log => import_rows(tab, "morning,date,count\n2027-02-02,2027-02-01,5")
+    :rename => {
+      name = "Flood claims"
+      pick(tab, "Rename this log…")
+      tab.type("What’s being counted?", name)
+      tab.click("Rename")
+    }
+    :next_day => wait(24h)
+  }
+
+  pick(tab, name)
+  tab.click(css(".enter"))
+  expect [tab.value("Sun, Feb 28"), tab.value("Sat, Feb 27")] == ["12", ""]
+  match ending {
+    :leave => tab.press("escape")
+    :save => tab.click("Save the figures")
+    :erase => tab.type("Sun, Feb 28", "")
+  }
+
+  wait(1s)
+  tab.reload()
+  expect tab.browser_messages().has("Leave site?") == (ending is :leave)
+  expect charted(tab).has("Sun, Feb 28: 12 reported, not firm") == (ending is :save)
 }
 
 test "a form that's open over midnight keeps its dates, and is saved to the new morning" {
