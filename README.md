@@ -13,6 +13,7 @@ The page opens on a made-up sample. Press **Replay**, or drag the slider, to see
 
 - **Logs** starts a log of your own. Logs are kept in this browser, so download a backup now and then.
 - Each morning, press **Enter today's figures**. Type the counts, or paste a column of them (newest first), or lines such as `2027-01-04 97`. Enter the unchanged dates too, since that's how the page sees figures settle. A blank means "not checked", so type 0 for a day with none.
+- Figures that you've typed and not saved stay in their log's form while the tab is open, and the browser asks before you leave.
 - A new log takes about two weeks to start estimating, and longer for a slow office. To skip the wait, import old bulletins as CSV with the columns `morning,date,count`.
 - For any morning, you can copy the note, download the chart as SVG, and download the table as CSV.
 

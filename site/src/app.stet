@@ -1,4 +1,5 @@
 import icons { Icon }
+import router
 import widgets/dialog
 import widgets/toasts
 import widgets/tooltips
@@ -12,9 +13,24 @@ import ./views/log_menu { LogMenu }
 import ./views/name_dialog { NameDialog }
 import ./views/story { Story }
 
-type Form = new_log | past_figures | entry
+type Form = new_log | past_figures | entry(log_id: Text)
 
 var form: Form? = none
+
+// Each log's draft outlives its dialog, so that a stray Escape or a look at another log loses
+// nothing.
+var drafts = Map<Text, Draft>()
+
+fn open_entry() {
+  if not @drafts.has(shelf.open_id) { @drafts[shelf.open_id] = Draft {} }
+  @form = :entry(shelf.open_id)
+}
+
+task guard_unsaved_figures {
+  run while @drafts.any((id, draft) => shelf.is_kept(id) and not draft.is_blank())
+
+  await router.ask_before_leaving("Leave without saving the figures?")
+}
 
 view Page() {
   <div class="page">
@@ -39,7 +55,7 @@ view Masthead() {
   <header class="masthead">
     <span class="title"><Icon name={icons.hourglass}/>"Late Reports Tracker"</span>
     <LogMenu on.start={@form = :new_log} on.import_figures={@form = :past_figures}/>
-    <button class="enter" class.primary={not @is_up_to_date} on.click={@form = :entry}>
+    <button class="enter" class.primary={not @is_up_to_date} on.click={open_entry()}>
       <Icon name={icons.pencil_line}/>
       if @is_up_to_date { "Correct today’s figures" } else { "Enter today’s figures" }
     </button>
@@ -73,7 +89,7 @@ view OpenLog() {
         "Estimates begin once seven days have been followed until they stop growing. The log is kept in this browser."
       </p>
       <div class="row">
-        <button on.click={@form = :entry}>"Enter the first figures"</button>
+        <button on.click={open_entry()}>"Enter the first figures"</button>
         <button class="ghost" on.click={@form = :past_figures}>"Import old bulletins"</button>
       </div>
     </div>
@@ -83,13 +99,13 @@ view OpenLog() {
 }
 
 view OpenForm() {
-  // The draft outlives its dialog, so that a stray Escape loses nothing.
-  var unsaved = Draft {}
-
   match @form {
     none => {}
     some(:past_figures) => <ImportDialog on.close={@form = none}/>
-    some(:entry) => <EntryDialog unsaved={edit @unsaved} on.close={@form = none}/>
+    // Another tab may have deleted the log.
+    some(:entry(id)) => if id == shelf.open_id {
+      <EntryDialog unsaved={edit @drafts[id]} on.close={@form = none}/>
+    }
     some(:new_log) => <NameDialog
       title="Start a new log"
       accept="Start the log"

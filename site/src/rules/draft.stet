@@ -35,6 +35,8 @@ pub data Draft { typed: Map<Day, Text> = Map() }
 
 pub fn Draft.text_for(self, day: Day) -> Text { @typed.get(day) else "" }
 
+pub fn Draft.is_blank(self) -> Bool { @typed.all((_, text) => text.is_blank()) }
+
 // The days to ask for, newest first. They run a week past settling, since that's how the log goes
 // on seeing that figures do settle.
 pub fn Draft.rows(self, today: Outlook) -> List<Day> {

@@ -30,6 +30,8 @@ pub live is_empty = @current.log.editions.is_empty()
 // The id and the name of each saved log, in order of name.
 pub live names = @saved.all.map((id, it) => (id, it.name)).sorted_by(pair => pair.1.lower_ascii())
 
+pub fn is_kept(id: Str) -> Bool { @saved.all.has(id) }
+
 pub fn open(id: Str) {
   @chosen_id = id
   @last_opened.set(id)
