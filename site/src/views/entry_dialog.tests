@@ -39,6 +39,15 @@ test "a correction takes the place of today's figure, and can be undone" {
   expect charted(tab) == ["Sun, Feb 28: 400 reported, not firm"]
 }
 
+test "a figure that's saved again unchanged isn't shown as corrected" {
+  tab = new_log()
+  enter(tab, [("Sun, Feb 28", "400"), ("Sat, Feb 27", "50")])
+  enter(tab, [("Sun, Feb 28", "40"), ("Sat, Feb 27", "50")])
+  expect tab.texts(css("#versions li")) == ["On Mar 1 50", "On Mar 1 50"]
+  tab.click("Next day")
+  expect tab.texts(css("#versions li")) == ["On Mar 1 corrected 400", "On Mar 1 40"]
+}
+
 test "an empty form or a bad figure saves nothing" {
   tab = new_log()
   enter(tab, [])
