@@ -6,11 +6,14 @@ import ./outlook { Outlook }
 
 pub data Revision { morning: Day, count: Count, was_corrected: Bool = false }
 
+// A figure was corrected just when another count took its place on the same morning.
 spec fn lists(revisions: [Revision], entered: [history.Version], day: Day) -> Bool {
   revisions.size == entered.size and every i, revision in revisions {
     revision.morning == day + entered[i].age
       and revision.count == entered[i].count
-      and revision.was_corrected == (entered.get(i + 1)?.age == entered[i].age)
+      and revision.was_corrected == any later in entered[i + 1..] {
+        later.age == entered[i].age and later.count != entered[i].count
+      }
   }
 }
 
