@@ -6,20 +6,23 @@ import ./outlook { Outlook }
 
 pub data Revision { morning: Day, count: Count, was_corrected: Bool = false }
 
-// A figure was corrected just when another count took its place on the same morning.
 spec fn lists(revisions: [Revision], entered: [history.Version], day: Day) -> Bool {
   revisions.size == entered.size and every i, revision in revisions {
-    revision.morning == day + entered[i].age
-      and revision.count == entered[i].count
-      and revision.was_corrected == any later in entered[i + 1..] {
-        later.age == entered[i].age and later.count != entered[i].count
-      }
+    revision.morning == day + entered[i].age and revision.count == entered[i].count
   }
 }
 
 pub fn revisions_of(outlook: Outlook, day: Day) -> List<Revision> {
-  claim lists(result, entered_for(day, outlook.editions), day)
+  spec entered = entered_for(day, outlook.editions)
+  claim lists(result, entered, day)
   claim every revision in result { revision.morning <= outlook.morning }
+
+  // A figure was corrected just when another count took its place on the same morning.
+  claim every i, revision in result {
+    revision.was_corrected == any later in i + 1..entered.size {
+      entered[later].age == entered[i].age and entered[later].count != entered[i].count
+    }
+  }
 
   var revisions = List<Revision>()
   for at, edition in outlook.editions {
@@ -28,14 +31,24 @@ pub fn revisions_of(outlook: Outlook, day: Day) -> List<Revision> {
     for done, figure in edition.figures {
       invariant lists(revisions, history.entered_before(outlook.editions, at, done, day), day)
 
-      if figure.day != day { continue }
-      if revisions.last()?.morning == edition.morning {
-        revisions[revisions.size - 1].was_corrected = true
+      if figure.day == day {
+        revisions.push(Revision { morning: edition.morning, count: figure.count })
       }
-
-      revisions.push(Revision { morning: edition.morning, count: figure.count })
     }
   }
 
-  revisions
+  List.filled_by(revisions.size, i => Revision {
+    ..revisions[i],
+    was_corrected: is_replaced(revisions, i),
+  })
+}
+
+fn is_replaced(revisions: [Revision], at: Size) -> Bool {
+  claim result == any later in at + 1..revisions.size {
+    revisions[later].morning == revisions[at].morning
+      and revisions[later].count != revisions[at].count
+  }
+
+  Revision { morning, count, .. } = revisions[at]
+  revisions[at + 1..].any(later => later.morning == morning and later.count != count)
 }
