@@ -40,7 +40,7 @@ The proofs are about the functions in site/src/rules, for calls that return. It 
 - Checked at run time: a saved log is read only if its mornings are in order, its counts are in range, and no figure is for a date after its morning.
 
 **The view for a past morning uses only figures entered by then.**
-- Proved: figures from later mornings change nothing in a morning's counts, shares, estimates, firm days, dips or trend. Adding figures keeps all the earlier ones, and is refused just when the log already has a later morning. Undo removes only the last save, and never one from before today.
+- Proved: figures from later mornings change nothing in a morning's counts, shares, estimates, firm days, dips or trend. Adding figures keeps all the earlier ones, and is refused just when the log already has a later morning. Undo removes a save just when it's the last one and isn't from before today.
 - Proved: "How earlier estimates did" has the count and the estimate that each day really had on the first morning it was entered. It leaves out none of the last seven firm days that had an estimate then. Its summary sentence is only tested.
 - Only tested: the form and Undo go by today's date, even just after midnight. The chart, its axis, the note and the panels of a past morning match those of a log that ended there.
 - The form can't backdate a figure. An import takes the file's word for its mornings, so it's never merged into a log that has figures.

@@ -41,11 +41,8 @@ pub fn Logbook.add(edit self, edition: Edition) -> Bool {
 
 // Undoes a save, unless another has followed it or its morning is over.
 pub fn Logbook.take_back(edit self, edition: Edition, today: Day) -> Bool {
-  claim if result {
-    old @editions == @editions + [edition] and edition.morning >= today
-  } else {
-    identical(self, old self)
-  }
+  claim result == ((old @editions).last() == edition and edition.morning >= today)
+  claim if result { old @editions == @editions + [edition] } else { identical(self, old self) }
 
   if @editions.last() != edition or edition.morning < today { return false }
   _ = @editions.pop()
