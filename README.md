@@ -7,6 +7,16 @@ It's a web page with no server, written in Stet. Stet's pages are experimental, 
     stet run --watch    # serves it at http://127.0.0.1:8080
     stet release        # writes the site to site/dist
 
+## Open questions for the owner
+
+In each case the page follows the rules under "How it decides", and can still mislead. In the examples, the true count is always 200 a day.
+
+1. **Should a closure be caught if nobody checked as it began?** The office shuts on Nov 27, and the desk enters nothing from Nov 26 to 29. Nov 30 isn't silent, since it has the changes of Nov 26, so the headline is "The count fell 45%". One claim added to an old date during a closure does the same. So can an office that slows to a trickle, or a closure of over 14 days. The alternative is to hold back any day that's far below the firm days for a week or two, which would delay a real collapse as long.
+2. **Should a sharp cut wait for a second morning, as a jump does?** Typing 20 for a firm day's 200 gets "Lower than before" in the form, and then "The count fell 13%". Waiting would delay a real cut by a day.
+3. **Should a form that was typed on an earlier day be confirmed?** It's saved as today's figures, so they pass for a day older than they are. If yesterday's date had only a fifth in, it can become firm, and give "The count fell 12%".
+4. **Should each weekday have its own shares?** Now a slow weekday only widens the range. If the desk misses the last morning before that weekday's reports come in, a log under about five weeks old can call a false fall a week or two later. A weekday that's 19 days late or more can be called firm too soon in any log. Separate shares would take about seven weeks to learn.
+5. **Should it look further back for late growth?** It goes by the latest 35 dates, so that it follows an office that changes. If every date gets a second wave of reports 37 days on or later, days are called firm before it, even if the log has seen such waves. Growth that comes after you stop checking a date is never seen.
+
 ## Using it
 
 The page opens on a made-up sample. Press **Replay**, or drag the slider, to see the chart as it looked on each past morning. Pick a bar to see every version of that day.
@@ -28,14 +38,14 @@ The page opens on a made-up sample. Press **Replay**, or drag the slider, to see
 - **The trend** compares the two halves of the latest 14 firm days in a row. A change has to be at least a tenth, and too large to put down to chance.
 - **The headline** gives the trend's fall if its later week ends on the last firm day, as in "The count fell 50% in the week to Dec 2". Otherwise it's about the dips.
 
-It expects the office to go on as it has. It can't see growth that comes after you stop checking a date, and it has no separate shares for each weekday, so slow weekends just widen the range. A closure of over 14 days, or an office that slows to a trickle, can still pass for a fall.
+It expects the office to go on as it has. A closure of over 14 days, or an office that slows to a trickle, can still pass for a fall. The open questions above have its other limits.
 
 ## The rules, and how they're checked
 
 The proofs are about the functions in site/src/rules, for calls that return. It isn't proved that they never panic. That the views show what those functions give is only tested, by page tests that read back the text and measure the chart.
 
 **Every version is kept, and a day's reported count is its last.**
-- Proved: a morning's view has each day that had been entered by then, once and in order, with the last count entered for it. A day's panel is given every version, with the corrected ones marked. The shares are learned from each day's last figure on each morning. The slider is given every morning in the log, in order.
+- Proved: a morning's view has each day that had been entered by then, once and in order, with the last count entered for it. A day's panel is given every version, marked as corrected just when another count took its place that morning. The shares are learned from each day's last figure on each morning. The slider is given every morning in the log, in order.
 - Only tested: reading what's typed, pasted or imported, saving it in the browser, and the backup.
 - Checked at run time: a saved log is read only if its mornings are in order, its counts are in range, and no figure is for a date after its morning.
 
@@ -56,12 +66,12 @@ The proofs are about the functions in site/src/rules, for calls that return. It 
 - Not checked: the colors and hatching that the style sheets give, which a page test can't read. Look at the page after you change those.
 
 **No decline is announced on the strength of days that are still expected to grow substantially.**
-- Proved: a day is firm just when the learned slow share for its last figure's age is at least 95%, and it hasn't just jumped or stalled. Below the settling age, that means that at most one in 14 of the days learned from had under 95% in by then. The table says "Firm" for just those days.
+- Proved: a day is firm just when the learned slow share for its last figure's age is at least 95%, and it hasn't just jumped or stalled. Below the settling age, that means that at most one in 14 of the days learned from had under 95% in by then. From the settling age on, the share is taken to be 100%. The table says "Firm" for just those days.
 - Proved: there's a trend just when there are 14 firm days in a row. Its totals are the reported counts of the latest such days, and a day that isn't firm has no effect on it. It's a fall or a rise just when the change is at least a tenth, and over twice the square root of the two totals' sum. After a fall, the later week would still be the lower if it had only 95% in.
 - Proved: the note's trend begins "On firm days the count fell" just when the trend is a fall, and then gives its percentage, totals and weeks. It says that the count rose just when the trend is a rise.
 - Proved: which days are dips, measured against the rounded average, and which of those are put down to delay. The headline calls the dip "probably only reporting delay" only if all of them are. "Figures are firm through" names the last firm day.
 - Only tested: how dates are spelled, the table's other statuses, and the rest of the note's wording, including that no other sentence says "fell".
-- No proof says that an office will go on as it has. Tests check that a count which isn't falling is never said to, under generated delays, with one or two weekdays that are up to 14 days late, and when the office shuts for up to 14 days. They also check that a count which halves is said to fall.
+- No proof says that an office will go on as it has. Tests check that a count which isn't falling is never said to, under generated delays, with one or two weekdays that are up to 14 days late, and when the office shuts for up to 14 days. In those tests, the desk enters figures every morning. They also check that a count which halves is said to fall.
 
 **A morning that's set aside never makes a day firm, and never changes the learned shares, an estimate or the trend.**
 - Proved: a morning is set aside just when the rule above says so. In the view of any morning, the shares, firm days, estimates and trend are those that the log gives with such mornings taken out. That holds for "How earlier estimates did" too. Their dates and counts stay in the view.

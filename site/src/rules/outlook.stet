@@ -197,6 +197,7 @@ pub proof fn the_past_stays_as_it_was(
   require every edition in since { edition.morning > morning }
   claim Outlook(now, morning) == Outlook(then, morning)
 
+  // What was entered by the morning is picked from each part of the log, and the later has none.
   filter_join(then.editions, since, it => it.morning <= morning)
   filter_none(since, it => it.morning <= morning)
   prove identical(now.entered_by(morning), then.entered_by(morning))
