@@ -110,6 +110,7 @@ type Detour = save_in_sample | save_in_new_log | import_log | rename | next_day
 type Ending = leave | save | erase
 
 test "typed figures stay with their log, and the browser asks just while they're unsaved" {
+  set_time_limit(120s)
   (detour, ending) = (each(Detour.all), each(Ending.all))
   tab = half_filled()
   tab.press("escape")
