@@ -91,3 +91,21 @@ pub fn frozen(take editions: List<Edition>, first: Day, last: Day) -> List<Editi
 pub fn thanksgiving(last_morning: Day) -> List<Edition> {
   frozen(claims_office(quick_percents, last_morning), nov(27), nov(30))
 }
+
+// On the mornings from `first` to `last`, this day is entered as `count`.
+pub fn entered_as(
+  take editions: List<Edition>,
+  day: Day,
+  count: Int,
+  first: Day,
+  last: Day,
+) -> List<Edition> {
+  for edit saved in editions {
+    if saved.morning < first or saved.morning > last { continue }
+    for edit figure in saved.figures {
+      if figure.day == day { figure.count = count }
+    }
+  }
+
+  editions
+}

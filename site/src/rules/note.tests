@@ -1,7 +1,8 @@
 import ./helpers {
-  claims_office, dec, edition, log_of, nov, office, outlook_for, quick_percents, usual_percents,
+  claims_office, dec, edition, entered_as, log_of, nov, office, outlook_for, quick_percents,
+  usual_percents,
 }
-import ./logbook { Figure }
+import ./logbook { Edition, Figure }
 
 fn note_after(last_totals: [Int]) -> Note {
   note_for(outlook_for(List.filled(18, 100) + last_totals))
@@ -98,6 +99,22 @@ test "an older day that isn't firm is named" {
   editions = office(List.filled(27, 100), usual_percents) + [edition(27, [(2, 150)])]
   expect note_for(Outlook(log_of(editions), 27)).firm
     .starts_with("Figures are firm through Jan 25, except for Jan 3.")
+}
+
+// The quick office, at which a day is entered as `count` from November 30 to the `last` morning.
+fn cut_to(count: Int, day: Day = nov(25), last: Day = nov(30)) -> List<Edition> {
+  entered_as(claims_office(quick_percents, dec(2)), day, count, nov(30), last)
+}
+
+fn seen_on(morning: Day, editions: [Edition]) -> Outlook { Outlook(log_of(editions), morning) }
+
+test "a dropped digit in a firm day's figure isn't a fall" {
+  expect note_for(seen_on(nov(30), cut_to(20))) == Note {
+    headline: "The recent dip is probably only reporting delay",
+    firm: "Figures are firm through Nov 28, except for Nov 25. Reports for Nov 29 are still coming in.",
+    recent: "The last seven firm days averaged 199. Late reports should lift Nov 29 to about that level or above.",
+    trend: "On firm days the count shows no clear change: 1,400 for Nov 11–17, then 1,400 for Nov 18–24.",
+  }
 }
 
 test "a rise from nothing has no percentage" {
