@@ -60,6 +60,13 @@ spec fn last_at(age: Int, versions: [Version]) -> Version? {
   versions.filter(it => it.age == age).last()
 }
 
+// The last of these figures is under 95% of the last one from an earlier morning.
+pub spec fn ends_in_a_cut(entered: [Version]) -> Bool {
+  entered.last() is some(last)
+    and entered.last_where(it => it.age < last.age) is some(previous)
+    and last.count * 100 < previous.count * 95
+}
+
 // The history of each day that has a figure, oldest day first.
 pub fn histories(editions: [Edition]) -> List<History> {
   proved require is_in_order(editions)

@@ -3,7 +3,7 @@
 import ./calendar { Day }
 import ./delays { Delays }
 import ./dips { Recent, find_dips }
-import ./history { History, entered_for, histories }
+import ./history { History, ends_in_a_cut, entered_for, histories }
 import ./logbook { Edition, Logbook, is_in_order }
 import ./reading { Reading, is_by_day, is_scaled_up, read_day }
 import ./silence { Changes, heeded, is_set_aside }
@@ -41,6 +41,11 @@ pub type Outlook {
     @readings.any(it => it.day == day) == (entered_for(day, @editions).size > 0)
   }
   claim every shown in @readings { is_from_last_figure(shown, @editions, @learned) }
+
+  // A day that has just been cut is never firm, so it has no say in the trend.
+  claim every shown in @readings {
+    if shown.standing is :firm { not ends_in_a_cut(entered_for(shown.day, heeded(@editions))) }
+  }
 
 // The count is the last that was entered for the day. It's judged at the age that the day had on
 // the last morning when it was entered, leaving out those that are set aside.

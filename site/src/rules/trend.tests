@@ -1,4 +1,4 @@
-import ./helpers { log_of, office, outlook_for }
+import ./helpers { entered_as, log_of, office, outlook_for }
 import ./logbook { Edition }
 import ./outlook { Outlook }
 
@@ -54,6 +54,22 @@ test "a count that halves is said to fall, but only from days that have 95% in" 
   }
 
   expect announces_a_fall(log.editions)
+}
+
+type EarlyDay = Int where 0 <= it <= 29
+type LowCount = Int where 0 <= it < 1000
+
+test "no slip in a day that was firm makes a steady count fall, if it's mended the next morning" (
+  arrivals: [Percent; 4],
+  day: EarlyDay,
+  slip: LowCount,
+) {
+  percents = arrivals.map(it => Int(it)).sorted() + List.filled(36, 100)
+  log = log_of(entered_as(office(List.filled(37, 1000), percents), day, slip, 35, 35))
+  expect Outlook(log, 34).reading_for(day)?.standing == :firm
+  for morning in 35..=37 { expect Outlook(log, morning).trend?.direction == :unclear }
+
+  expect Outlook(log, 37).reading_for(day)?.standing == :firm
 }
 
 fn announces_a_fall(editions: [Edition]) -> Bool {
