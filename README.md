@@ -12,10 +12,9 @@ It's a web page with no server, written in Stet. Stet's pages are experimental, 
 In each case the page follows the rules under "How it decides", and can still mislead. In the examples, the true count is always 200 a day.
 
 1. **Should a closure be caught if nobody checked as it began?** The office shuts on Nov 27, and the desk enters nothing from Nov 26 to 29. Nov 30 isn't silent, since it has the changes of Nov 26, so the headline is "The count fell 45%". One claim added to an old date during a closure does the same. So can an office that slows to a trickle, or a closure of over 14 days. The alternative is to hold back any day that's far below the firm days for a week or two, which would delay a real collapse as long.
-2. **Should a sharp cut wait for a second morning, as a jump does?** Typing 20 for a firm day's 200 gets "Lower than before" in the form, and then "The count fell 13%". Waiting would delay a real cut by a day.
-3. **Should a form that was typed on an earlier day be confirmed?** It's saved as today's figures, so they pass for a day older than they are. If yesterday's date had only a fifth in, it can become firm, and give "The count fell 12%".
-4. **Should each weekday have its own shares?** Now a slow weekday only widens the range. If the desk misses the last morning before that weekday's reports come in, a log under about five weeks old can call a false fall a week or two later. A weekday that's 19 days late or more can be called firm too soon in any log. Separate shares would take about seven weeks to learn.
-5. **Should it look further back for late growth?** It goes by the latest 35 dates, so that it follows an office that changes. If every date gets a second wave of reports 37 days on or later, days are called firm before it, even if the log has seen such waves. Growth that comes after you stop checking a date is never seen.
+2. **Should a form that was typed on an earlier day be confirmed?** It's saved as today's figures, so they pass for a day older than they are. If yesterday's date had only a fifth in, it can become firm, and give "The count fell 12%".
+3. **Should each weekday have its own shares?** Now a slow weekday only widens the range. If the desk misses the last morning before that weekday's reports come in, a log under about five weeks old can call a false fall a week or two later. A weekday that's 19 days late or more can be called firm too soon in any log. Separate shares would take about seven weeks to learn.
+4. **Should it look further back for late growth?** It goes by the latest 35 dates, so that it follows an office that changes. If every date gets a second wave of reports 37 days on or later, days are called firm before it, even if the log has seen such waves. Growth that comes after you stop checking a date is never seen.
 
 ## Using it
 
@@ -34,6 +33,7 @@ The page opens on a made-up sample. Press **Replay**, or drag the slider, to see
 - **Settling.** Nothing is firm or estimated until seven dates have been seen to stop growing from some age on, over at least three more days. Of the latest 35 dates that were followed for that long, four in five must have moved by at most 2%. Only the odd one may have had under 95% in: none until 21 have been seen at that age, then one, and two at 35.
 - **Shares.** For each younger age, it ranks the shares that the latest 28 settled days had in. A count divided by the middle share is the estimate. The slowest and fastest shares give the likely range, after one in 14 at each end is set aside.
 - **Firm.** A day is firm once even slow days had 95% in by its age. A figure's age is counted to the last morning on which it was entered, apart from those set aside. A day is held back if it has just jumped, which means that its previous figure's share was over five points below the slow one. So is a count above 0 that has stalled where it was at an age when fast days had under 80% in, until it's a week past the settling age.
+- **Sharp cuts.** A day has just been cut if its last figure is under 95% of its figure on the previous morning when it was entered. Only each morning's last version counts, and mornings that are set aside don't. Such a day isn't firm, however old it is, and has no estimate unless it's too young to be firm anyway. The lower figure is still its reported count, and the shares are still learned from it.
 - **Dips.** A day after the last firm one is a dip if it's more than a tenth below the average of the last seven firm days. It's "probably delay" if its estimate isn't that low, and otherwise "too early to call".
 - **The trend** compares the two halves of the latest 14 firm days in a row. A change has to be at least a tenth, and too large to put down to chance.
 - **The headline** gives the trend's fall if its later week ends on the last firm day, as in "The count fell 50% in the week to Dec 2". Otherwise it's about the dips.
@@ -66,12 +66,16 @@ The proofs are about the functions in site/src/rules, for calls that return. It 
 - Not checked: the colors and hatching that the style sheets give, which a page test can't read. Look at the page after you change those.
 
 **No decline is announced on the strength of days that are still expected to grow substantially.**
-- Proved: a day is firm just when the learned slow share for its last figure's age is at least 95%, and it hasn't just jumped or stalled. Below the settling age, that means that at most one in 14 of the days learned from had under 95% in by then. From the settling age on, the share is taken to be 100%. The table says "Firm" for just those days.
+- Proved: a day is firm just when the learned slow share for its last figure's age is at least 95%, and it hasn't just jumped, just been cut or stalled. Below the settling age, that means that at most one in 14 of the days learned from had under 95% in by then. From the settling age on, the share is taken to be 100%. The table says "Firm" for just those days.
 - Proved: there's a trend just when there are 14 firm days in a row. Its totals are the reported counts of the latest such days, and a day that isn't firm has no effect on it. It's a fall or a rise just when the change is at least a tenth, and over twice the square root of the two totals' sum. After a fall, the later week would still be the lower if it had only 95% in.
 - Proved: the note's trend begins "On firm days the count fell" just when the trend is a fall, and then gives its percentage, totals and weeks. It says that the count rose just when the trend is a rise.
 - Proved: which days are dips, measured against the rounded average, and which of those are put down to delay. The headline calls the dip "probably only reporting delay" only if all of them are. "Figures are firm through" names the last firm day.
 - Only tested: how dates are spelled, the table's other statuses, and the rest of the note's wording, including that no other sentence says "fell".
 - No proof says that an office will go on as it has. Tests check that a count which isn't falling is never said to, under generated delays, with one or two weekdays that are up to 14 days late, and when the office shuts for up to 14 days. In those tests, the desk enters figures every morning. They also check that a count which halves is said to fall.
+
+**A day that has just been cut is never firm, so it never counts toward a rise or a fall.**
+- Proved: in the view of any morning, no firm day's figures in the log end in a sharp cut. The trend is made of firm days alone, as above.
+- Only tested: the sentence in its panel, and that a slip in a firm day never makes a steady count rise or fall, if it's mended the next morning.
 
 **A morning that's set aside never makes a day firm, and never changes the learned shares, an estimate or the trend.**
 - Proved: a morning is set aside just when the rule above says so. In the view of any morning, the shares, firm days, estimates and trend are those that the log gives with such mornings taken out. That holds for "How earlier estimates did" too. Their dates and counts stay in the view.

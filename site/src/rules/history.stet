@@ -62,8 +62,9 @@ spec fn last_at(age: Int, versions: [Version]) -> Version? {
 
 // The last of these figures is under 95% of the last one from an earlier morning.
 pub spec fn ends_in_a_cut(entered: [Version]) -> Bool {
+  opaque
   entered.last() is some(last)
-    and entered.last_where(it => it.age < last.age) is some(previous)
+    and entered.filter(it => it.age < last.age).last() is some(previous)
     and last.count * 100 < previous.count * 95
 }
 

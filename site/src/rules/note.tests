@@ -1,5 +1,5 @@
 import ./helpers {
-  claims_office, dec, edition, entered_as, log_of, nov, office, outlook_for, quick_percents,
+  claims_office, dec, edition, entered_as, frozen, log_of, nov, office, outlook_for, quick_percents,
   usual_percents,
 }
 import ./logbook { Edition, Figure }
@@ -115,6 +115,43 @@ test "a dropped digit in a firm day's figure isn't a fall" {
     recent: "The last seven firm days averaged 199. Late reports should lift Nov 29 to about that level or above.",
     trend: "On firm days the count shows no clear change: 1,400 for Nov 11–17, then 1,400 for Nov 18–24.",
   }
+}
+
+test "a dropped digit that's mended is firm that morning, or after the next if it jumps back" {
+  mended = entered_as(claims_office(quick_percents, nov(30)), nov(25), 20, nov(30), nov(30))
+    + [edition(nov(30), [(nov(25), 200)])]
+  expect seen_on(nov(30), mended).reading_for(nov(25))?.standing == :firm
+  expect seen_on(dec(1), cut_to(20)).reading_for(nov(25))?.standing == :unknown(:just_jumped)
+  expect seen_on(dec(2), cut_to(20)).reading_for(nov(25))?.standing == :firm
+}
+
+test "a real cut is announced once it's been checked again" {
+  editions = cut_to(20, last: dec(2))
+  expect note_for(seen_on(nov(30), editions)) == note_for(seen_on(nov(30), cut_to(20)))
+  checked = seen_on(dec(1), editions)
+  expect checked.reading_for(nov(25))?.standing == :firm
+  expect note_for(checked).headline == "The count fell 13% in the week to Nov 29"
+  expect note_for(checked).trend.ends_with(": 1,400 for Nov 16–22, then 1,214 for Nov 23–29.")
+}
+
+test "a morning that's set aside doesn't confirm a cut" {
+  editions = frozen(cut_to(20, last: dec(2)), dec(1), dec(1))
+  expect seen_on(dec(1), editions).reading_for(nov(25))?.standing == :unknown(:just_cut)
+  expect note_for(seen_on(dec(2), editions)).headline == "The count fell 13% in the week to Nov 30"
+}
+
+test "a cut is sharp only if it's over a twentieth" {
+  expect note_for(seen_on(nov(30), cut_to(190))).trend
+    == "On firm days the count shows no clear change: 1,400 for Nov 15–21, then 1,384 for Nov 22–28."
+  expect note_for(seen_on(nov(30), cut_to(189))) == note_for(seen_on(nov(30), cut_to(20)))
+}
+
+test "a day that's cut as it comes of age is too early to call" {
+  outlook = seen_on(nov(30), cut_to(19, day: nov(28)))
+  expect outlook.reading_for(nov(28))?.standing == :unknown(:just_cut)
+  expect outlook.recent?.cause_for(nov(28)) == :unclear
+  expect note_for(outlook).firm.starts_with("Figures are firm through Nov 27. ")
+  expect note_for(outlook).headline == "Delay probably explains part of the recent dip"
 }
 
 test "a rise from nothing has no percentage" {

@@ -135,6 +135,14 @@ fn work_out(take changes: Changes, take editions: List<Edition>, morning: Day) -
   )
   days = histories(editions.filter(it => not changes.sets_aside(it.morning)))
   learned = delays.learn(days)
+  prove every day in days {
+    if read_day(day, learned).standing is :firm {
+      not ends_in_a_cut(entered_for(day.day, heeded(editions)))
+    }
+  } by {
+    firm_days_are_not_cut(heeded(editions), day, learned)
+  }
+
   readings = with_unheard_days(
     read_days(days, learned),
     editions.filter(it => changes.sets_aside(it.morning)),

@@ -4,6 +4,9 @@ import ./delays { Delays, Pace, firm_share, whole }
 import ./history { History }
 import ./logbook { Count }
 
+// A figure has been cut if it's under this share of the one before it.
+const cut_share = 9500
+
 // A figure has stalled if it hasn't moved since an age when even fast days had less than this in.
 const stalled_share = 8000
 
@@ -17,6 +20,7 @@ pub table Doubt  | reason: Str {
   unfamiliar_age | "Too few settled days were checked at this age."
   too_little_in  | "Too little is in at this age to scale up."
   just_jumped    | "Its last revision was unusually large, so it needs another check."
+  just_cut       | "Its last revision was a sharp cut, so it needs another check."
   stalled        | "It stopped growing unusually early, so its reports may be held up."
   unheard        | "It was entered only on mornings when no figure changed."
 }
@@ -42,6 +46,11 @@ spec fn is_after_a_jump(history: History, known: Delays) -> Bool {
   history.earlier.last() is some(previous)
     and known.pace_at(previous.age) is some(pace)
     and previous.count * 10_000 < history.latest.count * (pace.slow - 500)
+}
+
+// The last version is under 95% of the one before it.
+spec fn is_after_a_cut(history: History) -> Bool {
+  history.earlier.last() is some(previous) and history.latest.count * 100 < previous.count * 95
 }
 
 // The count is what it was at an age when fast days had under 80%, and isn't a week past settling.
@@ -70,19 +79,23 @@ pub fn read_day(history: History, learned: Delays?) -> Reading {
       and (whole - pace.slow) * 20 <= whole
   }
 
-  // Any such day is firm, unless it has just jumped or has stalled.
+  // Any such day is firm, unless it has just jumped, has just been cut or has stalled.
   claim if learned is some(known)
       and known.pace_at(history.latest.age) is some(pace)
       and pace.slow >= 9500 {
     (result.standing is :firm)
-      == not (is_after_a_jump(history, known) or is_stalled(history, known))
+      == not (is_after_a_jump(history, known)
+        or is_after_a_cut(history)
+        or is_stalled(history, known))
   }
 
-  // No day is held back for good. A week past settling, one check without growth makes it firm.
+  // No day is held back for good. A week past settling, one check without growth or a sharp cut
+  // makes it firm.
   claim if learned is some(known)
       and history.latest.age >= known.paces.size + 7
       and history.earlier.last() is some(previous)
-      and previous.count >= history.latest.count {
+      and previous.count >= history.latest.count
+      and not is_after_a_cut(history) {
     result.standing is :firm
   }
 
@@ -115,6 +128,7 @@ fn standing_of(history: History, learned: Delays?) -> Standing {
   if pace.slow >= firm_share {
     if has_just_jumped(history, known) { return :unknown(:just_jumped) }
     if has_stalled(history, known) { return :unknown(:stalled) }
+    if has_just_been_cut(history) { return :unknown(:just_cut) }
     return :firm
   }
 
@@ -128,6 +142,12 @@ fn has_just_jumped(history: History, known: Delays) -> Bool {
   previous = history.earlier.last() else return false
   pace = known.pace_at(previous.age) else return false
   previous.count * whole < history.latest.count * (pace.slow - (whole - firm_share))
+}
+
+// A dropped digit looks just like a real cut, until the figure has been checked again.
+fn has_just_been_cut(history: History) -> Bool {
+  previous = history.earlier.last() else return false
+  history.latest.count * whole < previous.count * cut_share
 }
 
 // When an office shuts for a holiday, its figures grow old without growing complete.

@@ -1,6 +1,6 @@
 import test_tabs { BrowserTab, css }
 import ../rules/helpers {
-  claims_office, dec, edition, nov, office, quick_percents, thanksgiving, uneven_office,
+  claims_office, dec, edition, entered_as, nov, office, quick_percents, thanksgiving, uneven_office,
   usual_percents,
 }
 import ../steps { charted, open_log, pick }
@@ -104,6 +104,19 @@ test "a holiday's mornings are kept and shown, and its zeros aren't firm" {
   expect tab.downloads()[0].text().lines().has("2026-11-30,2026-11-29,0")
 }
 
+test "a day that has just been cut shows its lower figure, and says why it isn't firm" {
+  tab = open_log(entered_as(claims_office(quick_percents, nov(30)), nov(25), 20, nov(30), nov(30)))
+  expect tab.texts(css("h1")) == ["The recent dip is probably only reporting delay"]
+  expect charted(tab)[31] == "Wed, Nov 25: 20 reported, not firm"
+  expect tab.texts(css("#days tbody tr:nth-child(5) :is(td, th)")).join("|")
+    == "Wed, Nov 25|20|||Not firm|Nov 30"
+  tab.click(css("#chart .day:nth-of-type(32)"))
+  expect tab.has_text(
+    css("#versions"),
+    "There’s no estimate. Its last revision was a sharp cut, so it needs another check.",
+  )
+}
+
 test "the learned shares are listed" {
   expect open_log(uneven_office()).texts(css("#pace li")) == [
     "After 1 day 40% (30–50)",
@@ -129,7 +142,7 @@ test "every version of a day is listed, even one that was corrected" {
 }
 
 test "earlier estimates are checked as they were first made" {
-  tab = open_log(uneven_office() + [edition(20, [(14, 70)])])
+  tab = open_log(entered_as(uneven_office(), 14, 70, 19, 20))
 
   // Jan 16 began at 30 when 40% was usual, so it was put at 75, in a range from 60 to 100. Jan 15
   // has been revised to below its range of 80 to 133.

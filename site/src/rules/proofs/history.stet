@@ -23,3 +23,25 @@ proof fn one_more_version(before: History?, after: History, entered: [Version]) 
 
   claim has_last_of_each_morning(after, entered + [after.latest])
 }
+
+// A history's last earlier version is the last figure from the previous morning that had one.
+pub proof fn previous_morning_agrees(history: History, entered: [Version]) {
+  require has_last_of_each_morning(history, entered) and is_by_age(entered)
+  claim entered.filter(it => it.age < history.latest.age).last() == history.earlier.last()
+}
+
+pub spec fn is_by_age(entered: [Version]) -> Bool {
+  every i in 0..entered.size {
+    every j in 0..i { entered[j].age <= entered[i].age }
+  }
+}
+
+pub proof fn entered_by_age(editions: [Edition], day: Day) {
+  require is_in_order(editions)
+  claim is_by_age(entered_for(day, editions))
+  claim if editions.last() is some(last) {
+    every version in entered_for(day, editions) { version.age <= max(0, last.morning - day) }
+  }
+
+  if editions.size > 0 { entered_by_age(editions[..editions.size - 1], day) }
+}

@@ -34,3 +34,14 @@ proof fn entered_in_some_edition(editions: [Edition], day: Day) {
 
   if editions.size > 0 { entered_in_some_edition(editions[..editions.size - 1], day) }
 }
+
+proof fn firm_days_are_not_cut(editions: [Edition], day: History, learned: Delays?) {
+  require is_in_order(editions)
+  require history.has_last_of_each_morning(day, entered_for(day.day, editions))
+  claim if read_day(day, learned).standing is :firm {
+    not ends_in_a_cut(entered_for(day.day, editions))
+  }
+
+  history.entered_by_age(editions, day.day)
+  history.previous_morning_agrees(day, entered_for(day.day, editions))
+}
