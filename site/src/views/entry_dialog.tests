@@ -1,5 +1,6 @@
 import test_tabs { BrowserTab, css, open_blank_tab, open_tab, wait }
-import ../steps { charted, enter, import_rows, pick, start_log }
+import ../rules/helpers { office }
+import ../steps { charted, enter, import_rows, open_log, pick, start_log }
 
 with test_tabs
 
@@ -157,6 +158,30 @@ test "a form that's open over midnight keeps its dates, and is saved to the new 
   tab.click("Save the figures")
   expect tab.is_visible("Floods, as of Tuesday, Mar 2, 2027")
   expect charted(tab) == ["Sun, Feb 28: 12 reported, not firm"]
+}
+
+const question = "You began these figures on Mar 1. Are they still the latest today?"
+
+// An office has 200 a day from January 24, and a fifth of that by the next morning. Monday's
+// figures have been typed and not saved, and it's now Tuesday.
+fn mondays_form_on_tuesday() -> BrowserTab {
+  var editions = office(List.filled(58, 200), [20] + List.filled(13, 100))
+  for edit saved in editions { saved.figures.retain(figure => figure.day >= 23) }
+  tab = open_log(editions[23..])
+  tab.click("Enter today’s figures")
+  tab.type("Sun, Feb 28", "40")
+  tab.type("Sat, Feb 27", "200")
+  tab.click("Close")
+  wait(24h)
+  tab.click("Enter today’s figures")
+  tab
+}
+
+test "yesterday's form isn't saved without a question, and so isn't a fall" {
+  tab = mondays_form_on_tuesday()
+  tab.click("Save the figures")
+  expect tab.texts(css("h1")) == ["The recent dip is probably only reporting delay"]
+  expect tab.is_visible(question)
 }
 
 test "a pasted column runs down the form, and each change is shown" {
