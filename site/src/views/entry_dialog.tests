@@ -184,6 +184,40 @@ test "yesterday's form isn't saved without a question, and so isn't a fall" {
   expect tab.is_visible(question)
 }
 
+type Filling = by_typing | by_column | by_dates | as_unchanged | from_bulletin
+
+fn fill(tab: BrowserTab, filling: Filling) {
+  match filling {
+    :by_typing => tab.type("Sat, Feb 27", "7")
+    :by_column => tab.paste("Sat, Feb 27", "7\n8")
+    :by_dates => tab.paste("Sat, Feb 27", "2027-02-26 8")
+    :as_unchanged => tab.click("Mark the rest unchanged")
+    :from_bulletin => tab.click("Fill in the sample’s bulletin")
+  }
+}
+
+type Monday = left_blank | filled | filled_and_erased_on_tuesday
+
+test "however a form is filled, it asks just when it has held figures since an earlier day" {
+  set_time_limit(120s)
+  (filling, monday) = (each(Filling.all), each(Monday.all))
+  tab = open_tab("/")
+  tab.click("Enter today’s figures")
+  tab.click("Add today’s date")
+  if monday is not :left_blank { fill(tab, filling) }
+  wait(24h)
+  if monday is :filled_and_erased_on_tuesday {
+    for date in tab.texts(css(".line label")) {
+      if not tab.value(date).is_empty() { tab.type(date, "") }
+    }
+  }
+
+  fill(tab, filling)
+  tab.click("Save the figures")
+  expect tab.is_visible(question) == (monday is :filled)
+  expect tab.has_text(css("#dateline"), "Tuesday, Mar 2") == (monday is not :filled)
+}
+
 test "a pasted column runs down the form, and each change is shown" {
   tab = new_log()
   tab.click("Enter today’s figures")
