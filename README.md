@@ -12,9 +12,8 @@ It's a web page with no server, written in Stet. Stet's pages are experimental, 
 In each case the page follows the rules under "How it decides", and can still mislead. In the examples, the true count is always 200 a day.
 
 1. **Should a closure be caught if nobody checked as it began?** The office shuts on Nov 27, and the desk enters nothing from Nov 26 to 29. Nov 30 isn't silent, since it has the changes of Nov 26, so the headline is "The count fell 45%". One claim added to an old date during a closure does the same. So can an office that slows to a trickle, or a closure of over 14 days. The alternative is to hold back any day that's far below the firm days for a week or two, which would delay a real collapse as long.
-2. **Should a form that was typed on an earlier day be confirmed?** It's saved as today's figures, so they pass for a day older than they are. If yesterday's date had only a fifth in, it can become firm, and give "The count fell 12%".
-3. **Should each weekday have its own shares?** Now a slow weekday only widens the range. If the desk misses the last morning before that weekday's reports come in, a log under about five weeks old can call a false fall a week or two later. A weekday that's 19 days late or more can be called firm too soon in any log. Separate shares would take about seven weeks to learn.
-4. **Should it look further back for late growth?** It goes by the latest 35 dates, so that it follows an office that changes. If every date gets a second wave of reports 37 days on or later, days are called firm before it, even if the log has seen such waves. Growth that comes after you stop checking a date is never seen.
+2. **Should each weekday have its own shares?** Now a slow weekday only widens the range. If the desk misses the last morning before that weekday's reports come in, a log under about five weeks old can call a false fall a week or two later. A weekday that's 19 days late or more can be called firm too soon in any log. Separate shares would take about seven weeks to learn.
+3. **Should it look further back for late growth?** It goes by the latest 35 dates, so that it follows an office that changes. If every date gets a second wave of reports 37 days on or later, days are called firm before it, even if the log has seen such waves. Growth that comes after you stop checking a date is never seen.
 
 ## Using it
 
@@ -23,6 +22,7 @@ The page opens on a made-up sample. Press **Replay**, or drag the slider, to see
 - **Logs** starts a log of your own. Logs are kept in this browser, so download a backup now and then.
 - Each morning, press **Enter today's figures**. Type the counts, or paste a column of them (newest first), or lines such as `2027-01-04 97`. Enter the unchanged dates too, since that's how the page sees figures settle. A blank means "not checked", so type 0 for a day with none.
 - Figures that you've typed and not saved stay in their log's form while the tab is open, and the browser asks before you leave.
+- If a form has held figures since an earlier day, without being saved or wholly blank in between, saving it first asks whether they're still the latest. **Save as today's** puts them in today's morning, and **Keep editing** or Escape saves nothing. A form that would be refused anyway is refused without asking.
 - A new log takes about two weeks to start estimating, and longer for a slow office. To skip the wait, import old bulletins as CSV with the columns `morning,date,count`.
 - For any morning, you can copy the note, download the chart as SVG, and download the table as CSV.
 
@@ -54,6 +54,10 @@ The proofs are about the functions in site/src/rules, for calls that return. It 
 - Proved: "How earlier estimates did" has the count and the estimate that each day really had on the first morning it was entered. It leaves out none of the last seven firm days that had an estimate then. Its summary sentence is only tested.
 - Only tested: the form and Undo go by today's date, even just after midnight. The chart, its axis, the note and the panels of a past morning match those of a log that ended there.
 - The form can't backdate a figure. An import takes the file's word for its mornings, so it's never merged into a log that has figures.
+
+**Figures begun on an earlier day are never saved unless the editor confirms them.**
+- Proved: typing, pasting and "Mark the rest unchanged" all keep a form's first day, until the form is wholly blank. Nowhere does the page add a morning's figures to a log, unless it has just found that a form wasn't begun before that morning, or a question has been answered with a yes.
+- Only tested: that the form which is checked is the one that's saved, that each change is dated by the clock, even just after midnight, and the question's wording.
 
 **The shares and the estimates are as "How it decides" says.**
 - Proved: the settling age is the first, up to 120 days, by which the days have held still, and nothing is learned just when there's none. Each younger age has the slow, middle and fast share of the latest 28 settled days, or none if fewer than seven were seen at that age.

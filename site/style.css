@@ -15,6 +15,9 @@
 
 h1, h2 { font-family: var(--font-heading) }
 
+/* Balanced lines would break a question in the middle of its date. */
+dialog h2 { text-wrap: wrap }
+
 /* An estimate is set apart in text, as it is in the chart. */
 .estimated { color: var(--estimate); font-style: italic }
 

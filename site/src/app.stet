@@ -13,6 +13,11 @@ import ./views/log_menu { LogMenu }
 import ./views/name_dialog { NameDialog }
 import ./views/story { Story }
 
+// Figures that were begun on an earlier day are never saved unless the editor confirms them.
+claim before shelf.add_edition(_, edition) {
+  Draft.held_since(_, edition.morning) returned none or dialog.confirm returned true
+}
+
 type Form = new_log | past_figures | entry(log_id: Text)
 
 var form: Form? = none
@@ -22,7 +27,7 @@ var form: Form? = none
 var drafts = Map<Text, Draft>()
 
 fn open_entry() {
-  if not @drafts.has(shelf.open_id) { @drafts[shelf.open_id] = Draft {} }
+  if not @drafts.has(shelf.open_id) { @drafts[shelf.open_id] = Draft() }
   @form = :entry(shelf.open_id)
 }
 

@@ -31,11 +31,36 @@ pub fn read_day_up_to(today: Day, text: Str) -> Day {
 }
 
 // A blank means that the day wasn't checked, and not that it's zero or unchanged.
-pub data Draft { typed: Map<Day, Text> = Map() }
+pub type Draft { typed: Map<Day, Text>, begun_on: Day? }
+  claim (@begun_on is none) == @typed.all((_, text) => text.is_blank())
+
+pub fn Draft.new() -> Draft { Draft { typed: Map(), begun_on: none } }
 
 pub fn Draft.text_for(self, day: Day) -> Text { @typed.get(day) else "" }
 
-pub fn Draft.is_blank(self) -> Bool { @typed.all((_, text) => text.is_blank()) }
+pub fn Draft.is_blank(self) -> Bool { @begun_on is none }
+
+// If it has held figures since a day before today, this is that day.
+pub fn Draft.held_since(self, today: Day) -> Day? {
+  claim result == if @begun_on is some(day) and day < today { @begun_on } else { none }
+
+  day = try @begun_on
+  if day < today { day } else { none }
+}
+
+// Until a draft is wholly blank, it keeps the earliest day on which it held anything.
+spec fn is_dated_from(after: Draft, before: Draft, today: Day) -> Bool {
+  after.is_blank() or after.begun_on == min(before.begun_on else today, today)
+}
+
+// The entries go in at once, so a paste that replaces old figures never leaves the draft blank.
+pub fn Draft.enter(edit self, entries: [(Day, Text)], today: Day) {
+  claim is_dated_from(self, old self, today)
+
+  for (day, text) in entries { @typed[day] = text }
+  is_blank = @typed.all((_, text) => text.is_blank())
+  @begun_on = if is_blank { none } else { min(@begun_on else today, today) }
+}
 
 // The days to ask for, newest first. They run a week past settling, since that's how the log goes
 // on seeing that figures do settle.
@@ -63,18 +88,19 @@ pub fn Draft.figures(self) -> List<Figure>? {
 }
 
 pub fn Draft.mark_rest_unchanged(edit self, today: Outlook) {
-  for day in @rows(today) {
-    before = today.reading_for(day) else continue
-    if @text_for(day).is_blank() { @typed[day] = "{before.reported}" }
-  }
+  claim is_dated_from(self, old self, today.morning)
+
+  rest =
+    @rows(today).filter(day => @text_for(day).is_blank()).filter_map(day => today.reading_for(day))
+  @enter(rest.map(before => (before.day, "{before.reported}")), today.morning)
 }
 
 // A line that has a date and a count goes to that date. Bare counts run down `rows`. If any line
 // can't be read, nothing is pasted.
 pub fn Draft.paste(edit self, text: Str, rows: [Day], today: Day) {
-  claim if fails { identical(self, old self) }
+  claim if fails { identical(self, old self) } else { is_dated_from(self, old self, today) }
 
-  for day, count in read_lines(text, rows, today) { @typed[day] = count }
+  @enter(read_lines(text, rows, today).map((day, count) => (day, count)), today)
 }
 
 // Text that has no date and no second row is just for the field that it's pasted in.

@@ -7,7 +7,7 @@ expect ["", "-1", "1,2", "1.204", ",204", "1204,000", "12a", "1000000000"].filte
   .is_empty()
 
 fn pasted(text: Str) -> List<Text> {
-  var draft = Draft {}
+  var draft = Draft()
   draft.paste(text, [9, 8, 7], 10)
   [9, 8, 7].map(day => draft.text_for(day))
 }
@@ -25,9 +25,14 @@ expect ["", "97", "1,204", " 97\t\r\n\r\n", "n/a"].all(is_for_one_field)
 // What the form's four fields hold after a paste in the first, if 5 had been typed in the second.
 fn after_pasting(text: Str) -> List<Text> {
   rows: List<Day> = [19, 18, 17, 16]
-  var draft = Draft {}
-  draft.typed[18] = "5"
-  if is_for_one_field(text) { draft.typed[19] = text.trim() } else { draft.paste(text, rows, 20) }
+  var draft = Draft()
+  draft.enter([(18, "5")], 20)
+  if is_for_one_field(text) {
+    draft.enter([(19, text.trim())], 20)
+  } else {
+    draft.paste(text, rows, 20)
+  }
+
   rows.map(day => draft.text_for(day))
 }
 
@@ -76,7 +81,7 @@ test "each pasted date gets its own cell, and no other date changes" (
 
 test "it asks for two weeks, and for older days that aren't firm" {
   today = Outlook(log_of([edition(5, [(4, 10)])]), 30)
-  expect Draft {}.rows(today) == [29, 28, 27, 26, 25, 24, 23, 22, 21, 20, 19, 18, 17, 16, 4]
+  expect Draft().rows(today) == [29, 28, 27, 26, 25, 24, 23, 22, 21, 20, 19, 18, 17, 16, 4]
 }
 
 test "at a slow office, it asks for a week past the settling age" {
@@ -84,18 +89,28 @@ test "at a slow office, it asks for a week past the settling age" {
     office(List.filled(40, 100), List.filled_by(11, age => 8 * (age + 1)) + List.filled(8, 100))
   today = Outlook(log_of(slow), 41)
   expect today.learned?.settling_age() == 12
-  expect Draft {}.rows(today) == List.filled_by(19, back => Day(40 - back))
+  expect Draft().rows(today) == List.filled_by(19, back => Day(40 - back))
 }
 
 test "blanks are left out unless they're marked unchanged" {
-  var draft = Draft {}
-  draft.typed[2] = "55"
-  draft.typed[1] = " "
+  var draft = Draft()
+  draft.enter([(2, "55")], 20)
+  draft.enter([(1, " ")], 20)
   expect draft.figures() == edition(3, [(2, 55)]).figures
   draft.mark_rest_unchanged(outlook_for([100, 100, 100]))
   expect draft.figures() == edition(3, [(0, 96), (1, 80), (2, 55)]).figures
-  draft.typed[0] = "9o"
+  draft.enter([(0, "9o")], 20)
   expect draft.figures() is none
+}
+
+test "a paste that replaces every figure keeps the first day, and one that erases them doesn't" {
+  var draft = Draft()
+  draft.enter([(9, "5")], 10)
+  draft.paste("\n7", [9, 8], 11)
+  expect draft.held_since(11) == 10
+  draft.paste("1970-01-09\t\n1970-01-08\t", [9, 8], 11)
+  draft.enter([(9, "5")], 11)
+  expect draft.held_since(11) is none and draft.held_since(12) == 11
 }
 
 test "a likely slip is pointed out" {

@@ -29,12 +29,19 @@ pub Logbook is Json
 
 pub fn Logbook.new() -> Logbook { Logbook { editions: [] } }
 
-// Returns false for an edition that's dated before one in the log, since it would rewrite the past.
+// An edition that's dated before one in the log would rewrite the past.
+pub fn Logbook.accepts(self, morning: Day) -> Bool {
+  claim result == every earlier in @editions { earlier.morning <= morning }
+
+  (@editions.last()?.morning else morning) <= morning
+}
+
+// Returns false if the log doesn't accept the edition's morning.
 pub fn Logbook.add(edit self, edition: Edition) -> Bool {
   claim result == every earlier in old @editions { earlier.morning <= edition.morning }
   claim if result { @editions == old @editions + [edition] } else { identical(self, old self) }
 
-  if @editions.last() is some(last) and last.morning > edition.morning { return false }
+  if not @accepts(edition.morning) { return false }
   @editions.push(edition)
   true
 }

@@ -1,12 +1,14 @@
 import widgets/dialog
 import widgets/toasts
-import ../rules/calendar { Day, full_date, weekday_date }
+import ../rules/calendar { Day, full_date, short_date, weekday_date }
 import ../rules/draft { Draft }
 import ../rules/logbook { Edition }
 import ../rules/outlook { Outlook }
 import ../rules/reading { Reading }
 import ../state/clock
 import ../state/shelf
+
+const too_early = "This device’s date is earlier than the figures’. Check its clock."
 
 action offer_undo(id: Text, edition: Edition) {
   restart if running
@@ -19,40 +21,87 @@ action offer_undo(id: Text, edition: Edition) {
 
 pub view EntryDialog(edit unsaved: Draft, on.close) {
   var problem = ""
+  var day_in_question: Day? = none
 
   live known = Outlook(shelf.current.log, clock.today)
   live rows = @unsaved.rows(@known)
 
   fn save() {
-    // There's no choice of morning, since a backdated figure would change how the past looked.
-    clock.catch_up()
-    figures =
-      @unsaved.figures() else return refuse("Nothing was saved. Mend the marked figures first.")
-    if figures.is_empty() { return refuse("Enter at least one figure.") }
-    too_early = "This device’s date is earlier than the figures’. Check its clock."
-    if figures.any(figure => figure.day > clock.today) { return refuse(too_early) }
-    edition = Edition { morning: clock.today, figures }
+    edition = checked_edition() else return
+    if @unsaved.held_since(edition.morning) is some(day) {
+      @day_in_question = day
+    } else {
+      add_to_log(edition)
+    }
+  }
+
+  // This is a task so that the question goes with the form, if another tab deletes the log.
+  task confirm_old_figures {
+    run while @day_in_question is some(day)
+
+    question = "You began these figures on {short_date(day)}. Are they still the latest today?"
+    is_confirmed =
+      await dialog.confirm(question, accept: "Save as today’s", decline: "Keep editing")
+    @day_in_question = none
+
+    // Midnight may have passed while the question was open.
+    if is_confirmed and checked_edition() is some(edition) { add_to_log(edition) }
+  }
+
+  fn add_to_log(edition: Edition) {
     if not shelf.add_edition(shelf.open_id, edition) { return refuse(too_early) }
-    @unsaved = Draft {}
+    @unsaved = Draft()
     offer_undo(shelf.open_id, edition)
     on.close()
   }
 
+  // If the form can't be saved, this says why and returns none.
+  fn checked_edition() -> Edition? {
+    // There's no choice of morning, since a backdated figure would change how the past looked.
+    clock.catch_up()
+    match @unsaved.figures() {
+      none => refuse("Nothing was saved. Mend the marked figures first.")
+      some([]) => refuse("Enter at least one figure.")
+      some(figures) => {
+        if shelf.current.log.accepts(clock.today) and figures.all(it => it.day <= clock.today) {
+          return Edition { morning: clock.today, figures }
+        }
+
+        refuse(too_early)
+      }
+    }
+
+    none
+  }
+
   fn refuse(why: Str) { @problem = why }
+
+  // Each change reads the clock, so that one just after midnight isn't taken for yesterday's.
+  fn enter(entries: [(Day, Text)]) {
+    clock.catch_up()
+    @unsaved.enter(entries, clock.today)
+  }
 
   fn paste_at(row: Size, text: Str) {
     @problem = ""
     rows_below = @rows[row..].list()
+    clock.catch_up()
     @unsaved.paste(text, rows_below, clock.today) catch e { refuse("Nothing was pasted. {e.why}") }
+  }
+
+  fn mark_rest_unchanged() {
+    clock.catch_up()
+    @unsaved.mark_rest_unchanged(@known)
   }
 
   fn add_week() {
     oldest = @rows.last() else return
-    for day in oldest - 7..oldest { @unsaved.typed[day] = "" }
+    enter(List.filled_by(7, i => (Day(oldest - 7 + i), "")))
   }
 
   fn fill_from_bulletin() {
-    for figure in shelf.sample_bulletin().figures { @unsaved.typed[figure.day] = "{figure.count}" }
+    clock.catch_up()
+    enter(shelf.sample_bulletin().figures.map(it => (it.day, "{it.count}")))
   }
 
   <dialog.Dialog class="entry" aria-label="Today’s figures" on.close={on.close()}>
@@ -70,7 +119,7 @@ pub view EntryDialog(edit unsaved: Draft, on.close) {
           </button>
         }
         if not @known.readings.is_empty() {
-          <button type="button" class="small" on.click={@unsaved.mark_rest_unchanged(@known)}>
+          <button type="button" class="small" on.click={mark_rest_unchanged()}>
             "Mark the rest unchanged"
           </button>
         }
@@ -86,7 +135,7 @@ pub view EntryDialog(edit unsaved: Draft, on.close) {
             text={@unsaved.text_for(day)}
             is_first={row == 0}
             on.type={
-              @unsaved.typed[day] = value
+              enter([(day, value)])
               @problem = ""
             }
             on.next={Window.focus(
@@ -98,7 +147,7 @@ pub view EntryDialog(edit unsaved: Draft, on.close) {
         <div class="row more">
           <button type="button" class="link" on.click={add_week()}>"Add an earlier week"</button>
           if not @rows.has(clock.today) {
-            <button type="button" class="link" on.click={@unsaved.typed[clock.today] = ""}>
+            <button type="button" class="link" on.click={enter([(clock.today, "")])}>
               "Add today’s date"
             </button>
           }

@@ -140,7 +140,10 @@ test "typed figures stay with their log, and the browser asks just while they're
   expect [tab.value("Sun, Feb 28"), tab.value("Sat, Feb 27")] == ["12", ""]
   match ending {
     :leave => tab.press("escape")
-    :save => tab.click("Save the figures")
+    :save => {
+      tab.click("Save the figures")
+      if detour is :next_day { tab.click("Save as today’s") }
+    }
     :erase => tab.type("Sun, Feb 28", "")
   }
 
@@ -156,6 +159,7 @@ test "a form that's open over midnight keeps its dates, and is saved to the new 
   tab.type("Sun, Feb 28", "12")
   wait(24h)
   tab.click("Save the figures")
+  tab.click("Save as today’s")
   expect tab.is_visible("Floods, as of Tuesday, Mar 2, 2027")
   expect charted(tab) == ["Sun, Feb 28: 12 reported, not firm"]
 }
@@ -182,6 +186,82 @@ test "yesterday's form isn't saved without a question, and so isn't a fall" {
   tab.click("Save the figures")
   expect tab.texts(css("h1")) == ["The recent dip is probably only reporting delay"]
   expect tab.is_visible(question)
+}
+
+test "yesterday's form asks at each try, and is saved to today's morning once it's confirmed" {
+  tab = mondays_form_on_tuesday()
+  tab.click("Save the figures")
+  if each(true, false) { tab.click("Keep editing") } else { tab.press("escape") }
+  expect not tab.is_visible(question) and tab.is_visible("Floods, as of Sunday, Feb 28, 2027")
+  expect [tab.value("Sun, Feb 28"), tab.value("Sat, Feb 27")] == ["40", "200"]
+
+  tab.type("Sun, Feb 28", "200")
+  tab.click("Save the figures")
+  expect tab.is_visible(question)
+  tab.click("Save as today’s")
+  enter(tab, [("Sat, Feb 27", "201")])
+  pick(tab, "Download a backup (CSV)")
+  expect tab.downloads()[0].text().lines().last_items(4) == [
+    "2027-02-28,2027-02-27,40",
+    "2027-03-02,2027-02-27,200",
+    "2027-03-02,2027-02-28,200",
+    "2027-03-02,2027-02-27,201",
+  ]
+}
+
+test "the question names the first day, however long ago that was" {
+  tab = open_tab("/")
+  tab.click("Enter today’s figures")
+  fill(tab, each(Filling.by_column, :as_unchanged))
+  wait(24h)
+  tab.type("Sun, Feb 28", "9")
+  wait(24h)
+  tab.click("Save the figures")
+  expect tab.is_visible(question)
+}
+
+test "a question that's answered after midnight backdates nothing" {
+  tab = half_filled()
+  wait(24h)
+  tab.click("Save the figures")
+  wait(24h)
+  tab.click("Save as today’s")
+  expect tab.is_visible("Floods, as of Wednesday, Mar 3, 2027")
+}
+
+test "yesterday's form is refused without a question if a figure can't be read" {
+  tab = half_filled()
+  tab.type("Sat, Feb 27", "4.5")
+  wait(24h)
+  tab.click("Save the figures")
+  expect tab.is_visible("Nothing was saved. Mend the marked figures first.")
+  expect not tab.is_visible(question)
+}
+
+test "yesterday's form is refused without a question if the log has a later morning" {
+  tab = open_tab("/")
+  march_3 = `{"morning":20880,"figures":[{"day":20879,"count":5}]}`
+  tab.store_file("logs/ahead", `{"name":"Floods","log":{"editions":[` + march_3 + "]}}")
+  wait(1s)
+  pick(tab, "Floods")
+  tab.click("Enter today’s figures")
+  tab.type("Sun, Feb 28", "12")
+  wait(24h)
+  tab.click("Save the figures")
+  expect tab.is_visible(too_early) and not tab.is_visible(question)
+}
+
+test "the question goes when another tab deletes the log, and nothing goes into the sample" {
+  tab = half_filled()
+  wait(24h)
+  tab.click("Save the figures")
+  expect tab.is_visible(question)
+  other = open_tab("/")
+  pick(other, "Delete this log…")
+  other.click("Delete")
+  wait(1s)
+  expect tab.count(css("dialog")) == 0
+  expect tab.is_visible("Storm damage claims, as of Sunday, Feb 28, 2027")
 }
 
 type Filling = by_typing | by_column | by_dates | as_unchanged | from_bulletin
@@ -321,6 +401,20 @@ test "a save just after midnight isn't backdated" {
   tab.type("Sun, Feb 28", "12")
   wait(3s)
   expect tab.is_visible("Figures as of Monday, Mar 1, 2027")
+  tab.click("Save the figures")
+  expect tab.is_visible(question)
+  tab.click("Save as today’s")
+  expect tab.is_visible("Floods, as of Tuesday, Mar 2, 2027")
+}
+
+test "figures that are begun just after midnight aren't taken for yesterday's" {
+  tab = new_log_just_before_midnight()
+  enter(tab, [("Sat, Feb 27", "5")])
+  tab.click("Correct today’s figures")
+  wait(3s)
+  filling = each(Filling.by_typing, :by_column, :as_unchanged)
+  fill(tab, filling)
+  expect tab.value("Sat, Feb 27") == if filling is :as_unchanged { "5" } else { "7" }
   tab.click("Save the figures")
   expect tab.is_visible("Floods, as of Tuesday, Mar 2, 2027")
 }
