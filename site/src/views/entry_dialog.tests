@@ -342,6 +342,14 @@ test "the last pasted date can have a blank count" {
   expect after_pasting("2027-02-26\t97\n2027-02-25\t\n") == ["", "5", "97", ""]
 }
 
+test "two pasted columns aren't taken for one count" {
+  tab = new_log()
+  tab.click("Enter today’s figures")
+  tab.paste("Sun, Feb 28", "2027-02-27,15\n2027-02-26,97,120")
+  expect newest_dates.map(date => tab.value(date)) == ["", "", "", ""]
+  expect tab.is_visible("Nothing was pasted. “97,120” could be one count or two.")
+}
+
 test "rows can be added for today and for older dates" {
   tab = new_log()
   tab.click("Enter today’s figures")
