@@ -79,6 +79,33 @@ test "each pasted date gets its own cell, and no other date changes" (
   expect after_pasting(text) == expected
 }
 
+type Column = Int where 0 <= it <= 999
+
+test "a date with several columns of counts is never pasted" (
+  first: Column,
+  second: Column,
+  third: Column?,
+  separator: Separator,
+) {
+  counts = [first, second, third].filter_map(it => it).map(it => "{it}")
+  line = "1970-01-18{separator.text}{counts.join(separator.text)}"
+  expect after_pasting(line) fails Unreadable { .. }
+}
+
+test "a count may have commas, unless a comma follows its date" (
+  count: Count,
+  separator: Separator,
+) {
+  line = "1970-01-18{separator.text}{count.with_commas()}"
+  if separator is :comma and count >= 1000 {
+    expect after_pasting(line) fails Unreadable {
+      why: "“{count.with_commas()}” could be one count or two.",
+    }
+  } else {
+    expect after_pasting(line) == ["", "5", count.with_commas(), ""]
+  }
+}
+
 test "it asks for two weeks, and for older days that aren't firm" {
   today = Outlook(log_of([edition(5, [(4, 10)])]), 30)
   expect Draft().rows(today) == [29, 28, 27, 26, 25, 24, 23, 22, 21, 20, 19, 18, 17, 16, 4]
