@@ -125,7 +125,7 @@ fn read_lines(text: Str, rows: [Day], today: Day) -> Map<Day, Text> {
   for index, line in lines {
     // Among dated lines, a blank one doesn't stand for any date.
     if is_dated and line.is_blank() { continue }
-    (day, count) = if split_off_date(line) is some((date, rest)) {
+    (day, count) = if split_off_date(line) is some(Dated { date, rest, .. }) {
       (read_day_up_to(today, date), rest)
     } else {
       (rows.get(index) else fail Unreadable { why: "There are more figures than rows." }, line)
@@ -139,15 +139,25 @@ fn read_lines(text: Str, rows: [Day], today: Day) -> Map<Day, Text> {
     pasted[day] = count.trim()
   }
 
+  // Where commas part the columns, one in a count may part two more. Any other fault is told first.
+  for Dated { separator, rest, .. } in lines.filter_map(split_off_date) {
+    if separator == ',' and rest.has(',') {
+      fail Unreadable { why: "“{rest.trim().first_bytes(30)}” could be one count or two." }
+    }
+  }
+
   pasted
 }
 
 const separators = ascii_set("\t,; ")
 
-fn split_off_date(line: Str) -> (Str, Str)? {
+data Dated { date: Str, separator: u8, rest: Str }
+
+fn split_off_date(line: Str) -> Dated? {
   trimmed = line.trim_start()
   at = try trimmed.bytes.find_in(separators)
-  if read_count(trimmed[..at]) is none { (trimmed[..at], trimmed[at + 1..]) } else { none }
+  if read_count(trimmed[..at]) is not none { return none }
+  Dated { date: trimmed[..at], separator: trimmed[at], rest: trimmed[at + 1..] }
 }
 
 // Figures do sometimes fall or leap, so these are pointed out and not refused.
