@@ -67,7 +67,7 @@ The proofs are about the functions in site/src/rules, for calls that return. It 
 **Estimates are always drawn differently from reported counts.**
 - Proved: each day in the chart gets one solid mark, which runs from zero to its reported count. An estimate gets a mark above that with another fill and outline, and is never below the reported count. A day with no estimate gets no other mark. The table's rows keep reported counts and estimates in separate fields.
 - Only tested: which days the chart has room for, turning marks into shapes on the page and in the SVG file, and setting estimates apart in the panels, the table and its CSV.
-- Not checked: the colors and hatching that the style sheets give, which a page test can't read. Look at the page after you change those.
+- Only tested, by test/estimates_look.py: what the style sheets make of them. It opens the sample in Chromium, in light and dark, and reads the pixels and the computed styles. Estimates have to be hatched and dashed in the chart and the panels, and italic and in another color in text. Reported counts have to be solid and upright.
 
 **No decline is announced on the strength of days that are still expected to grow substantially.**
 - Proved: a day is firm just when the learned slow share for its last figure's age is at least 95%, and it hasn't just jumped, just been cut or stalled. Below the settling age, that means that at most one in 14 of the days learned from had under 95% in by then. From the settling age on, the share is taken to be 100%. The table says "Firm" for just those days.
@@ -91,6 +91,6 @@ The proofs are about the functions in site/src/rules, for calls that return. It 
 
 ## The code
 
-In site/src, rules/ has plain functions, state/ has the clock and the saved logs, and views/ draws them. Start at rules/outlook.stet. The claims stand beside the code, and the lemmas that only serve a proof are in rules/proofs/. To check a change, run `stet prove --thorough` and `stet test --thorough --scripts`.
+In site/src, rules/ has plain functions, state/ has the clock and the saved logs, and views/ draws them. Start at rules/outlook.stet. The claims stand beside the code, and the lemmas that only serve a proof are in rules/proofs/. To check a change, run `stet prove --thorough` and `stet test --thorough --scripts`, which needs Chromium and Python 3.
 
 The page uses Stet's look, icons, data table, dialogs, menus, toasts, tooltips and uploads. It leaves out the data table's editable grid, since the morning's figures are a form: each field stays open with its own remark, a pasted line goes to its date, and all are saved together. Stet has no part for charts, so those are drawn here.
