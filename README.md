@@ -7,14 +7,6 @@ It's a web page with no server, written in Stet. Stet's pages are experimental, 
     stet run --watch    # serves it at http://127.0.0.1:8080
     stet release        # writes the site to site/dist
 
-## Open questions for the owner
-
-In each case the page follows the rules under "How it decides", and can still mislead. In the examples, the true count is always 200 a day.
-
-1. **Should a closure be caught if nobody checked as it began?** The office shuts on Nov 27, and the desk enters nothing from Nov 26 to 29. Nov 30 isn't silent, since it has the changes of Nov 26, so the headline is "The count fell 45%". One claim added to an old date during a closure does the same. So can an office that slows to a trickle, or a closure of over 14 days. The alternative is to hold back any day that's far below the firm days for a week or two, which would delay a real collapse as long.
-2. **Should each weekday have its own shares?** Now a slow weekday only widens the range. If the desk misses the last morning before that weekday's reports come in, a log under about five weeks old can call a false fall a week or two later. A weekday that's 19 days late or more can be called firm too soon in any log. Separate shares would take about seven weeks to learn.
-3. **Should it look further back for late growth?** It goes by the latest 35 dates, so that it follows an office that changes. If every date gets a second wave of reports 37 days on or later, days are called firm before it, even if the log has seen such waves. Growth that comes after you stop checking a date is never seen.
-
 ## Using it
 
 The page opens on a made-up sample. Press **Replay**, or drag the slider, to see the chart as it looked on each past morning. Pick a bar to see every version of that day.
@@ -38,7 +30,14 @@ The page opens on a made-up sample. Press **Replay**, or drag the slider, to see
 - **The trend** compares the two halves of the latest 14 firm days in a row. A change has to be at least a tenth, and too large to put down to chance.
 - **The headline** gives the trend's fall if its later week ends on the last firm day, as in "The count fell 50% in the week to Dec 2". Otherwise it's about the dips.
 
-It expects the office to go on as it has. A closure of over 14 days, or an office that slows to a trickle, can still pass for a fall. The open questions above have its other limits.
+## Limits
+
+The page expects the office to go on as it has. In these cases it follows the rules above, and can still mislead. In the examples, the true count is always 200 a day.
+
+- **A closure is missed if nobody checked as it began.** The office shuts on Nov 27, and the desk enters nothing from Nov 26 to 29. Nov 30 isn't silent, since it has the changes of Nov 26, so the headline is "The count fell 45%". One claim added to an old date during a closure does the same. So can an office that slows to a trickle, or a closure of over 14 days.
+- **All weekdays have the same shares,** so a slow weekday only widens the range. If the desk misses the last morning before that weekday's reports come in, a log under about five weeks old can call a false fall a week or two later. A weekday that's 19 days late or more can be called firm too soon in any log.
+- **Very late growth isn't learned.** The page goes by the latest 35 dates, so that it follows an office that changes. If every date gets a second wave of reports 37 days on or later, days are called firm before it, even if the log has seen such waves. Growth that comes after you stop checking a date is never seen.
+- **A slip is held back only if it's a cut.** At an office that reports each day all at once, 20 typed as a date's first figure is firm that morning, and gives "The count fell 13%". The same goes for a low figure that's above the one before it, such as 41 for 200 after 40.
 
 ## The rules, and how they're checked
 
