@@ -41,7 +41,7 @@ The page expects the office to go on as it has. In these cases it follows the ru
 
 ## The rules, and how they're checked
 
-The proofs are about the functions in site/src/rules, for calls that return. It isn't proved that they never panic. That the views show what those functions give is only tested, by page tests that read back the text and measure the chart.
+All but one of the proofs are about the functions in site/src/rules, for calls that return. It isn't proved that they never panic. That the views show what those functions give is only tested, by page tests that read back the text and measure the chart.
 
 **Every version is kept, and a day's reported count is its last.**
 - Proved: a morning's view has each day that had been entered by then, once and in order, with the last count entered for it. A day's panel is given every version, marked as corrected just when another count took its place that morning. The shares are learned from each day's last figure on each morning. The slider is given every morning in the log, in order.
@@ -55,7 +55,7 @@ The proofs are about the functions in site/src/rules, for calls that return. It 
 - The form can't backdate a figure. An import takes the file's word for its mornings, so it's never merged into a log that has figures.
 
 **Figures begun on an earlier day are never saved unless the editor confirms them.**
-- Proved: typing, pasting and "Mark the rest unchanged" all keep a form's first day, until the form is wholly blank. Nowhere does the page add a morning's figures to a log, unless it has just found that a form wasn't begun before that morning, or a question has been answered with a yes.
+- Proved: typing, pasting and "Mark the rest unchanged" all keep a form's first day, until the form is wholly blank. Each call of `shelf.add_edition`, by which the form saves, comes after a check that a form wasn't begun before that morning, or after a yes to a question. That rests on Stet's experimental model of a page.
 - Only tested: that the form which is checked is the one that's saved, that each change is dated by the clock, even just after midnight, and the question's wording.
 
 **The shares and the estimates are as "How it decides" says.**
