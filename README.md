@@ -16,17 +16,23 @@ The page opens on a made-up sample. Press **Replay**, or drag the slider, to see
 - Figures that you've typed and not saved stay in their log's form while the tab is open, and the browser asks before you leave.
 - If a form has held figures since an earlier day, without being saved or wholly blank in between, saving it first asks whether they're still the latest. **Save as today's** puts them in today's morning, and **Keep editing** or Escape saves nothing. A form that would be refused anyway is refused without asking.
 - A new log takes about two weeks to start estimating, and longer for a slow office. To skip the wait, import old bulletins as CSV with the columns `morning,date,count`.
+- Once a log has figures, **Closed days…** under Logs says when its office is shut. Tick the weekdays that are always closed, and add or remove closures, past or future, which may overlap. It refuses all seven weekdays, a closure that lacks a date, ends before it starts or lasts over 60 days, and a save when the device's date is before the log's last morning. If another tab changes the closed days, the open form starts over from those.
+- A save of closed days applies to all dates, but only in the views of today and later mornings. If it changes something, it puts today on the slider. If today has no figures, it's neither a check nor a silent morning. The chart shades each closed date on its axis.
+- The backup has a row for each change of the closed days, in a fourth column, `closed_days`. It lists all that are closed from that morning on, as in `Saturday Sunday 2026-11-26/2026-11-29`, or says `none`. A log that never had any keeps its three columns.
 - For any morning, you can copy the note, download the chart as SVG, and download the table as CSV.
 
 ## How it decides
 
-- **Silent mornings.** A morning is silent if none of its figures differs from that date's figure before that morning. A new date entered as 0 is no difference, and only the last version of a corrected figure counts. A silent morning is set aside if it's at most 14 days after the last morning that wasn't silent. Later ones count, so that a count which has really stopped is believed in the end, and so do any before a log's first change.
+- **Age.** A figure's age is the number of open days from its date up to the day before its morning, both included. Every span of age below is in open days, and so is how far back the form lists dates. The 14 days of silence and the trend's weeks are calendar days.
+- **Waiting dates.** A closed date waits until it has a figure of age 1 or more, from a morning that isn't set aside. Until then it isn't firm and has no estimate, and its status is "Office closed".
+- **What's learned from.** If several of a date's figures have one age, it's the last of them. A closed date's figures of age 0 are never learned from. Jumps, stalls and sharp cuts are judged from morning to morning, even between figures of one age.
+- **Silent mornings.** A morning with figures is silent if none of its figures differs from that date's figure before that morning. A new date entered as 0 is no difference, and only the last version of a corrected figure counts. A silent morning is set aside if it's at most 14 days after the last morning that wasn't silent. Later ones count, so that a count which has really stopped is believed in the end, and so do any before a log's first change.
 - **A morning that's set aside** is as if nobody had checked, for the shares, the estimates and which days are firm. A date that was entered only on such mornings shows as 0 reported, isn't firm and has no estimate, though it can be a dip. The morning keeps its place on the slider, in a day's versions, under "Last checked" and in the backup, and its note says when a figure last changed.
 - **Settling.** Nothing is firm or estimated until seven dates have been seen to stop growing from some age on, over at least three more days. Of the latest 35 dates that were followed for that long, four in five must have moved by at most 2%. Only the odd one may have had under 95% in: none until 21 have been seen at that age, then one, and two at 35.
 - **Shares.** For each younger age, it ranks the shares that the latest 28 settled days had in. A count divided by the middle share is the estimate. The slowest and fastest shares give the likely range, after one in 14 at each end is set aside.
 - **Firm.** A day is firm once even slow days had 95% in by its age. A figure's age is counted to the last morning on which it was entered, apart from those set aside. A day is held back if it has just jumped, which means that its previous figure's share was over five points below the slow one. So is a count above 0 that has stalled where it was at an age when fast days had under 80% in, until it's a week past the settling age.
 - **Sharp cuts.** A day has just been cut if its last figure is under 95% of its figure on the previous morning when it was entered. Only each morning's last version counts, and mornings that are set aside don't. Such a day isn't firm, however old it is, and has no estimate unless it's too young to be firm anyway. The lower figure is still its reported count, and the shares are still learned from it.
-- **Dips.** A day after the last firm one is a dip if it's more than a tenth below the average of the last seven firm days. It's "probably delay" if its estimate isn't that low, and otherwise "too early to call".
+- **Dips.** A day after the last firm one is a dip if it's more than a tenth below the average of the last seven firm days. It's "probably delay" if its estimate isn't that low, and otherwise "too early to call". If those seven have both open and closed days, each date is set against the average of its own kind, which the chart's line follows. A waiting date that's a dip counts as delay for the headline, and the note says that the office was closed.
 - **The trend** compares the two halves of the latest 14 firm days in a row. A change has to be at least a tenth, and too large to put down to chance.
 - **The headline** gives the trend's fall if its later week ends on the last firm day, as in "The count fell 50% in the week to Dec 2". Otherwise it's about the dips.
 
@@ -34,8 +40,9 @@ The page opens on a made-up sample. Press **Replay**, or drag the slider, to see
 
 The page expects the office to go on as it has. In these cases it follows the rules above, and can still mislead. In the examples, the true count is always 200 a day.
 
-- **A closure is missed if nobody checked as it began.** The office shuts on Nov 27, and the desk enters nothing from Nov 26 to 29. Nov 30 isn't silent, since it has the changes of Nov 26, so the headline is "The count fell 45%". One claim added to an old date during a closure does the same. So can an office that slows to a trickle, or a closure of over 14 days.
-- **All weekdays have the same shares,** so a slow weekday only widens the range. If the desk misses the last morning before that weekday's reports come in, a log under about five weeks old can call a false fall a week or two later. A weekday that's 19 days late or more can be called firm too soon in any log.
+- **The page assumes that reports make no progress on closed days.** Where they do, and are only published late, estimates just after a closure run high.
+- **A closure that isn't marked is missed if nobody checked as it began.** The office shuts on Nov 27, and the desk enters nothing from Nov 26 to 29. Nov 30 isn't silent, since it has the changes of Nov 26, so the headline is "The count fell 45%". One claim added to an old date during a closure does the same. So can an office that slows to a trickle, or a closure of over 14 days.
+- **All weekdays have the same shares,** so a slow weekday that isn't marked closed only widens the range. If the desk misses the last morning before that weekday's reports come in, a log under about five weeks old can call a false fall a week or two later. A weekday that's 19 days late or more can be called firm too soon in any log.
 - **Very late growth isn't learned.** The page goes by the latest 35 dates, so that it follows an office that changes. If every date gets a second wave of reports 37 days on or later, days are called firm before it, even if the log has seen such waves. Growth that comes after you stop checking a date is never seen.
 - **A slip is held back only if it's a cut.** At an office that reports each day all at once, 20 typed as a date's first figure is firm that morning, and gives "The count fell 13%". The same goes for a low figure that's above the one before it, such as 41 for 200 after 40.
 
