@@ -1,11 +1,23 @@
+import json { Json }
 import time
 
-// Days are numbered from January 1, 1970, so that a figure's age is a subtraction.
+// Days are numbered from January 1, 1970, so that a span of them is a subtraction.
 pub type Day = time.DayNumber
 
-const weekdays: [Str; 7] = [
-  "Monday", "Tuesday", "Wednesday", "Thursday", "Friday", "Saturday", "Sunday",
-]
+pub table Weekday | label: Str {
+  monday          | "Monday"
+  tuesday         | "Tuesday"
+  wednesday       | "Wednesday"
+  thursday        | "Thursday"
+  friday          | "Friday"
+  saturday        | "Saturday"
+  sunday          | "Sunday"
+}
+
+pub Weekday is Json
+
+// Day 0 was a Thursday.
+pub fn weekday_of(day: Day) -> Weekday { Weekday.all[(day + 3).floor_mod(7)] }
 
 pub fn date_of(day: Day) -> time.Date { time.Date.from_day_number(day) }
 
@@ -15,12 +27,11 @@ pub fn short_date(day: Day) -> Text {
 }
 
 pub fn weekday_date(day: Day) -> Text {
-  "{weekdays[date_of(day).weekday() - 1].first_bytes(3)}, {short_date(day)}"
+  "{weekday_of(day).label.first_bytes(3)}, {short_date(day)}"
 }
 
 pub fn full_date(day: Day) -> Text {
-  date = date_of(day)
-  "{weekdays[date.weekday() - 1]}, {short_date(day)}, {date.year}"
+  "{weekday_of(day).label}, {short_date(day)}, {date_of(day).year}"
 }
 
 // Names a rising list of days, and joins neighbors into spans, as in "Jan 2 and Jan 4–6".
@@ -50,3 +61,7 @@ expect full_date(20_826) == "Friday, Jan 8, 2027"
 expect list_days([]) == ""
 expect list_days([1, 3, 4, 5]) == "Jan 2 and Jan 4–6"
 expect list_days([0, 2, 30, 31]) == "Jan 1, Jan 3 and Jan 31–Feb 1"
+
+test "weekdays agree with the calendar" (day: Day) {
+  expect Int(weekday_of(day)) + 1 == date_of(day).weekday()
+}

@@ -1,4 +1,5 @@
 import ./calendar { Day }
+import ./closed_days { ClosedDays, Closure }
 import ./logbook { Edition, Figure, Logbook }
 import ./outlook { Outlook }
 
@@ -108,4 +109,15 @@ pub fn entered_as(
   }
 
   editions
+}
+
+pub fn weekends() -> ClosedDays {
+  ClosedDays([:saturday, :sunday], []) catch _ { panic("five weekdays are open") }
+}
+
+// Each closure is its first day and its last.
+pub fn shut(closures: [(Int, Int)]) -> ClosedDays {
+  ClosedDays([], closures.map(((first, last)) => Closure(first, last))) catch e {
+    panic("{e.reason}")
+  }
 }
