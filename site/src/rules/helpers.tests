@@ -1,6 +1,6 @@
 import ./calendar { Day }
 import ./closed_days { ClosedDays, Closure }
-import ./logbook { Edition, Figure, Logbook }
+import ./logbook { Edition, Figure, Logbook, Marking }
 import ./outlook { Outlook }
 
 // Each figure is a day and its count.
@@ -120,4 +120,23 @@ pub fn shut(closures: [(Int, Int)]) -> ClosedDays {
   ClosedDays([], closures.map(((first, last)) => Closure(first, last))) catch e {
     panic("{e.reason}")
   }
+}
+
+// A log of these editions, whose closed days were changed on these mornings.
+pub fn marked(editions: [Edition], changes: [(Int, ClosedDays)]) -> Logbook {
+  var log = Logbook(), added = 0
+  for (morning, closed) in changes {
+    while editions.get(added) is some(next) and next.morning <= morning {
+      if not log.add(next) { panic("the editions are out of order") }
+      added += 1
+    }
+
+    if not log.mark(Marking { morning, closed }) { panic("the changes are out of order") }
+  }
+
+  for next in editions[added..] {
+    if not log.add(next) { panic("the editions are out of order") }
+  }
+
+  log
 }
