@@ -1,4 +1,4 @@
-import ./helpers { edition, log_of, marked, shut, weekends }
+import ./helpers { edition, log_of, marked, never_closed, weekends }
 import ./history { histories }
 import ./logbook { Count }
 
@@ -34,7 +34,8 @@ test "a log reads back with every version" (first: (u8, Count), rest: List<(Bool
 
   text = to_csv(log_of(editions))
   expect to_csv(from_csv(text, morning)) == text
-  expect histories(from_csv(text, morning).editions) == histories(editions)
+  expect histories(from_csv(text, morning).editions, never_closed)
+    == histories(editions, never_closed)
 }
 
 test "a log without closed days has the backup that it always had" {
@@ -46,7 +47,7 @@ test "a backup has each change of the closed days" {
   both = ClosedDays([:sunday], [Closure(-719_528, -719_528), Closure(2_932_837, 2_932_896)])
   log = marked(
     [edition(2, [(1, 7)]), edition(5, [(1, 9)])],
-    [(2, weekends()), (3, both), (3, shut([]))],
+    [(2, weekends()), (3, both), (3, never_closed)],
   )
   expect to_csv(log).lines() == [
     "morning,date,count,closed_days",

@@ -59,6 +59,7 @@ fn last_checks(outlook: Outlook) -> Map<Day, Day> {
 fn status_of(outlook: Outlook, reading: Reading) -> Text {
   claim if outlook.readings.has(reading) { (result == "Firm") == (reading.standing is :firm) }
 
+  if reading.is_waiting() { return "Office closed" }
   if outlook.recent?.cause_for(reading.day) is some(cause) { return cause.label }
   match reading.standing {
     :firm => "Firm"

@@ -157,9 +157,10 @@ pub fn percent(share: Share) -> Int { (share + 50) / 100 }
 // The rest defines the words that the claims use. It has README.md's numbers and not the constants
 // above, so that a slip in one of those is caught.
 
-// The day's first version from this age on, if the day was checked again at least three days later.
+// The version that's learned from, from this age on, if the day was checked again at least three
+// days later.
 spec fn followed_from(history: History, age: Int) -> Version? {
-  version = try history.versions().first_where(it => it.age >= age)
+  version = try history.lesson_from(age)
   if history.latest.age >= version.age + 3 { version } else { none }
 }
 
@@ -207,7 +208,8 @@ spec fn has_settled_by(days: [History], age: Int) -> Bool {
 
 // The share of its latest count that a day had at just this age, to the nearest and at most all.
 spec fn share_seen(history: History, age: Int) -> Share? {
-  version = try history.versions().first_where(it => it.age == age)
+  if history.is_closed and age == 0 { return none }
+  version = try history.versions().last_where(it => it.age == age)
   total = history.latest.count
   if total == 0 { none } else { min(10_000, (version.count * 20_000 + total) / (2 * total)) }
 }

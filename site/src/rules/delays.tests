@@ -1,9 +1,9 @@
-import ./helpers { edition, office, usual_percents }
+import ./helpers { edition, never_closed, office, usual_percents }
 import ./history { histories }
 import ./logbook { Edition }
 
 fn usual_shares(editions: [Edition]) -> List<Int?>? {
-  delays = try learn(histories(editions))
+  delays = try learn(histories(editions, never_closed))
   delays.paces.map(pace => pace.map(it => percent(it.usual)))
 }
 
@@ -36,7 +36,7 @@ test "a mistyped figure doesn't change what's learned" {
   clean = office(List.filled(20, 100), usual_percents)
   var mistyped = copy clean
   mistyped[0].figures[0].count = each(4, 4000)
-  expect learn(histories(mistyped)) == learn(histories(clean))
+  expect learn(histories(mistyped, never_closed)) == learn(histories(clean, never_closed))
 }
 
 // On the last morning, these days are revised up by half.
@@ -62,7 +62,7 @@ test "slow and fast leave out two each of the latest 28 settled days" {
   // Day 0 has 10% in on its first morning, day 1 has 11%, and so on. Days 9 to 36 are learned from.
   var editions = office(List.filled(40, 100), usual_percents)
   for day in 0..40 { editions[day].figures[min(day, 6)].count = 10 + day }
-  delays = learn(histories(editions)) else panic("the figures level off")
+  delays = learn(histories(editions, never_closed)) else panic("the figures level off")
   expect delays.pace_at(1) == Pace { slow: 2100, usual: 3200, fast: 4400 }
   expect delays.pace_at(4) == Pace { slow: whole, usual: whole, fast: whole }
 }

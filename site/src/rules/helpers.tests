@@ -111,6 +111,8 @@ pub fn entered_as(
   editions
 }
 
+pub const never_closed = ClosedDays.always_open()
+
 pub fn weekends() -> ClosedDays {
   ClosedDays([:saturday, :sunday], []) catch _ { panic("five weekdays are open") }
 }
@@ -139,4 +141,49 @@ pub fn marked(editions: [Edition], changes: [(Int, ClosedDays)]) -> Logbook {
   }
 
   log
+}
+
+// A plain model of a figure's age.
+pub fn open_days_between(closed: ClosedDays, day: Int, morning: Int) -> Int {
+  List.filled_by(morning - day, i => Day(day + i)).count(it => not closed.has(it))
+}
+
+// An office whose reports move only on open days. A date has `percents[n]` of its total in after n
+// of them, and then all. Each morning has the 21 dates before it.
+pub fn closing_office(
+  closed: ClosedDays,
+  first_day: Day,
+  last_morning: Day,
+  percents: [Int],
+  closed_total: Int = 200,
+) -> List<Edition> {
+  var editions = List<Edition>()
+  for morning in first_day + 1..=last_morning {
+    var figures = List<Figure>()
+    for day in max(first_day, morning - 21)..morning {
+      total = if closed.has(day) { closed_total } else { 200 }
+      percent = percents.get(open_days_between(closed, day, morning)) else 100
+      figures.push(Figure { day, count: total * percent / 100 })
+    }
+
+    editions.push(Edition { morning, figures })
+  }
+
+  editions
+}
+
+pub fn oct(day: Int) -> Day { nov(day - 31) }
+
+// It opens on Monday, October 5, and neither it nor the desk works at weekends.
+pub fn weekday_office(last_morning: Day, weekend_total: Int = 200) -> List<Edition> {
+  closing_office(weekends(), oct(5), last_morning, [0, 50, 80], closed_total: weekend_total)
+    .filter(it => not weekends().has(it.morning))
+}
+
+pub fn long_weekend() -> ClosedDays { shut([(nov(26), nov(29))]) }
+
+// The quick office, if both it and the desk are away from November 26 to 29.
+pub fn holiday_office(last_morning: Day) -> List<Edition> {
+  closing_office(long_weekend(), oct(25), last_morning, [0] + quick_percents)
+    .filter(it => not long_weekend().has(it.morning))
 }

@@ -101,6 +101,10 @@ pub fn Logbook.entered_by(self, morning: Day) -> List<Edition> {
   @editions.filter(edition => edition.morning <= morning)
 }
 
+pub fn Logbook.marked_by(self, morning: Day) -> List<Marking> {
+  @markings.filter(marking => marking.morning <= morning)
+}
+
 // The mornings on which figures were entered or the closed days changed, oldest first.
 pub fn Logbook.mornings(self) -> List<Day> {
   claim every day: Day {

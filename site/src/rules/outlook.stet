@@ -1,11 +1,12 @@
 // All that was known on one morning. The chart, the note and the panels are drawn from an Outlook,
 // and never from the log, so none of them can look ahead.
 import ./calendar { Day }
+import ./closed_days { ClosedDays }
 import ./delays { Delays }
 import ./dips { Recent, find_dips }
 import ./history { History, ends_in_a_cut, entered_for, histories }
-import ./logbook { Edition, Logbook, is_in_order }
-import ./reading { Reading, is_by_day, is_scaled_up, read_day }
+import ./logbook { Edition, Logbook, Marking, closed_after, is_in_order }
+import ./reading { Reading, Standing, is_by_day, is_scaled_up, read_day }
 import ./silence { Changes, heeded, is_set_aside }
 import ./trend { Trend, firm_trend }
 
@@ -14,6 +15,8 @@ part proofs/outlook
 pub type Outlook {
   pub readonly morning: Day,
   pub readonly editions: List<Edition>,
+  pub readonly markings: List<Marking>,
+  pub readonly closed: ClosedDays,
   pub readonly learned: Delays?,
   pub readonly readings: List<Reading>,
   pub readonly recent: Recent?,
@@ -21,6 +24,8 @@ pub type Outlook {
   changes: Changes,
 }
   claim every edition in @editions { edition.morning <= @morning }
+  claim every marking in @markings { marking.morning <= @morning }
+  claim identical(@closed, closed_after(@markings))
   claim is_in_order(@editions)
   claim every morning: Day {
     if morning <= @morning {
@@ -29,37 +34,58 @@ pub type Outlook {
   }
 
   // The shares, firm days, estimates and trend are those of the mornings that aren't set aside.
-  claim @learned == delays.learn(histories(heeded(@editions)))
-  claim @readings
-    == with_unheard_days(read_days(histories(heeded(@editions)), @learned), set_aside(@editions))
+  claim @learned == delays.learn(histories(heeded(@editions), @closed))
+  claim @readings == with_unheard_days(
+    read_days(histories(heeded(@editions), @closed), @learned),
+    set_aside(@editions),
+    @closed,
+  )
   claim @recent == find_dips(@readings)
   claim @trend == firm_trend(@readings)
 
   // Each day that has been entered is there once, in order, and no other day is.
   claim is_by_day(@readings)
   claim every day: Day {
-    @readings.any(it => it.day == day) == (entered_for(day, @editions).size > 0)
+    @readings.any(it => it.day == day) == (entered_for(day, @editions, @closed).size > 0)
   }
-  claim every shown in @readings { is_from_last_figure(shown, @editions, @learned) }
+  claim every shown in @readings { is_from_last_figure(shown, @editions, @closed, @learned) }
 
   // A day that has just been cut is never firm, so it has no say in the trend.
   claim every shown in @readings {
-    if shown.standing is :firm { not ends_in_a_cut(entered_for(shown.day, heeded(@editions))) }
+    if shown.standing is :firm {
+      not ends_in_a_cut(entered_for(shown.day, heeded(@editions), @closed))
+    }
   }
+
+  // A date says that it's waiting just when it is, so such a date is never firm or estimated.
+  claim every shown in @readings {
+    (shown.standing is :unknown(:waiting)) == is_waiting(shown.day, @editions, @closed)
+  }
+
+// A closed date waits until it has a figure of age 1 or more, from a morning that isn't set aside.
+spec fn is_waiting(day: Day, editions: [Edition], closed: ClosedDays) -> Bool {
+  closed.has(day) and entered_for(day, heeded(editions), closed).all(it => it.age < 1)
+}
 
 // The count is the last that was entered for the day. It's judged at the age that the day had on
 // the last morning when it was entered, leaving out those that are set aside.
-spec fn is_from_last_figure(shown: Reading, editions: [Edition], learned: Delays?) -> Bool {
+spec fn is_from_last_figure(
+  shown: Reading,
+  editions: [Edition],
+  closed: ClosedDays,
+  learned: Delays?,
+) -> Bool {
   opaque
 
-  age = entered_for(shown.day, heeded(editions)).last()?.age
+  age = entered_for(shown.day, heeded(editions), closed).last()?.age
   found = if age is some(days) { learned?.pace_at(days) } else { none }
-  entered_for(shown.day, editions).last()?.count == shown.reported and match shown.standing {
-    :firm => found is some(pace) and pace.slow >= 9500
-    :growing(estimate) =>
-      found is some(pace) and is_scaled_up(estimate.likely, shown.reported, pace.usual)
-    :unknown(_) => true
-  }
+  entered_for(shown.day, editions, closed).last()?.count == shown.reported
+    and match shown.standing {
+      :firm => found is some(pace) and pace.slow >= 9500
+      :growing(estimate) =>
+        found is some(pace) and is_scaled_up(estimate.likely, shown.reported, pace.usual)
+      :unknown(_) => true
+    }
 }
 
 spec fn set_aside(editions: [Edition]) -> [Edition] {
@@ -69,7 +95,7 @@ spec fn set_aside(editions: [Edition]) -> [Edition] {
 spec fn is_judged_from(outlook: Outlook, editions: [Edition]) -> Bool {
   require is_in_order(editions)
 
-  days = histories(editions)
+  days = histories(editions, outlook.closed)
   readings = days.map(day => read_day(day, outlook.learned))
   outlook.learned == delays.learn(days)
     and outlook.readings.filter(it => it.standing is :firm)
@@ -81,6 +107,7 @@ spec fn is_judged_from(outlook: Outlook, editions: [Edition]) -> Bool {
 
 pub fn Outlook.new(log: Logbook, morning: Day) -> Outlook {
   claim result.morning == morning and result.editions == log.entered_by(morning)
+  claim identical(result.markings, log.markings.filter(it => it.morning <= morning))
 
   // The shares, firm days, estimates and trend are those of the mornings that aren't set aside.
   claim is_judged_from(
@@ -89,7 +116,7 @@ pub fn Outlook.new(log: Logbook, morning: Day) -> Outlook {
   )
 
   editions = log.entered_by(morning)
-  work_out(Changes(editions), editions, morning)
+  work_out(Changes(editions), editions, log.marked_by(morning), morning)
 }
 
 // The changes needn't be found again, since later ones have no say in which mornings are set aside.
@@ -98,6 +125,7 @@ pub fn Outlook.back_on(self, morning: Day) -> Outlook {
 
   claim result.morning == morning
     and result.editions == @editions.filter(it => it.morning <= morning)
+  claim identical(result.markings, @markings.filter(it => it.morning <= morning))
 
   prove every earlier: Day {
     if earlier <= morning {
@@ -108,12 +136,23 @@ pub fn Outlook.back_on(self, morning: Day) -> Outlook {
     silence.later_mornings_have_no_say(@editions, morning, earlier)
   }
 
-  work_out(@changes, @editions.filter(edition => edition.morning <= morning), morning)
+  work_out(
+    @changes,
+    @editions.filter(edition => edition.morning <= morning),
+    @markings.filter(marking => marking.morning <= morning),
+    morning,
+  )
 }
 
-fn work_out(take changes: Changes, take editions: List<Edition>, morning: Day) -> Outlook {
+fn work_out(
+  take changes: Changes,
+  take editions: List<Edition>,
+  take markings: List<Marking>,
+  morning: Day,
+) -> Outlook {
   proved require is_in_order(editions)
   proved require every edition in editions { edition.morning <= morning }
+  proved require every marking in markings { marking.morning <= morning }
   proved require every earlier: Day {
     if earlier <= morning {
       changes.sets_aside(earlier) == is_set_aside(editions, earlier)
@@ -121,6 +160,7 @@ fn work_out(take changes: Changes, take editions: List<Edition>, morning: Day) -
   }
 
   claim result.morning == morning and result.editions == editions
+  claim identical(result.markings, markings)
   claim is_judged_from(result, heeded(editions))
 
   proof filter_same(
@@ -133,34 +173,38 @@ fn work_out(take changes: Changes, take editions: List<Edition>, morning: Day) -
     it => changes.sets_aside(it.morning),
     it => is_set_aside(editions, it.morning),
   )
-  days = histories(editions.filter(it => not changes.sets_aside(it.morning)))
+  closed = closed_after(markings)
+  days = histories(editions.filter(it => not changes.sets_aside(it.morning)), closed)
   learned = delays.learn(days)
   prove every day in days {
     if read_day(day, learned).standing is :firm {
-      not ends_in_a_cut(entered_for(day.day, heeded(editions)))
+      not ends_in_a_cut(entered_for(day.day, heeded(editions), closed))
     }
   } by {
-    firm_days_are_not_cut(heeded(editions), day, learned)
+    firm_days_are_not_cut(heeded(editions), closed, day, learned)
   }
 
   readings = with_unheard_days(
     read_days(days, learned),
     editions.filter(it => changes.sets_aside(it.morning)),
+    closed,
   )
   prove every day: Day {
-    readings.any(it => it.day == day) == (entered_for(day, editions).size > 0)
+    readings.any(it => it.day == day) == (entered_for(day, editions, closed).size > 0)
   } by {
-    heeded_or_set_aside(editions, day)
+    heeded_or_set_aside(editions, day, closed)
   }
 
-  prove every shown in readings { is_from_last_figure(shown, editions, learned) } by {
-    heeded_or_set_aside(editions, shown.day)
-    silence.no_count_is_lost(editions, shown.day)
+  prove every shown in readings { is_from_last_figure(shown, editions, closed, learned) } by {
+    heeded_or_set_aside(editions, shown.day, closed)
+    silence.no_count_is_lost(editions, shown.day, closed)
   }
 
   Outlook {
     morning,
     editions,
+    markings,
+    closed,
     learned,
     readings,
     recent: find_dips(readings),
@@ -174,21 +218,30 @@ fn read_days(days: [History], learned: Delays?) -> List<Reading> {
 }
 
 // A date that's only in editions that are set aside stands at 0, since anything else is a change.
-fn with_unheard_days(take readings: List<Reading>, unheeded: [Edition]) -> List<Reading> {
+fn with_unheard_days(
+  take readings: List<Reading>,
+  unheeded: [Edition],
+  closed: ClosedDays,
+) -> List<Reading> {
   claim result.filter(it => it.standing is :firm)
     == (old readings).filter(it => it.standing is :firm)
   claim result.filter(it => it.standing is :growing(_))
     == (old readings).filter(it => it.standing is :growing(_))
 
-  claim if is_by_day(old readings) { has_unheard_days(result, old readings, days_in(unheeded)) }
+  claim if is_by_day(old readings) {
+    has_unheard_days(result, old readings, days_in(unheeded), closed)
+  }
 
   days = unheeded.flat_map(edition => edition.figures.map(figure => figure.day))
   for done, day in days {
-    invariant if is_by_day(old readings) { has_unheard_days(readings, old readings, days[..done]) }
+    invariant if is_by_day(old readings) {
+      has_unheard_days(readings, old readings, days[..done], closed)
+    }
 
     at = readings.partition_point(it => it.day < day)
     if readings.get(at)?.day == day { continue }
-    readings.insert(at, Reading { day, reported: 0, standing: :unknown(:unheard) })
+    standing: Standing = :unknown(if closed.has(day) { :waiting } else { :unheard })
+    readings.insert(at, Reading { day, reported: 0, standing })
   }
 
   readings
@@ -196,24 +249,34 @@ fn with_unheard_days(take readings: List<Reading>, unheeded: [Edition]) -> List<
 
 pub fn Outlook.reading_for(self, day: Int) -> Reading? { @readings.last_where(it => it.day == day) }
 
-// If this morning is set aside, this is the last one on which a figure changed.
-pub fn Outlook.unchanged_since(self) -> Day? { @changes.closed_since(@morning) }
+// If this morning is set aside, this is the last one on which a figure changed. A morning with no
+// figures isn't a silent one.
+pub fn Outlook.unchanged_since(self) -> Day? {
+  if @editions.last()?.morning == @morning { @changes.closed_since(@morning) } else { none }
+}
 
-// Nothing that's entered after a morning changes anything in the outlook for that morning.
+// No figure that's entered after a morning, and no later change to the closed days, changes
+// anything in the outlook for that morning.
 pub proof fn the_past_stays_as_it_was(
   then: Logbook,
   now: Logbook,
   since: List<Edition>,
+  marked_since: List<Marking>,
   morning: Day,
 ) {
   require now.editions == then.editions + since
   require every edition in since { edition.morning > morning }
+  require identical(now.markings, then.markings + marked_since)
+  require every marking in marked_since { marking.morning > morning }
   claim Outlook(now, morning) == Outlook(then, morning)
 
   // What was entered by the morning is picked from each part of the log, and the later has none.
   filter_join(then.editions, since, it => it.morning <= morning)
   filter_none(since, it => it.morning <= morning)
   prove identical(now.entered_by(morning), then.entered_by(morning))
+  filter_join(then.markings, marked_since, it => it.morning <= morning)
+  filter_none(marked_since, it => it.morning <= morning)
+  prove identical(now.marked_by(morning), then.marked_by(morning))
 }
 
 // Looking back from a later morning gives the view that the earlier one really had.
@@ -224,6 +287,7 @@ pub proof fn looking_back_is_faithful(log: Logbook, today: Day, morning: Day) {
       and Outlook(log, morning) returns then {
     recalled.morning == then.morning
       and recalled.editions == then.editions
+      and recalled.closed == then.closed
       and recalled.learned == then.learned
       and recalled.readings == then.readings
       and recalled.recent == then.recent
@@ -231,6 +295,7 @@ pub proof fn looking_back_is_faithful(log: Logbook, today: Day, morning: Day) {
   }
 
   silence.entered_by_twice(log.editions, today, morning)
+  marked_by_twice(log.markings, today, morning)
   if Outlook(log, today) returns now
       and now.back_on(morning) returns recalled
       and Outlook(log, morning) returns then {
@@ -238,5 +303,6 @@ pub proof fn looking_back_is_faithful(log: Logbook, today: Day, morning: Day) {
     prove identical(then.editions, log.editions.filter(it => it.morning <= morning))
     prove identical(recalled.editions, now.editions.filter(it => it.morning <= morning))
     prove identical(recalled.editions, then.editions)
+    prove identical(recalled.markings, then.markings)
   }
 }

@@ -23,6 +23,7 @@ pub table Doubt  | reason: Str {
   just_cut       | "Its last revision was a sharp cut, so it needs another check."
   stalled        | "It stopped growing unusually early, so its reports may be held up."
   unheard        | "It was entered only on mornings when no figure changed."
+  waiting        | "The office was closed, so its reports are still waiting."
 }
 
 pub type Standing = firm | growing(Estimate) | unknown(Doubt)
@@ -36,6 +37,8 @@ pub spec fn is_by_day(readings: [Reading]) -> Bool {
 }
 
 pub fn Reading.is_firm(self) -> Bool { @standing is :firm }
+
+pub fn Reading.is_waiting(self) -> Bool { @standing is :unknown(:waiting) }
 
 pub fn Reading.estimate(self) -> Estimate? {
   if @standing is :growing(estimate) { estimate } else { none }
@@ -72,6 +75,10 @@ pub spec fn is_scaled_up(total: Int, count: Int, share: Int) -> Bool {
 pub fn read_day(history: History, learned: Delays?) -> Reading {
   claim result.day == history.day and result.reported == history.latest.count
 
+  // A closed date waits until it has a figure of age 1 or more.
+  spec is_waiting = history.is_closed and history.versions().all(it => it.age < 1)
+  claim (result.standing is :unknown(:waiting)) == is_waiting
+
   // A firm day has at most a twentieth of its total to come, even at the slow pace.
   claim if result.standing is :firm {
     learned is some(known)
@@ -79,12 +86,13 @@ pub fn read_day(history: History, learned: Delays?) -> Reading {
       and (whole - pace.slow) * 20 <= whole
   }
 
-  // Any such day is firm, unless it has just jumped, has just been cut or has stalled.
+  // Any such day is firm, unless it's waiting, has just jumped, has just been cut or has stalled.
   claim if learned is some(known)
       and known.pace_at(history.latest.age) is some(pace)
       and pace.slow >= 9500 {
     (result.standing is :firm)
-      == not (is_after_a_jump(history, known)
+      == not (is_waiting
+        or is_after_a_jump(history, known)
         or is_after_a_cut(history)
         or is_stalled(history, known))
   }
@@ -102,7 +110,8 @@ pub fn read_day(history: History, learned: Delays?) -> Reading {
   // A younger day has an estimate just when there's a count to scale up, and a share to do it by.
   spec pace_now = learned?.pace_at(history.latest.age)
   claim (result.standing is :growing(_))
-    == (pace_now is some(pace)
+    == (not is_waiting
+      and pace_now is some(pace)
       and pace.slow < 9500
       and result.reported > 0
       and (pace.slow_once_begun else pace.slow) > 0)
@@ -123,6 +132,7 @@ pub fn read_day(history: History, learned: Delays?) -> Reading {
 }
 
 fn standing_of(history: History, learned: Delays?) -> Standing {
+  if history.is_closed and history.latest.age == 0 { return :unknown(:waiting) }
   known = learned else return :unknown(:still_learning)
   pace = known.pace_at(history.latest.age) else return :unknown(:unfamiliar_age)
   if pace.slow >= firm_share {

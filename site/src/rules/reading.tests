@@ -1,5 +1,5 @@
-import ./helpers { edition }
-import ./history { Version, histories }
+import ./helpers { edition, never_closed }
+import ./history { histories }
 
 const known = Delays {
   paces: [
@@ -11,9 +11,14 @@ const known = Delays {
   ],
 }
 
+data Version { age: Size, count: Count }
+
 fn standing(age: Size, count: Count, earlier: List<Version> = []) -> Standing {
   versions = earlier + [Version { age, count }]
-  read_day(histories(versions.map(it => edition(it.age, [(0, it.count)])))[0], known).standing
+  read_day(
+    histories(versions.map(it => edition(it.age, [(0, it.count)])), never_closed)[0],
+    known,
+  ).standing
 }
 
 expect standing(0, 50) == :unknown(:unfamiliar_age)

@@ -6,30 +6,33 @@ import ./outlook { Outlook }
 
 pub data Revision { morning: Day, count: Count, was_corrected: Bool = false }
 
-spec fn lists(revisions: [Revision], entered: [history.Version], day: Day) -> Bool {
+spec fn lists(revisions: [Revision], entered: [history.Version]) -> Bool {
   revisions.size == entered.size and every i, revision in revisions {
-    revision.morning == day + entered[i].age and revision.count == entered[i].count
+    revision.morning == entered[i].morning and revision.count == entered[i].count
   }
 }
 
 pub fn revisions_of(outlook: Outlook, day: Day) -> List<Revision> {
-  spec entered = entered_for(day, outlook.editions)
-  claim lists(result, entered, day)
+  spec entered = entered_for(day, outlook.editions, outlook.closed)
+  claim lists(result, entered)
   claim every revision in result { revision.morning <= outlook.morning }
 
   // A figure was corrected just when another count took its place on the same morning.
   claim every i, revision in result {
     revision.was_corrected == any later in i + 1..entered.size {
-      entered[later].age == entered[i].age and entered[later].count != entered[i].count
+      entered[later].morning == entered[i].morning and entered[later].count != entered[i].count
     }
   }
 
   var revisions = List<Revision>()
   for at, edition in outlook.editions {
-    invariant lists(revisions, entered_for(day, outlook.editions[..at]), day)
+    invariant lists(revisions, entered_for(day, outlook.editions[..at], outlook.closed))
 
     for done, figure in edition.figures {
-      invariant lists(revisions, history.entered_before(outlook.editions, at, done, day), day)
+      invariant lists(
+        revisions,
+        history.entered_before(outlook.editions, at, done, day, outlook.closed),
+      )
 
       if figure.day == day {
         revisions.push(Revision { morning: edition.morning, count: figure.count })

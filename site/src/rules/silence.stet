@@ -1,6 +1,7 @@
 // The figures can't tell a closed office from a day with nothing to count. So a morning on which
 // none of them changed is set aside, until the silence has lasted too long to be a closure.
 import ./calendar { Day }
+import ./closed_days { ClosedDays }
 import ./history { entered_for }
 import ./logbook { Count, Edition, Figure, is_in_order }
 
@@ -39,10 +40,10 @@ pub spec fn heeded(editions: [Edition]) -> [Edition] {
 }
 
 // Setting mornings aside hides no revision. Each date ends on the same count without them.
-pub proof fn no_count_is_lost(editions: [Edition], day: Day) {
+pub proof fn no_count_is_lost(editions: [Edition], day: Day, closed: ClosedDays) {
   require is_in_order(editions)
-  claim (entered_for(day, heeded(editions)).last()?.count else 0)
-    == (entered_for(day, editions).last()?.count else 0)
+  claim (entered_for(day, heeded(editions), closed).last()?.count else 0)
+    == (entered_for(day, editions, closed).last()?.count else 0)
 
   spec last = editions.last()?.morning else 0
   heeded_figures_agree(editions, last, day)
@@ -50,8 +51,8 @@ pub proof fn no_count_is_lost(editions: [Edition], day: Day) {
   // In each of the two logs, a day's figure by the last morning is the last that was entered.
   filter_all(editions, it => it.morning <= last)
   filter_all(heeded(editions), it => it.morning <= last)
-  last_entered_is_last_count(editions, day)
-  last_entered_is_last_count(heeded(editions), day)
+  last_entered_is_last_count(editions, day, closed)
+  last_entered_is_last_count(heeded(editions), day, closed)
 }
 
 // Whether a morning is set aside doesn't depend on anything that was entered after it.

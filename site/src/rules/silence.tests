@@ -2,7 +2,8 @@ import ./calendar { Day, date_of, short_date }
 import ./day_rows { rows_for }
 import ./delays
 import ./helpers {
-  claims_office, dec, edition, frozen, log_of, nov, office, quick_percents, thanksgiving,
+  claims_office, dec, edition, frozen, log_of, never_closed, nov, office, quick_percents,
+  thanksgiving,
 }
 import ./history { histories }
 import ./logbook { Edition }
@@ -159,7 +160,7 @@ test "a morning that's set aside is kept, but is judged as if nobody had checked
   changes = mornings_with_a_change(log.editions)
   for morning in log.mornings().filter(it => it >= days_open) {
     (outlook, entered) = (Outlook(log, morning), log.entered_by(morning))
-    days = histories(entered.filter(it => silent_since(changes, it.morning) is none))
+    days = histories(entered.filter(it => silent_since(changes, it.morning) is none), never_closed)
     learned = delays.learn(days)
     judged = days.map(day => read_day(day, learned))
     expect outlook.learned == learned and outlook.trend == firm_trend(judged)
@@ -173,7 +174,7 @@ test "a morning that's set aside is kept, but is judged as if nobody had checked
     }
 
     expect rows_for(outlook).map(row => (row.date, row.reported, row.last_checked))
-      == histories(entered)
+      == histories(entered, never_closed)
         .map(it => (date_of(it.day), Int(it.latest.count), date_of(it.day + it.latest.age)))
     firm = note_for(outlook).firm
     if silent_since(changes, morning) is some(change) {

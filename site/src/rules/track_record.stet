@@ -13,9 +13,9 @@ pub data Check { key day: Day, first: Count, estimate: Estimate, firm: Count }
 
 // How a day stood on the first morning that it was entered.
 spec fn as_first_seen(outlook: Outlook, day: Day) -> Reading? {
-  first = try entered_for(day, outlook.editions).first()
-  if day + first.age > outlook.morning { return none }
-  outlook.back_on(day + first.age).readings.last_where(it => it.day == day)
+  first = try entered_for(day, outlook.editions, outlook.closed).first()
+  if first.morning > outlook.morning { return none }
+  outlook.back_on(first.morning).readings.last_where(it => it.day == day)
 }
 
 pub fn checks_for(outlook: Outlook) -> List<Check> {

@@ -5,7 +5,12 @@ spec fn days_in(editions: [Edition]) -> [Day] {
 }
 
 // `all` is `heard`, with a reading of 0 put in its place for each of these days that had none.
-spec fn has_unheard_days(all: [Reading], heard: [Reading], days: [Day]) -> Bool {
+spec fn has_unheard_days(
+  all: [Reading],
+  heard: [Reading],
+  days: [Day],
+  closed: ClosedDays,
+) -> Bool {
   is_by_day(all)
     and (every day: Day {
       all.any(it => it.day == day) == (heard.any(it => it.day == day) or days.has(day))
@@ -14,34 +19,55 @@ spec fn has_unheard_days(all: [Reading], heard: [Reading], days: [Day]) -> Bool 
       heard.has(shown)
         or (shown.reported == 0
           and shown.standing is :unknown(_)
+          and (shown.standing is :unknown(:waiting)) == closed.has(shown.day)
           and not heard.any(it => it.day == shown.day))
     }
 }
 
-proof fn heeded_or_set_aside(editions: [Edition], day: Day) {
-  claim (entered_for(day, editions).size > 0)
-    == (entered_for(day, heeded(editions)).size > 0 or days_in(set_aside(editions)).has(day))
+proof fn heeded_or_set_aside(editions: [Edition], day: Day, closed: ClosedDays) {
+  claim (entered_for(day, editions, closed).size > 0)
+    == (entered_for(day, heeded(editions), closed).size > 0
+      or days_in(set_aside(editions)).has(day))
 
-  entered_in_some_edition(editions, day)
-  entered_in_some_edition(heeded(editions), day)
-  entered_in_some_edition(set_aside(editions), day)
+  entered_in_some_edition(editions, day, closed)
+  entered_in_some_edition(heeded(editions), day, closed)
+  entered_in_some_edition(set_aside(editions), day, closed)
 }
 
-proof fn entered_in_some_edition(editions: [Edition], day: Day) {
+proof fn entered_in_some_edition(editions: [Edition], day: Day, closed: ClosedDays) {
   spec is_entered = any edition in editions { edition.figures.any(it => it.day == day) }
-  claim (entered_for(day, editions).size > 0) == is_entered
+  claim (entered_for(day, editions, closed).size > 0) == is_entered
   claim days_in(editions).has(day) == is_entered
 
-  if editions.size > 0 { entered_in_some_edition(editions[..editions.size - 1], day) }
+  if editions.size > 0 {
+    entered_in_some_edition(editions[..editions.size - 1], day, closed)
+  }
 }
 
-proof fn firm_days_are_not_cut(editions: [Edition], day: History, learned: Delays?) {
+proof fn firm_days_are_not_cut(
+  editions: [Edition],
+  closed: ClosedDays,
+  day: History,
+  learned: Delays?,
+) {
   require is_in_order(editions)
-  require history.has_last_of_each_morning(day, entered_for(day.day, editions))
+  require history.has_last_of_each_morning(day, entered_for(day.day, editions, closed))
   claim if read_day(day, learned).standing is :firm {
-    not ends_in_a_cut(entered_for(day.day, editions))
+    not ends_in_a_cut(entered_for(day.day, editions, closed))
   }
 
-  history.entered_by_age(editions, day.day)
-  history.previous_morning_agrees(day, entered_for(day.day, editions))
+  history.entered_by_morning(editions, day.day, closed)
+  history.previous_morning_agrees(day, entered_for(day.day, editions, closed))
+}
+
+proof fn marked_by_twice(markings: [Marking], later: Day, earlier: Day) {
+  require earlier <= later
+  claim identical(
+    markings.filter(it => it.morning <= later).filter(it => it.morning <= earlier),
+    markings.filter(it => it.morning <= earlier),
+  )
+
+  if markings.size > 0 {
+    marked_by_twice(markings[..markings.size - 1], later, earlier)
+  }
 }

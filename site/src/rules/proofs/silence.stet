@@ -57,11 +57,11 @@ pub proof fn entered_by_twice(editions: [Edition], later: Int, earlier: Int) {
   }
 }
 
-proof fn last_entered_is_last_count(editions: [Edition], day: Day) {
-  claim entered_for(day, editions).last()?.count == last_count(figures_in(editions), day)
+proof fn last_entered_is_last_count(editions: [Edition], day: Day, closed: ClosedDays) {
+  claim entered_for(day, editions, closed).last()?.count == last_count(figures_in(editions), day)
 
   if editions.size > 0 {
-    last_entered_is_last_count(editions[..editions.size - 1], day)
+    last_entered_is_last_count(editions[..editions.size - 1], day, closed)
   }
 }
 
