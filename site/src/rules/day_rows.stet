@@ -3,6 +3,7 @@ import csv
 import fields
 import time
 import ./calendar { Day, date_of }
+import ./dips { Cause }
 import ./outlook { Outlook }
 import ./reading { Estimate, Reading }
 
@@ -59,7 +60,7 @@ fn last_checks(outlook: Outlook) -> Map<Day, Day> {
 fn status_of(outlook: Outlook, reading: Reading) -> Text {
   claim if outlook.readings.has(reading) { (result == "Firm") == (reading.standing is :firm) }
 
-  if reading.is_waiting() { return "Office closed" }
+  if reading.is_waiting() { return Cause.closure.label }
   if outlook.recent?.cause_for(reading.day) is some(cause) { return cause.label }
   match reading.standing {
     :firm => "Firm"

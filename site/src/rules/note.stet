@@ -1,6 +1,6 @@
 // Puts an outlook into words that could run beside the chart.
 import ./calendar { Day, list_days, short_date, span }
-import ./dips { Recent }
+import ./dips { Level, Recent }
 import ./outlook { Outlook }
 import ./reading { Reading }
 import ./trend { Trend, Week, firm_trend }
@@ -45,11 +45,11 @@ pub fn note_for(outlook: Outlook) -> Note {
     result.trend == fall_in_words(trend)
   }
 
-  // The headline blames delay alone only if every dip is put down to it.
+  // The headline blames delay alone only if every dip is put down to it, or is a waiting date.
   claim if result.headline == "The recent dip is probably only reporting delay" {
     outlook.recent is some(recent)
       and recent.dips.size > 0
-      and recent.dips.all(it => it.cause is :delay)
+      and recent.dips.all(it => it.cause is :delay | :closure)
   }
 
   claim match outlook.readings.last_where(it => it.standing is :firm) {
@@ -87,7 +87,7 @@ fn headline(outlook: Outlook) -> Text {
     return "The recent dip is probably only reporting delay"
   }
 
-  if recent.days_with(:delay).is_empty() { return "It’s too early to call the recent dip" }
+  if recent.dips.all(it => it.cause is :unclear) { return "It’s too early to call the recent dip" }
   "Delay probably explains part of the recent dip"
 }
 
@@ -123,12 +123,20 @@ fn recent_days(outlook: Outlook) -> Text {
   }
 
   recent = outlook.recent else return "It takes seven firm days to tell what counts as a dip."
-  level = "The last seven firm days averaged {recent.level.with_commas()}."
+  level = "The last seven firm days averaged {describe_level(recent.level)}."
   if recent.dips.is_empty() {
     return "{level} No day since is more than a tenth below that."
   }
 
   "{level} {explain_dips(recent)}"
+}
+
+fn describe_level(level: Level) -> Text {
+  match level {
+    :shared(average) => average.with_commas()
+    :by_kind(open, closed) =>
+      "{open.with_commas()} on open days and {closed.with_commas()} on closed ones"
+  }
 }
 
 fn explain_dips(recent: Recent) -> Text {
@@ -140,6 +148,11 @@ fn explain_dips(recent: Recent) -> Text {
 
   if not unclear.is_empty() {
     sentences.push("It’s too early to say whether {list_days(unclear)} will catch up.")
+  }
+
+  waiting = recent.days_with(:closure)
+  if not waiting.is_empty() {
+    sentences.push("The office was closed on {list_days(waiting)}.")
   }
 
   sentences.join(" ")

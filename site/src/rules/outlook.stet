@@ -40,7 +40,7 @@ pub type Outlook {
     set_aside(@editions),
     @closed,
   )
-  claim @recent == find_dips(@readings)
+  claim @recent == find_dips(@readings, @closed)
   claim @trend == firm_trend(@readings)
 
   // Each day that has been entered is there once, in order, and no other day is.
@@ -207,7 +207,7 @@ fn work_out(
     closed,
     learned,
     readings,
-    recent: find_dips(readings),
+    recent: find_dips(readings, closed),
     trend: firm_trend(readings),
     changes,
   }

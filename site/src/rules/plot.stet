@@ -1,5 +1,7 @@
 // Decides what the chart draws, and where. Places are percentages of the plot's width and height.
 import ./calendar { Day, date_of }
+import ./closed_days { ClosedDays }
+import ./dips { Recent }
 import ./outlook { Outlook }
 import ./reading { Reading }
 
@@ -68,7 +70,14 @@ claim every reported: Ink {
   }
 }
 
-pub data Plot { first_day: Day, weeks: Size, readings: List<Reading>, step: Int, top: Int }
+pub data Plot {
+  first_day: Day,
+  weeks: Size,
+  readings: List<Reading>,
+  closed: ClosedDays,
+  step: Int,
+  top: Int,
+}
 
 pub data Area { x: F64, y: F64, width: F64, height: F64 }
 
@@ -81,7 +90,14 @@ pub fn Plot.new(outlook: Outlook, weeks: Size = 7) -> Plot {
   readings = outlook.readings.filter(it => it.day >= first_day)
   tallest = room_needed(readings)
   step = round_step(tallest)
-  Plot { first_day, weeks, readings, step, top: tallest.ceil_div(step) * step }
+  Plot {
+    first_day,
+    weeks,
+    readings,
+    closed: outlook.closed,
+    step,
+    top: tallest.ceil_div(step) * step,
+  }
 }
 
 // A very wide range runs off the top, so that it doesn't flatten the bars.
@@ -105,6 +121,8 @@ fn round_step(tallest: Int) -> Int {
 
 pub fn Plot.day_width(self) -> F64 { 100.0 / F64(@weeks * 7) }
 
+pub fn Plot.left_of(self, day: Int) -> F64 { F64(day - @first_day) * @day_width() }
+
 // The middle of a day's column.
 pub fn Plot.x(self, day: Int) -> F64 { (F64(day - @first_day) + 0.5) * @day_width() }
 
@@ -125,7 +143,26 @@ pub fn Plot.mondays(self) -> List<Day> {
 // The left edge of a day's column, and the right edge of the newest day's.
 pub fn Plot.span_from(self, day: Int) -> (F64, F64) {
   newest = @readings.last()?.day else @first_day
-  (F64(max(0, day - @first_day)) * @day_width(), F64(newest + 1 - @first_day) * @day_width())
+  (@left_of(max(day, @first_day)), @left_of(newest + 1))
+}
+
+// A level stretch of the average's line.
+pub data Stretch { left: F64, right: F64, count: Int }
+
+// The line starts six days before the last firm one, and follows each date's own average.
+pub fn Plot.average_line(self, recent: Recent) -> List<Stretch> {
+  var line = List<Stretch>()
+  newest = @readings.last()?.day else return line
+  for day in max(@first_day, recent.last_firm - 6)..=newest {
+    (count, right) = (recent.level.of(@closed.has(day)), @left_of(day + 1))
+    if line.last()?.count == count {
+      line[line.size - 1].right = right
+    } else {
+      line.push(Stretch { left: @left_of(day), right, count })
+    }
+  }
+
+  line.filter(it => it.count <= @top)
 }
 
 pub fn axis_label(count: Int) -> Text {

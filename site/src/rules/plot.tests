@@ -1,4 +1,6 @@
-import ./helpers { log_of, office, outlook_for, usual_percents }
+import ./helpers {
+  log_of, marked, nov, oct, office, outlook_for, usual_percents, weekday_office, weekends,
+}
 
 test "the axis has round steps, and room for the estimates" {
   plot = Plot(outlook_for(List.filled(19, 100) + [330]))
@@ -21,3 +23,17 @@ test "a log of zeros still has an axis" { expect Plot(outlook_for([0, 0])).grid_
 
 expect [0, 1500, 15_000, 1_500_000, 2_000_000].map(axis_label)
   == ["0", "1,500", "15k", "1.5M", "2M"]
+
+test "the average's line follows each date's own average" {
+  outlook =
+    Outlook(marked(weekday_office(nov(24), weekend_total: 80), [(oct(6), weekends())]), nov(24))
+  plot = Plot(outlook)
+  expect plot.average_line(outlook.recent else panic("seven days are firm"))
+    == [(13, 13, 200), (14, 15, 80), (16, 20, 200), (21, 22, 80), (23, 23, 200)].map(
+      ((first, last, count)) => Stretch {
+        left: plot.left_of(nov(first)),
+        right: plot.left_of(nov(last + 1)),
+        count,
+      }
+    )
+}

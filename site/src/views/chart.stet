@@ -102,11 +102,9 @@ view IncompleteZone(frame: Plot, recent: Recent) {
 }
 
 view Level(frame: Plot, recent: Recent) {
-  (left, right) = frame.span_from(recent.last_firm - 6)
-  y = frame.y(recent.level)
-
-  if recent.level <= frame.top {
-    <line class="level" x1="{left}%" x2="{right}%" y1="{y}%" y2="{y}%"/>
+  for i, stretch in frame.average_line(recent) key i {
+    y = frame.y(stretch.count)
+    <line class="level" x1="{stretch.left}%" x2="{stretch.right}%" y1="{y}%" y2="{y}%"/>
   }
 }
 
