@@ -69,3 +69,23 @@ pub fn Ages.of(self, day: Day, morning: Day) -> Size {
   proof open_days_add_up(@closed, @first, day, morning)
   after - before
 }
+
+// The oldest date whose figure on this morning would be no older than `age`.
+pub fn oldest_within(age: Size, morning: Day, closed: ClosedDays) -> Day {
+  claim result <= morning and open_days(closed, result, morning) == age
+  claim open_days(closed, result - 1, morning) == age + 1
+
+  var oldest = morning, counted = 0
+  loop {
+    invariant oldest <= morning and counted == open_days(closed, oldest, morning) and counted <= age
+
+    before: Day = oldest - 1
+    proof open_days_add_up(closed, before, oldest, morning)
+    if not closed.has(before) {
+      if counted == age { return oldest }
+      counted += 1
+    }
+
+    oldest = before
+  }
+}

@@ -1,11 +1,13 @@
 // A morning's figures, while they're being typed or pasted.
 import time
+import ./ages { oldest_within }
 import ./calendar { Day, short_date }
 import ./logbook { Count, Figure }
 import ./outlook { Outlook }
 import ./reading { Reading }
 
-const min_rows = 14
+// Every date is asked for until it's at least this old.
+const min_age_asked_for = 14
 
 // A day that never became firm is asked for until it's this old.
 const max_age_asked_for = 130
@@ -65,13 +67,12 @@ pub fn Draft.enter(edit self, entries: [(Day, Text)], today: Day) {
 // The days to ask for, newest first. They run a week past settling, since that's how the log goes
 // on seeing that figures do settle.
 pub fn Draft.rows(self, today: Outlook) -> List<Day> {
-  count = max(min_rows, (today.learned?.settling_age() else 0) + 7)
+  age = max(min_age_asked_for, (today.learned?.settling_age() else 0) + 7)
   var days = Set.of(@typed.keys())
-  for age in 1..=count { days.add(today.morning - age) }
+  for day in oldest_within(age, today.morning, today.closed)..today.morning { days.add(day) }
+  oldest = oldest_within(max_age_asked_for, today.morning, today.closed)
   for reading in today.readings {
-    if not reading.is_firm() and today.morning - reading.day <= max_age_asked_for {
-      days.add(reading.day)
-    }
+    if not reading.is_firm() and reading.day >= oldest { days.add(reading.day) }
   }
 
   days.keys().sorted().reversed()

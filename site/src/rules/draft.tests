@@ -1,4 +1,6 @@
-import ./helpers { edition, log_of, office, outlook_for }
+import ./helpers {
+  edition, log_of, marked, nov, office, outlook_for, shut, weekday_office, weekends,
+}
 
 expect ["0", " 1204 ", "1,204", "999,999,999"].filter_map(read_count)
   == [0, 1204, 1204, 999_999_999]
@@ -149,4 +151,19 @@ test "a likely slip is pointed out" {
   expect surprise(newest, 39) == "Lower than before"
   expect surprise(newest, each(40, 160)) is none
   expect surprise(newest, 800) == "Far above what was expected"
+}
+
+test "the form goes back 14 open days, and has the closed dates among them" {
+  log = marked(weekday_office(nov(24)), [(nov(24), weekends())])
+  expect Draft().rows(Outlook(log, nov(24))) == List.filled_by(20, i => nov(23 - i))
+
+  // Monday, November 9 is 14 open days old, and so is the weekend before it.
+  expect Draft().rows(Outlook(log, nov(27))).last() == nov(7)
+  expect Draft().rows(Outlook(log, nov(30)))[..2] == [nov(29), nov(28)]
+}
+
+test "a day that never became firm is asked for until it's 130 open days old" {
+  log = marked([edition(1, [(0, 5)])], [(1, shut([(10, 69)]))])
+  expect Draft().rows(Outlook(log, 190)).last() == 0
+  expect Draft().rows(Outlook(log, 191)).last() == 177
 }
