@@ -3,10 +3,11 @@ import router
 import widgets/dialog
 import widgets/toasts
 import widgets/tooltips
-import ./rules/logbook { Logbook }
+import ./rules/logbook { Logbook, closed_after }
 import ./rules/draft { Draft }
 import ./state/clock
 import ./state/shelf
+import ./views/closed_dialog { ClosedDialog }
 import ./views/entry_dialog { EntryDialog }
 import ./views/import_dialog { ImportDialog }
 import ./views/log_menu { LogMenu }
@@ -18,7 +19,7 @@ claim before shelf.add_edition(_, edition) {
   Draft.held_since(_, edition.morning) returned none or dialog.confirm returned true
 }
 
-type Form = new_log | past_figures | entry(log_id: Text)
+type Form = new_log | past_figures | entry(log_id: Text) | closed_days(log_id: Text)
 
 var form: Form? = none
 
@@ -59,7 +60,11 @@ view Masthead() {
 
   <header class="masthead">
     <span class="title"><Icon name={icons.hourglass}/>"Late Reports Tracker"</span>
-    <LogMenu on.start={@form = :new_log} on.import_figures={@form = :past_figures}/>
+    <LogMenu
+      on.start={@form = :new_log}
+      on.import_figures={@form = :past_figures}
+      on.mark_closed={@form = :closed_days(shelf.open_id)}
+    />
     <button class="enter" class.primary={not @is_up_to_date} on.click={open_entry()}>
       <Icon name={icons.pencil_line}/>
       if @is_up_to_date { "Correct today’s figures" } else { "Enter today’s figures" }
@@ -99,7 +104,7 @@ view OpenLog() {
       </div>
     </div>
   } else {
-    <Story key={(shelf.open_id, log.editions.size)} name={name} log={log}/>
+    <Story key={(shelf.open_id, log.editions.size, log.markings.size)} name={name} log={log}/>
   }
 }
 
@@ -110,6 +115,11 @@ view OpenForm() {
     // Another tab may have deleted the log.
     some(:entry(id)) => if id == shelf.open_id {
       <EntryDialog unsaved={edit @drafts[id]} on.close={@form = none}/>
+    }
+    // It starts over if another tab changes them, so that a save can't undo what it never showed.
+    some(:closed_days(id)) => if id == shelf.open_id {
+      markings = shelf.current.log.markings
+      <ClosedDialog key={markings.size} saved={closed_after(markings)} on.close={@form = none}/>
     }
     some(:new_log) => <NameDialog
       title="Start a new log"

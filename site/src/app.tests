@@ -2,7 +2,7 @@ import test_tabs { BrowserTab, css, open_blank_tab, open_tab }
 import ./rules/archive
 import ./rules/helpers { log_of, office }
 import ./rules/logbook { max_count }
-import ./steps { charted, enter, import_rows, start_log }
+import ./steps { charted, enter, import_rows, pick, start_log }
 
 with test_tabs
 
@@ -50,6 +50,21 @@ test "a device whose date has gone back can't rewrite the past" {
   expect tab.is_visible("This device’s date is earlier than the figures’. Check its clock.")
   tab.click("Close")
   expect charted(tab) == ["Fri, Feb 26: 10 reported, not firm"]
+}
+
+test "a device whose date has gone back can't change the closed days" {
+  a_day_ahead = open_in("Pacific/Kiritimati")
+  start_log(a_day_ahead, "Floods")
+  enter(a_day_ahead, [("Fri, Feb 26", "10")])
+  tab = open_in("Pacific/Pago_Pago")
+  pick(tab, "Closed days…")
+  tab.click("Sunday")
+  tab.click("Save the closed days")
+  expect tab.is_visible(
+    "Nothing was saved. This device’s date is earlier than the log’s last morning. Check its clock."
+  )
+  pick(a_day_ahead, "Closed days…")
+  expect not a_day_ahead.is_checked("Sunday")
 }
 
 test "random use doesn't break the page" {

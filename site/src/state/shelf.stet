@@ -2,7 +2,7 @@
 import json { Json }
 import page
 import storage
-import ../rules/logbook { Edition, Logbook }
+import ../rules/logbook { Edition, Logbook, Marking }
 import ../rules/sample
 import ./clock
 
@@ -57,6 +57,13 @@ pub fn add_edition(id: Str, edition: Edition) -> Bool {
   var is_added = false
   @saved.change(id, it => is_added = it.log.add(edition))
   is_added
+}
+
+pub fn mark(id: Str, marking: Marking) -> Bool {
+  if id == sample_id { return @sample_log.mark(marking) }
+  var is_accepted = false
+  @saved.change(id, it => is_accepted = it.log.mark(marking))
+  is_accepted
 }
 
 pub fn take_back(id: Str, edition: Edition) -> Bool {

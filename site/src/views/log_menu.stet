@@ -25,7 +25,7 @@ fn download_backup() {
   Files.download(File([archive.to_csv(shelf.current.log)], "{shelf.current.name}.csv"))
 }
 
-pub view LogMenu(on.start, on.import_figures) {
+pub view LogMenu(on.start, on.import_figures, on.mark_closed) {
   var is_renaming = false
 
   <menus.Menu>
@@ -41,6 +41,9 @@ pub view LogMenu(on.start, on.import_figures) {
     <hr/>
     <menus.MenuItem on.click={on.start()}>"Start a new log…"</menus.MenuItem>
     <menus.MenuItem on.click={on.import_figures()}>"Import past figures…"</menus.MenuItem>
+    if not shelf.is_empty {
+      <menus.MenuItem on.click={on.mark_closed()}>"Closed days…"</menus.MenuItem>
+    }
     <menus.MenuItem on.click={download_backup()}>"Download a backup (CSV)"</menus.MenuItem>
     if not shelf.is_sample {
       <hr/>

@@ -35,7 +35,7 @@ pub view Story(name: Str, log: Logbook) {
     <DeskNote outlook={@known} dateline={@dateline}/>
   </div>
   <div class="panels">
-    <PacePanel learned={@known.learned}/>
+    <PacePanel learned={@known.learned} has_closed_days={not @known.closed.is_empty()}/>
     if @followed is some(followed) {
       <DayPanel outlook={@known} reading={followed} on.pick={@picked = value}/>
     }

@@ -1,0 +1,6 @@
+.closed-days { width: 32rem }
+
+.weekdays { display: grid; grid-template-columns: repeat(auto-fill, minmax(6.5rem, 1fr)); gap: 0.5rem }
+
+.closure { display: grid; grid-template-columns: 1.25rem repeat(2, minmax(0, 1fr)) auto; align-items: center; gap: 0.4rem }
+.closure input { width: 100%; min-width: 0 }
