@@ -8,6 +8,7 @@
   --background: light-dark(#fbf9f4, #171614);
   --rule: light-dark(#e4dfd3, #34312c);
   --shade: light-dark(#f4eee0, #24211c);
+  --closed: light-dark(#3f8a6a1f, #86c9a821);
   --firm: light-dark(#33597f, #86b1dc);
   --incomplete: light-dark(#8fb0cf, #476787);
   --estimate: light-dark(#ad4c0c, #f29a5a);

@@ -2,6 +2,7 @@
 """Estimates are always drawn differently from reported counts, whatever the style sheets say.
 
 This looks at the sample's latest morning, whose newest day has an estimate, in light and in dark.
+Then it marks Sundays as closed, and checks that their shading looks like neither.
 """
 import collections
 import os
@@ -63,15 +64,52 @@ def check_text(tab):
             yield f"color doesn't set estimates apart in {place}"
 
 
+def check_shading(tab):
+    if any("url" in fill or stroke != "none" for fill, stroke in tab.styles(".shading", "fill", "stroke")):
+        yield "a closed date is hatched or outlined in the chart or its legend"
+    if len({fill for [fill] in tab.styles(".shading", "fill")}) != 1:
+        yield "the legend doesn't have the chart's shading"
+
+    # The legend's shapes stand on bare paper, and so does the corner of the average's.
+    wash, bar, paper = (
+        tab.pixels(shape)[0] for shape in [".legend .shading", ".legend .ink-incomplete", ".legend svg:has(.level)"]
+    )
+    if not 20 <= contrast(wash, paper) <= contrast(bar, paper) / 3:
+        yield "the shading can't be seen, or is nearly as strong as a reported count"
+
+
+def contrast(one, other):
+    return sum(abs((one >> shift & 255) - (other >> shift & 255)) for shift in [0, 8, 16])
+
+
+def click(tab, selector, text):
+    tab.wait_for(selector)
+    tab.run(
+        "(selector, text) => [...document.querySelectorAll(selector)].find(it => it.textContent.includes(text)).click()",
+        selector,
+        text,
+    )
+
+
+def faults_in(tab, checks):
+    for scheme in ["light", "dark"]:
+        tab.call("Emulation.setEmulatedMedia", features=[{"name": "prefers-color-scheme", "value": scheme}])
+        for check in checks:
+            yield from (f"In {scheme} mode, {fault}." for fault in check(tab))
+
+
 with open_site(os.environ["SITE"]) as tab:
     tab.wait_for(NEWEST_DAY)
     tab.run("day => document.querySelector(day).dispatchEvent(new MouseEvent('click', { bubbles: true }))", NEWEST_DAY)
     tab.wait_for(f"{NEWEST_DAY}.followed")
-    faults = []
-    for scheme in ["light", "dark"]:
-        tab.call("Emulation.setEmulatedMedia", features=[{"name": "prefers-color-scheme", "value": scheme}])
-        for check in [check_chart, check_panels, check_text]:
-            faults += [f"In {scheme} mode, {fault}." for fault in check(tab)]
+    faults = list(faults_in(tab, [check_chart, check_panels, check_text]))
+
+    click(tab, ".masthead button", "Logs")
+    click(tab, "[role=menuitem]", "Closed days")
+    click(tab, "dialog label", "Sunday")
+    click(tab, "dialog button", "Save")
+    tab.wait_for("body:not(:has(dialog)) .shading")
+    faults += faults_in(tab, [check_shading])
 
 if faults:
     sys.exit("\n".join(faults))

@@ -5,7 +5,7 @@ import unicode/wrapping
 import ./calendar { short_date }
 import ./note { note_for }
 import ./outlook { Outlook }
-import ./plot { Area, Ink, Plot, axis_label, marks_for }
+import ./plot { Area, Ink, Plot, axis_label, marks_for, shading_fill, shading_label }
 
 const plot_area = Area { x: 70.0, y: 130.0, width: 900.0, height: 300.0 }
 const letters_in_line = 150.0
@@ -23,7 +23,7 @@ pub fn to_svg(outlook: Outlook, dateline: Str) -> Text {
     <rect width="1000" height="{height}" fill="white"/>
     <text x="30" y="46" font-family="Georgia, serif" font-size="28" font-weight="bold" fill="#111">{words.headline}</text>
     <text x="30" y="70">{dateline}</text>
-    <g id="legend">{legend()}</g>
+    <g id="legend">{legend(frame)}</g>{shading(frame)}
     <g id="axes">{axes(frame)}</g>
     <g id="days">{days(frame)}</g>
     {note}
@@ -45,7 +45,12 @@ fn note_lines(note: Str) -> List<Html> {
 fn across(percent: F64) -> F64 { plot_area.x + percent * plot_area.width / 100.0 }
 fn down(percent: F64) -> F64 { plot_area.y + percent * plot_area.height / 100.0 }
 
-fn legend() -> List<Html> {
+fn placed(area: Area) -> Area {
+  (x, y) = (across(area.x), down(area.y))
+  Area { x, y, width: across(area.x + area.width) - x, height: down(area.y + area.height) - y }
+}
+
+fn legend(frame: Plot) -> List<Html> {
   var parts = List<Html>()
   for i, ink in Ink.all {
     (right, width) = (42.0 + 130.0 * F64(i), if ink is :range { 0.0 } else { 12.0 })
@@ -53,7 +58,29 @@ fn legend() -> List<Html> {
     parts.push("<text x='{right + 6.0}' y='102'>{ink.label}</text>")
   }
 
+  if not frame.closed_dates().is_empty() {
+    right = 42.0 + 130.0 * F64(Ink.all.size)
+    parts.push("<rect x='{right - 12.0}' y='91' width='12' height='12' fill='{shading_fill}'/>")
+    parts.push("<text x='{right + 6.0}' y='102'>{shading_label}</text>")
+  }
+
   parts
+}
+
+fn shading(frame: Plot) -> Html {
+  var parts = List<Html>()
+  for day in frame.closed_dates() {
+    Area { x, y, width, height } = placed(frame.shading(day))
+    parts.push(
+      "\n<rect x='{x.to_fixed(2)}' y='{y.to_fixed(1)}' width='{width.to_fixed(2)}' height='{height.to_fixed(1)}'/>"
+    )
+  }
+
+  if parts.is_empty() {
+    ""
+  } else {
+    "\n<g id='closed' fill='{shading_fill}' shape-rendering='crispEdges'>{parts}</g>"
+  }
 }
 
 fn axes(frame: Plot) -> List<Html> {
@@ -79,10 +106,7 @@ fn days(frame: Plot) -> List<Html> {
   var parts = List<Html>()
   for reading in frame.readings {
     for mark in marks_for(reading) {
-      area = frame.area(reading.day, mark)
-      (x, y) = (across(area.x), down(area.y))
-      (width, height) = (across(area.x + area.width) - x, down(area.y + area.height) - y)
-      parts.push(shape(mark.ink, Area { x, y, width, height }))
+      parts.push(shape(mark.ink, placed(frame.area(reading.day, mark))))
     }
   }
 

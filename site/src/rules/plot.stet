@@ -16,6 +16,12 @@ pub table Ink | label: Str        | fill: Literal    | stroke: Literal | dashes:
 
 pub fn Ink.is_solid(self) -> Bool { @dashes == "none" }
 
+// Closed dates get a pale wash with no outline, in a hue that no ink has.
+pub const shading_label = "Office closed"
+pub const shading_fill: Literal = "#e8efe9"
+
+claim every ink: Ink { ink.fill != shading_fill and ink.stroke != shading_fill }
+
 // A mark covers the counts from `from` up to `to`.
 pub data Mark { ink: Ink, from: Int, to: Int }
 
@@ -144,6 +150,20 @@ pub fn Plot.mondays(self) -> List<Day> {
 pub fn Plot.span_from(self, day: Int) -> (F64, F64) {
   newest = @readings.last()?.day else @first_day
   (@left_of(max(day, @first_day)), @left_of(newest + 1))
+}
+
+// The wash runs past both ends of the axis, so that it can't be read as a count.
+pub fn Plot.shading(self, day: Day) -> Area {
+  Area { x: @left_of(day), y: -6.0, width: @day_width(), height: 109.0 }
+}
+
+// The closed dates on the axis, whether or not they have figures.
+pub fn Plot.closed_dates(self) -> List<Day> {
+  claim every day: Day {
+    result.has(day) == (@first_day <= day < @first_day + @weeks * 7 and @closed.has(day))
+  }
+
+  List.filled_by(@weeks * 7, i => Day(@first_day + i)).filter(day => @closed.has(day))
 }
 
 // A level stretch of the average's line.

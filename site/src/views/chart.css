@@ -7,6 +7,7 @@ text { fill: var(--muted-foreground); font-size: 0.75rem; font-variant-numeric: 
 
 .grid { stroke: var(--rule) }
 .zone { fill: var(--shade) }
+.shading { fill: var(--closed); shape-rendering: crispEdges }
 .zone-label { fill: var(--foreground); font-weight: 600 }
 .divider { stroke: var(--muted-foreground) }
 .level { stroke: var(--foreground); stroke-width: 1.5; pointer-events: none }

@@ -9,6 +9,7 @@ pub view Chart(outlook: Outlook, followed: Day?, on.pick: Day) {
   var weeks = weeks_that_fit()
 
   live frame = Plot(outlook, weeks: @weeks)
+  live shaded = @frame.closed_dates()
 
   task follow_the_window {
     loop {
@@ -17,7 +18,7 @@ pub view Chart(outlook: Outlook, followed: Day?, on.pick: Day) {
     }
   }
 
-  <Legend/>
+  <Legend has_shading={not @shaded.is_empty()}/>
   <div class="plot">
     <svg id="chart" role="img" aria-label="Daily counts. The table below has the same figures.">
       <pattern
@@ -30,6 +31,10 @@ pub view Chart(outlook: Outlook, followed: Day?, on.pick: Day) {
         <rect width="1.2" height="4" fill={Ink.estimate.stroke} opacity="0.5"/>
       </pattern>
       if outlook.recent is some(recent) { <IncompleteZone frame={@frame} recent={recent}/> }
+      for day in @shaded {
+        Area { x, y, width, height } = @frame.shading(day)
+        <rect class="shading" x="{x}%" y="{y}%" width="{width}%" height="{height}%"/>
+      }
       <Axes frame={@frame}/>
       for reading in @frame.readings {
         <Column
@@ -48,7 +53,7 @@ fn weeks_that_fit() -> Size {
   if Window.size().0 < 640 { 3 } else { 7 }
 }
 
-view Legend() {
+view Legend(has_shading: Bool) {
   <ul class="legend">
     for ink in Ink.all {
       width = if ink is :range { 0.0 } else { 100.0 }
@@ -63,6 +68,12 @@ view Legend() {
       <svg aria-hidden="true"><line class="level" x1="0" x2="100%" y1="50%" y2="50%"/></svg>
       "Average of last 7 firm days"
     </li>
+    if has_shading {
+      <li>
+        <svg aria-hidden="true"><rect class="shading" width="100%" height="100%"/></svg>
+        {plot.shading_label}
+      </li>
+    }
   </ul>
 }
 

@@ -1,9 +1,10 @@
-import test_tabs { BrowserTab, css }
+import test_tabs { BrowserTab, css, open_tab }
+import ../rules/archive
 import ../rules/helpers {
-  claims_office, dec, edition, entered_as, nov, office, quick_percents, thanksgiving, uneven_office,
-  usual_percents,
+  claims_office, dec, edition, entered_as, marked, nov, office, shut, weekday_office, weekends,
+  quick_percents, thanksgiving, uneven_office, usual_percents,
 }
-import ../steps { charted, open_log, pick }
+import ../steps { charted, import_rows, open_log, pick }
 
 with test_tabs
 
@@ -226,4 +227,51 @@ test "an age at which slow days just miss 95% isn't shown as firm" {
   expect tab.count(css("#pace .firm")) == 1 and tab.count(css("#pace li:last-child .firm")) == 1
   expect tab.texts(css("#days tbody :is(td, th)"))[..6].join("|")
     == "Sat, Jan 16|980|≈ 1,000|1,000–1,033|Still growing|Jan 17"
+}
+
+fn open_marked(log: Logbook) -> BrowserTab {
+  tab = open_tab("/")
+  import_rows(tab, archive.to_csv(log))
+  tab
+}
+
+test "closed dates are shaded past both ends of the axis, and have their own average" {
+  tab = open_marked(marked(weekday_office(nov(24), weekend_total: 80), [(nov(24), weekends())]))
+  tab.resize(1280, 1000)
+  expect tab.texts(css(".legend li")).last() == "Office closed"
+
+  // The chart begins on Tuesday, October 6.
+  (columns, shading) =
+    (tab.bounding_boxes(css(".backdrop")), tab.bounding_boxes(css("#chart .shading")))
+  expect shading.size == 14
+  for i, wash in shading {
+    column = columns[4 + i / 2 * 7 + i % 2]
+    expect (wash.x - column.x).abs() < 1.0 and (wash.width - column.width).abs() < 1.0
+    expect wash.y < column.y - 5.0 and wash.y + wash.height > column.y + column.height + 5.0
+  }
+
+  expect [5, 4, 3, 2, 1].map(nth => measured(tab, ":nth-last-child({nth} of .level)").0)
+    == [200, 80, 200, 80, 200]
+  tab.click("Previous morning")
+  expect tab.count(css(".shading")) == 0 and not tab.is_visible("Office closed")
+}
+
+test "the downloaded chart has shading and its legend just when a date on its axis is closed" {
+  log = marked(weekday_office(nov(24)), [
+    (nov(23), shut([(nov(30), nov(30))])),
+    (nov(24), shut([(nov(23), nov(30))])),
+  ])
+  tab = open_marked(log)
+  tab.click("Download the chart")
+  tab.click("Previous morning")
+  tab.click("Download the chart")
+  expect not tab.is_visible("Office closed")
+  [shaded, plain] = tab.downloads().map(it => it.text()) else panic("there were two downloads")
+
+  // The last of 49 columns ends at x = 970, and the axis runs from y = 130 to 430.
+  expect shaded.contains(
+    "'crispEdges'>\n<rect x='951.63' y='112.0' width='18.37' height='327.0'/></g>"
+  )
+  expect shaded.contains(">Office closed</text>")
+  expect not plain.contains("closed")
 }
