@@ -64,6 +64,7 @@ pub type Outlook {
 
 // A closed date waits until it has a figure of age 1 or more, from a morning that isn't set aside.
 spec fn is_waiting(day: Day, editions: [Edition], closed: ClosedDays) -> Bool {
+  opaque
   closed.has(day) and entered_for(day, heeded(editions), closed).all(it => it.age < 1)
 }
 
@@ -200,6 +201,16 @@ fn work_out(
     silence.no_count_is_lost(editions, shown.day, closed)
   }
 
+  prove every shown in readings {
+    (shown.standing is :unknown(:waiting)) == is_waiting(shown.day, editions, closed)
+  } by {
+    if days.first_where(it => it.day == shown.day) is some(day) {
+      waits_until_it_has_aged(editions, closed, day, learned)
+    } else {
+      waits_if_unheard(editions, closed, shown.day)
+    }
+  }
+
   Outlook {
     morning,
     editions,
@@ -268,7 +279,9 @@ pub proof fn the_past_stays_as_it_was(
   require every edition in since { edition.morning > morning }
   require identical(now.markings, then.markings + marked_since)
   require every marking in marked_since { marking.morning > morning }
-  claim Outlook(now, morning) == Outlook(then, morning)
+  claim if Outlook(now, morning) returns after and Outlook(then, morning) returns before {
+    after == before
+  }
 
   // What was entered by the morning is picked from each part of the log, and the later has none.
   filter_join(then.editions, since, it => it.morning <= morning)

@@ -163,7 +163,16 @@ pub fn Plot.closed_dates(self) -> List<Day> {
     result.has(day) == (@first_day <= day < @first_day + @weeks * 7 and @closed.has(day))
   }
 
-  List.filled_by(@weeks * 7, i => Day(@first_day + i)).filter(day => @closed.has(day))
+  var dates = List<Day>()
+  for date in @first_day..@first_day + @weeks * 7 {
+    invariant every day: Day {
+      dates.has(day) == (@first_day <= day < date and @closed.has(day))
+    }
+
+    if @closed.has(date) { dates.push(date) }
+  }
+
+  dates
 }
 
 // A level stretch of the average's line.

@@ -61,3 +61,30 @@ pub proof fn entered_by_morning(editions: [Edition], day: Day, closed: ClosedDay
     entered_by_morning(editions[..editions.size - 1], day, closed)
   }
 }
+
+proof fn ages_are_open_days(editions: [Edition], day: Day, closed: ClosedDays) {
+  claim every version in entered_for(day, editions, closed) {
+    version.age == open_days(closed, day, version.morning)
+  }
+
+  if editions.size > 0 {
+    ages_are_open_days(editions[..editions.size - 1], day, closed)
+  }
+}
+
+pub proof fn last_is_oldest(editions: [Edition], day: Day, closed: ClosedDays) {
+  require is_in_order(editions)
+
+  spec entered = entered_for(day, editions, closed)
+  claim if entered.last() is some(last) {
+    every version in entered { version.age <= last.age }
+  }
+
+  entered_by_morning(editions, day, closed)
+  ages_are_open_days(editions, day, closed)
+  if entered.last() is some(last) {
+    prove every version in entered { version.age <= last.age } by {
+      if day <= version.morning { open_days_add_up(closed, day, version.morning, last.morning) }
+    }
+  }
+}

@@ -60,6 +60,25 @@ proof fn firm_days_are_not_cut(
   history.previous_morning_agrees(day, entered_for(day.day, editions, closed))
 }
 
+proof fn waits_until_it_has_aged(
+  editions: [Edition],
+  closed: ClosedDays,
+  day: History,
+  learned: Delays?,
+) {
+  require is_in_order(editions) and day.is_closed == closed.has(day.day)
+  require history.has_last_of_each_morning(day, entered_for(day.day, heeded(editions), closed))
+  claim (read_day(day, learned).standing is :unknown(:waiting))
+    == is_waiting(day.day, editions, closed)
+
+  history.last_is_oldest(heeded(editions), day.day, closed)
+}
+
+proof fn waits_if_unheard(editions: [Edition], closed: ClosedDays, day: Day) {
+  require entered_for(day, heeded(editions), closed).size == 0
+  claim is_waiting(day, editions, closed) == closed.has(day)
+}
+
 proof fn marked_by_twice(markings: [Marking], later: Day, earlier: Day) {
   require earlier <= later
   claim identical(
