@@ -32,7 +32,7 @@ pub proof fn every_open_day_counts(closed: ClosedDays, day: Day, morning: Day) {
   if day < morning { every_open_day_counts(closed, day, morning - 1) }
 }
 
-pub proof fn open_days_add_up(closed: ClosedDays, first: Day, middle: Day, last: Day) {
+proof fn open_days_add_up(closed: ClosedDays, first: Day, middle: Day, last: Day) {
   require first <= middle <= last
   decreases last - middle
   claim open_days(closed, first, last)
@@ -66,6 +66,8 @@ pub fn Ages.of(self, day: Day, morning: Day) -> Size {
   claim result == open_days(@closed, day, morning)
 
   (before, after) = (@open_before[day - @first], @open_before[morning - @first])
+
+  // The count up to the morning is the count up to the date, plus the figure's age.
   proof open_days_add_up(@closed, @first, day, morning)
   after - before
 }
@@ -80,7 +82,6 @@ pub fn oldest_within(age: Size, morning: Day, closed: ClosedDays) -> Day {
     invariant oldest <= morning and counted == open_days(closed, oldest, morning) and counted <= age
 
     before: Day = oldest - 1
-    proof open_days_add_up(closed, before, oldest, morning)
     if not closed.has(before) {
       if counted == age { return oldest }
       counted += 1

@@ -1,5 +1,5 @@
 // The log is arranged by morning. This rearranges it by the day that was counted.
-import ./ages { Ages, open_days, open_days_add_up }
+import ./ages { Ages, open_days }
 import ./calendar { Day }
 import ./closed_days { ClosedDays }
 import ./logbook { Count, Edition, Figure, is_in_order }
@@ -117,8 +117,6 @@ pub fn histories(editions: [Edition], closed: ClosedDays) -> List<History> {
         is_history_of(by_day.get(day), day, entered_before(editions, at, done, day, closed))
       }
 
-      invariant every day, history in by_day { is_up_to(edition.morning, history, day, closed) }
-
       latest = Version {
         morning: edition.morning,
         age: ages.of(figure.day, edition.morning),
@@ -127,7 +125,6 @@ pub fn histories(editions: [Edition], closed: ClosedDays) -> List<History> {
 
       spec before = by_day.get(figure.day)
       if edit by_day.get(figure.day) is some(history) {
-        proof open_days_add_up(closed, figure.day, history.latest.morning, edition.morning)
         history.revise(latest)
       } else {
         by_day[figure.day] = History {

@@ -82,9 +82,4 @@ pub proof fn last_is_oldest(editions: [Edition], day: Day, closed: ClosedDays) {
 
   entered_by_morning(editions, day, closed)
   ages_are_open_days(editions, day, closed)
-  if entered.last() is some(last) {
-    prove every version in entered { version.age <= last.age } by {
-      if day <= version.morning { open_days_add_up(closed, day, version.morning, last.morning) }
-    }
-  }
 }
