@@ -16,8 +16,8 @@ The page opens on a made-up sample. Press **Replay**, or drag the slider, to see
 - Figures that you've typed and not saved stay in their log's form while the tab is open, and the browser asks before you leave.
 - If a form has held figures since an earlier day, without being saved or wholly blank in between, saving it first asks whether they're still the latest. **Save as today's** puts them in today's morning, and **Keep editing** or Escape saves nothing. A form that would be refused anyway is refused without asking.
 - A new log takes about two weeks to start estimating, and longer for a slow office. To skip the wait, import old bulletins as CSV with the columns `morning,date,count`.
-- Once a log has figures, **Closed days…** under Logs says when its office is shut. Tick the weekdays that are always closed, and add or remove closures, past or future, which may overlap. It refuses all seven weekdays, a closure that lacks a date, ends before it starts or lasts over 60 days, and a save when the device's date is before the log's last morning. If another tab changes the closed days, the open form starts over from those.
-- A save of closed days applies to all dates, but only in the views of today and later mornings. If it changes something, it puts today on the slider. If today has no figures, it's neither a check nor a silent morning. The chart shades each closed date on its axis.
+- Once a log has figures, **Closed days…** under Logs says when its office is shut. Tick the weekdays that are always closed, and add or remove closures, past or future, which may overlap. It refuses all seven weekdays, a closure that lacks a date, ends before it starts or lasts over 60 days, and a save when the device's date is before the log's last morning. A closure with neither date is dropped, and so is an exact repeat. If another tab changes the closed days, the open form starts over from those.
+- A save of closed days applies to all dates, but only in the views of today and later mornings. If it changes something, it puts today on the slider. If today has no figures, it's neither a check nor a silent morning. The chart shades each closed date on its axis, even one that's yet to come.
 - The backup has a row for each change of the closed days, in a fourth column, `closed_days`. It lists all that are closed from that morning on, as in `Saturday Sunday 2026-11-26/2026-11-29`, or says `none`. A log that never had any keeps its three columns.
 - For any morning, you can copy the note, download the chart as SVG, and download the table as CSV.
 
@@ -51,35 +51,49 @@ The page expects the office to go on as it has. In these cases it follows the ru
 All but one of the proofs are about the functions in site/src/rules, for calls that return. It isn't proved that they never panic. That the views show what those functions give is only tested, by page tests that read back the text and measure the chart.
 
 **Every version is kept, and a day's reported count is its last.**
-- Proved: a morning's view has each day that had been entered by then, once and in order, with the last count entered for it. A day's panel is given every version, marked as corrected just when another count took its place that morning. The shares are learned from each day's last figure on each morning. The slider is given every morning in the log, in order.
+- Proved: a morning's view has each day that had been entered by then, once and in order, with the last count entered for it. A day's panel is given every version, marked as corrected just when another count took its place that morning. Days are judged from their last figure on each morning. The slider is given every morning on which figures were entered or the closed days changed, in order.
 - Only tested: reading what's typed, pasted or imported, saving it in the browser, and the backup.
-- Checked at run time: a saved log is read only if its mornings are in order, its counts are in range, and no figure is for a date after its morning.
+- Checked at run time: a saved log is read only if its mornings are in order, its counts are in range, no figure is for a date after its morning, and its closed days are ones that the form would accept.
 
 **The view for a past morning uses only figures entered by then.**
-- Proved: figures from later mornings change nothing in a morning's counts, shares, estimates, firm days, dips or trend. Adding figures keeps all the earlier ones, and is refused just when the log already has a later morning. Undo removes a save just when it's the last one and isn't from before today.
+- Proved: figures from later mornings change nothing in a morning's counts, shares, estimates, firm days, dips or trend. Adding figures keeps all the earlier ones, and is refused just when the log already has a later morning. Undo removes a save of figures just when it's the last one, isn't from before today, and the log has no later morning.
 - Proved: "How earlier estimates did" has the count and the estimate that each day really had on the first morning it was entered. It leaves out none of the last seven firm days that had an estimate then. Its summary sentence is only tested.
 - Only tested: the form and Undo go by today's date, even just after midnight. The chart, its axis, the note and the panels of a past morning match those of a log that ended there.
 - The form can't backdate a figure. An import takes the file's word for its mornings, so it's never merged into a log that has figures.
+
+**Changing the closed days never changes the view of an earlier morning.**
+- Proved: a save of closed days keeps the figures and every earlier change, is refused just when the log has a later morning, and adds nothing if they're the same as before. A later change alters nothing in a morning's closed days, shares, estimates, firm days, dips or trend. "How earlier estimates did" goes by the closed days that each first morning had.
+- Proved: closed days are refused just when they have all seven weekdays, and a closure just when it ends before it starts or lasts over 60 days.
+- Only tested: that the form saves what it shows, to the open log and by today's date, and that a morning without figures isn't called silent.
+
+**A closed day never makes a figure older, and a waiting date is never firm.**
+- Proved: each figure's age is its number of open days. Closing more days never raises it, and with none closed it's the number of calendar days.
+- Proved: in the view of any morning, a date is waiting just when the rule above says so, and is then neither firm nor estimated.
+- Only tested: which weekday a date is, a waiting date's status and sentences, and which dates the form lists. Tests also check that an office whose reports move only on its marked open days is never called firm too soon, or said to fall while its count is steady.
+
+**Importing a backup restores the view of every morning.**
+- Only tested, on generated logs with corrections, Undo and changes of the closed days, and through the page.
 
 **Figures begun on an earlier day are never saved unless the editor confirms them.**
 - Proved: typing, pasting and "Mark the rest unchanged" all keep a form's first day, until the form is wholly blank. Each call of `shelf.add_edition`, by which the form saves, comes after a check that a form wasn't begun before that morning, or after a yes to a question. That rests on Stet's experimental model of a page.
 - Only tested: that the form which is checked is the one that's saved, that each change is dated by the clock, even just after midnight, and the question's wording.
 
 **The shares and the estimates are as "How it decides" says.**
-- Proved: the settling age is the first, up to 120 days, by which the days have held still, and nothing is learned just when there's none. Each younger age has the slow, middle and fast share of the latest 28 settled days, or none if fewer than seven were seen at that age.
-- Proved: a day that's too young to be firm has an estimate just when its count is above 0 and there's a slow share above 0 to scale it by. The estimate and its range are the count divided by the shares for its figure's age, to the nearest whole number.
+- Proved: the settling age is the first, up to 120 days, by which the days have held still, and nothing is learned just when there's none. Each younger age has the slow, middle and fast share of the latest 28 settled days, or none if fewer than seven were seen at that age. Both go by each date's last figure of an age, and never by a closed date's of age 0.
+- Proved: a day that's too young to be firm has an estimate just when it isn't waiting, its count is above 0 and there's a slow share above 0 to scale it by. The estimate and its range are the count divided by the shares for its figure's age, to the nearest whole number.
 - Only tested, on made-up offices: that an estimate comes near the day's real total.
 
 **Estimates are always drawn differently from reported counts.**
 - Proved: each day in the chart gets one solid mark, which runs from zero to its reported count. An estimate gets a mark above that with another fill and outline, and is never below the reported count. A day with no estimate gets no other mark. The table's rows keep reported counts and estimates in separate fields.
-- Only tested: which days the chart has room for, turning marks into shapes on the page and in the SVG file, and setting estimates apart in the panels, the table and its CSV.
-- Only tested, by test/estimates_look.py: what the style sheets make of them. It opens the sample in Chromium, in light and dark, and reads the pixels and the computed styles. Estimates have to be hatched and dashed in the chart and the panels, and italic and in another color in text. Reported counts have to be solid and upright.
+- Proved: the dates that are given to be shaded are just the closed ones on the axis.
+- Only tested: which days the chart has room for, the average's line, turning marks and shading into shapes on the page and in the SVG file, and setting estimates apart in the panels, the table and its CSV.
+- Only tested, by test/estimates_look.py: what the style sheets make of them. It opens the sample in Chromium, in light and dark, and reads the pixels and the computed styles. Estimates have to be hatched and dashed in the chart and the panels, and italic and in another color in text. Reported counts have to be solid and upright. The shading of closed dates has to be plain, and far paler than a count.
 
 **No decline is announced on the strength of days that are still expected to grow substantially.**
-- Proved: a day is firm just when the learned slow share for its last figure's age is at least 95%, and it hasn't just jumped, just been cut or stalled. Below the settling age, that means that at most one in 14 of the days learned from had under 95% in by then. From the settling age on, the share is taken to be 100%. The table says "Firm" for just those days.
+- Proved: a day is firm just when the learned slow share for its last figure's age is at least 95%, it isn't waiting, and it hasn't just jumped, just been cut or stalled. Below the settling age, that means that at most one in 14 of the days learned from had under 95% in by then. From the settling age on, the share is taken to be 100%. The table says "Firm" for just those days.
 - Proved: there's a trend just when there are 14 firm days in a row. Its totals are the reported counts of the latest such days, and a day that isn't firm has no effect on it. It's a fall or a rise just when the change is at least a tenth, and over twice the square root of the two totals' sum. After a fall, the later week would still be the lower if it had only 95% in.
 - Proved: the note's trend begins "On firm days the count fell" just when the trend is a fall, and then gives its percentage, totals and weeks. It says that the count rose just when the trend is a rise.
-- Proved: which days are dips, measured against the rounded average, and which of those are put down to delay. The headline calls the dip "probably only reporting delay" only if all of them are. "Figures are firm through" names the last firm day.
+- Proved: which days are dips, each measured against the rounded average for its kind, and which of those are waiting or are put down to delay. The headline calls the dip "probably only reporting delay" only if all of them are one or the other. "Figures are firm through" names the last firm day.
 - Only tested: how dates are spelled, the table's other statuses, and the rest of the note's wording, including that no other sentence says "fell".
 - No proof says that an office will go on as it has. Tests check that a count which isn't falling is never said to, under generated delays, with one or two weekdays that are up to 14 days late, and when the office shuts for up to 14 days. In those tests, the desk enters figures every morning. They also check that a count which halves is said to fall.
 
@@ -99,4 +113,4 @@ All but one of the proofs are about the functions in site/src/rules, for calls t
 
 In site/src, rules/ has plain functions, state/ has the clock and the saved logs, and views/ draws them. Start at rules/outlook.stet. The claims stand beside the code, and the lemmas that only serve a proof are in rules/proofs/. To check a change, run `stet prove --thorough` and `stet test --thorough --scripts`, which needs Chromium and Python 3.
 
-The page uses Stet's look, icons, data table, dialogs, menus, toasts, tooltips and uploads. It leaves out the data table's editable grid, since the morning's figures are a form: each field stays open with its own remark, a pasted line goes to its date, and all are saved together. Stet has no part for charts, so those are drawn here.
+The page uses Stet's look, icons, data table, dialogs, menus, toasts, tooltips and uploads. It leaves out the data table's editable grid, since the morning's figures are a form: each field stays open with its own remark, a pasted line goes to its date, and all are saved together. The closures are a form in the same way. Stet has no part for charts, so those are drawn here.
