@@ -7,6 +7,10 @@ It's a web page with no server, written in Stet. Stet's pages are experimental, 
     stet run --watch    # serves it at http://127.0.0.1:8080
     stet release        # writes the site to site/dist
 
+## Open question
+
+**Should "On the week" say anything where it's held back?** The ticket for that column compares any two reported counts. But no decline may be announced on the strength of a day that's still growing, and a day that has just been cut never counts toward a rise or a fall. Those rules win, so such cells are empty, with no reason given. At most offices that means the newest few dates. Otherwise a steady 200 a day, with 80 in by the next morning, would read "down 60%" every day.
+
 ## Using it
 
 The page opens on a made-up sample. Press **Replay**, or drag the slider, to see the chart as it looked on each past morning. Pick a bar to see every version of that day.
@@ -19,11 +23,12 @@ The page opens on a made-up sample. Press **Replay**, or drag the slider, to see
 - Once a log has figures, **Closed days…** under Logs says when its office is shut. Tick the weekdays that are always closed, and add or remove closures, past or future, which may overlap. It refuses all seven weekdays, a closure that lacks a date, ends before it starts or lasts over 60 days, and a save when the device's date is before the log's last morning. A closure with neither date is dropped, and so is an exact repeat. If another tab changes the closed days, the open form starts over from those.
 - A save of closed days applies to all dates, but only in the views of today and later mornings. If it changes something, it puts today on the slider. If today has no figures, it's neither a check nor a silent morning. The chart shades each closed date on its axis, even one that's yet to come.
 - The backup has a row for each change of the closed days, in a fourth column, `closed_days`. It lists all that are closed from that morning on, as in `Saturday Sunday 2026-11-26/2026-11-29`, or says `none`. A log that never had any keeps its three columns.
+- In "Day by day", **On the week** sets each date's count against that of a week before, as "up 12%", "down 8%" or "level". It sorts as numbers do, with "down" below 0 and empty cells last. A day's panel says the same in a sentence, and the downloaded table has it in its last column, `change_on_week`, as 12, -8 or 0.
 - For any morning, you can copy the note, download the chart as SVG, and download the table as CSV.
 
 ## How it decides
 
-- **Age.** A figure's age is the number of open days from its date up to the day before its morning, both included. Every span of age below is in open days, and so is how far back the form lists dates. The 14 days of silence and the trend's weeks are calendar days.
+- **Age.** A figure's age is the number of open days from its date up to the day before its morning, both included. Every span of age below is in open days, and so is how far back the form lists dates. The 14 days of silence, the trend's weeks and "On the week" go by calendar days.
 - **Waiting dates.** A closed date waits until it has a figure of age 1 or more, from a morning that isn't set aside. Until then it isn't firm and has no estimate, and its status is "Office closed".
 - **What's learned from.** If several of a date's figures have one age, it's the last of them. A closed date's figures of age 0 are never learned from. Jumps, stalls and sharp cuts are judged from morning to morning, even between figures of one age.
 - **Silent mornings.** A morning with figures is silent if none of its figures differs from that date's figure before that morning. A new date entered as 0 is no difference, and only the last version of a corrected figure counts. A silent morning is set aside if it's at most 14 days after the last morning that wasn't silent. Later ones count, so that a count which has really stopped is believed in the end, and so do any before a log's first change.
@@ -35,6 +40,7 @@ The page opens on a made-up sample. Press **Replay**, or drag the slider, to see
 - **Dips.** A day after the last firm one is a dip if it's more than a tenth below the average of the last seven firm days. It's "probably delay" if its estimate isn't that low, and otherwise "too early to call". If those seven have both open and closed days, each date is set against the average of its own kind, which the chart's line follows. A waiting date that's a dip counts as delay for the headline, and the note says that the office was closed.
 - **The trend** compares the two halves of the latest 14 firm days in a row. A change has to be at least a tenth, and too large to put down to chance.
 - **The headline** gives the trend's fall if its later week ends on the last firm day, as in "The count fell 50% in the week to Dec 2". Otherwise it's about the dips.
+- **On the week** compares a date's reported count with that of the date seven days before, whether either is open or closed. The percentage is the gap as a share of the earlier count, to the nearest whole number, with a half rounded up, and 0 is "level". There's no comparison if the earlier date has no figure or has 0. "Down" is held back until the date is firm, and both "up" and "down" are held back while either date has just been cut. In all those cases the cell is empty, and the panel has no sentence.
 
 ## Limits
 
