@@ -187,3 +187,15 @@ pub fn holiday_office(last_morning: Day) -> List<Edition> {
   closing_office(long_weekend(), oct(25), last_morning, [0] + quick_percents)
     .filter(it => not long_weekend().has(it.morning))
 }
+
+// An office that reports each day all at once, from October 5 to the morning of November 24. A day
+// has 200 unless it's listed here. October 20 is never entered, and November 14 ends up revised.
+pub fn swinging_office() -> List<Edition> {
+  var editions = closing_office(never_closed, oct(5), nov(24), [])
+  for edit saved in editions { saved.figures.retain(it => it.day != oct(20)) }
+  for (day, count) in [(4, 1000), (5, 0), (6, 10), (9, 224), (10, 199), (11, 1004)] {
+    editions = entered_as(editions, nov(day), count, nov(day), nov(24))
+  }
+
+  entered_as(editions, nov(14), 208, nov(24), nov(24))
+}
