@@ -4,6 +4,7 @@ import fields
 import time
 import ./calendar { Day, date_of }
 import ./dips { Cause }
+import ./on_the_week { change_on_week }
 import ./outlook { Outlook }
 import ./reading { Estimate, Reading }
 
@@ -15,6 +16,7 @@ pub data DayRow {
   estimate_high: Int?,
   status: Text,
   last_checked: time.Date,
+  change_on_week: Int?,
 }
 
 pub DayRow is fields.Fields
@@ -44,6 +46,7 @@ pub fn rows_for(outlook: Outlook) -> List<DayRow> {
     estimate_high: reading.estimate()?.high,
     status: status_of(outlook, reading),
     last_checked: date_of(checked[reading.day]),
+    change_on_week: change_on_week(outlook, reading),
   })
 }
 
@@ -69,8 +72,10 @@ fn status_of(outlook: Outlook, reading: Reading) -> Text {
   }
 }
 
+// The writer for people would quote each row that has a minus sign. No cell here needs its guard
+// against formulas, since each is a date, a number or one of the page's own statuses.
 pub fn to_csv(rows: [DayRow]) -> Text {
-  var out = csv.Writer.for_people(',')
+  var out = csv.Writer.for_programs(',')
   out.write_header<DayRow>()
   for row in rows {
     out.write_record(row) catch _ { panic("each field fits in a cell") }

@@ -34,12 +34,12 @@ fn words(tab: BrowserTab) -> List<Text> {
 }
 
 fn table_rows(tab: BrowserTab, count: Size) -> List<Text> {
-  tab.texts(css("#days tbody :is(td, th)")).chunks(6).map(row => row.join("|"))[..count].list()
+  tab.texts(css("#days tbody :is(td, th)")).chunks(7).map(row => row.join("|"))[..count].list()
 }
 
 test "ticking weekends changes today's view, and not yesterday's" {
   tab = open_log(weekday_office(nov(24)))
-  expect table_rows(tab, 2)[1] == "Sun, Nov 22|100|≈ 125|125–200|Too early to call|Nov 24"
+  expect table_rows(tab, 2)[1] == "Sun, Nov 22|100|≈ 125|125–200|Too early to call||Nov 24"
   tab.click("Previous morning")
   yesterday = words(tab)
   mark_weekends(tab)
@@ -50,11 +50,11 @@ test "ticking weekends changes today's view, and not yesterday's" {
     "After 3 open days settled",
   ]
   expect table_rows(tab, 5) == [
-    "Mon, Nov 23|100|≈ 200|200–200|Probably delay|Nov 24",
-    "Sun, Nov 22|100|≈ 200|200–200|Probably delay|Nov 24",
-    "Sat, Nov 21|100|≈ 200|200–200|Probably delay|Nov 24",
-    "Fri, Nov 20|160|≈ 200|200–200|Probably delay|Nov 24",
-    "Thu, Nov 19|200|||Firm|Nov 24",
+    "Mon, Nov 23|100|≈ 200|200–200|Probably delay||Nov 24",
+    "Sun, Nov 22|100|≈ 200|200–200|Probably delay||Nov 24",
+    "Sat, Nov 21|100|≈ 200|200–200|Probably delay||Nov 24",
+    "Fri, Nov 20|160|≈ 200|200–200|Probably delay||Nov 24",
+    "Thu, Nov 19|200|||Firm|level|Nov 24",
   ]
   expect tab.texts(css("#record li"))[0] == "Nov 13 ≈ 125 firm at 200"
   tab.click("Previous morning")
@@ -85,7 +85,7 @@ test "each change has a morning of its own, even after a reload or an import"
     "Figures are firm through Nov 24. Reports for Nov 25–29 are still coming in.",
     "The last seven firm days averaged 199. Late reports should lift Nov 25 to about that level or above. The office was closed on Nov 26–29.",
   ]
-  expect table_rows(tab, 1) == ["Sun, Nov 29|0|||Office closed|Nov 30"]
+  expect table_rows(tab, 1) == ["Sun, Nov 29|0|||Office closed||Nov 30"]
   expect tab.is_visible("Enter today’s figures")
   first_of_december = words(tab)
   tab.click("Next day")

@@ -3,6 +3,7 @@ import icons { Icon }
 import extra/data_table { column }
 import ../rules/calendar { date_of, short_date, weekday_date }
 import ../rules/day_rows { DayRow, rows_for }
+import ../rules/on_the_week { change_in_words }
 import ../rules/outlook { Outlook }
 
 pub view DayTable(name: Str, outlook: Outlook) {
@@ -15,6 +16,7 @@ pub view DayTable(name: Str, outlook: Outlook) {
     column("estimate", "Estimate"),
     column("estimate_low", "Likely range", sortable: false),
     column("status", "Status"),
+    column("change_on_week", "On the week"),
     column("last_checked", "Last checked"),
   ]
   live table = data_table.table(
@@ -55,6 +57,7 @@ view Cell(row: DayRow, field: Text) {
       <span class="estimated">"{low.with_commas()}–{high.with_commas()}"</span>
     }
     "status" => "{row.status}"
+    "change_on_week" => if row.change_on_week is some(percent) { "{change_in_words(percent)}" }
     else => "{short_date(row.last_checked.day_number())}"
   }
 }

@@ -89,13 +89,13 @@ test "a holiday's mornings are kept and shown, and its zeros aren't firm" {
     "On firm days the count shows no clear change: 1,400 for Nov 11–17, then 1,394 for Nov 18–24.",
   ]
   expect charted(tab).last_items(4)[0] == "Thu, Nov 26: 0 reported, not firm"
-  expect tab.texts(css("#days tbody :is(td, th)"))[..36].chunks(6).map(row => row.join("|")) == [
-    "Sun, Nov 29|0|||Too early to call|Nov 30",
-    "Sat, Nov 28|0|||Too early to call|Nov 30",
-    "Fri, Nov 27|0|||Too early to call|Nov 30",
-    "Thu, Nov 26|0|||Too early to call|Nov 30",
-    "Wed, Nov 25|170|≈ 200|200–200|Probably delay|Nov 30",
-    "Tue, Nov 24|194|||Firm|Nov 30",
+  expect tab.texts(css("#days tbody :is(td, th)"))[..42].chunks(7).map(row => row.join("|")) == [
+    "Sun, Nov 29|0|||Too early to call||Nov 30",
+    "Sat, Nov 28|0|||Too early to call||Nov 30",
+    "Fri, Nov 27|0|||Too early to call||Nov 30",
+    "Thu, Nov 26|0|||Too early to call||Nov 30",
+    "Wed, Nov 25|170|≈ 200|200–200|Probably delay||Nov 30",
+    "Tue, Nov 24|194|||Firm|down 3%|Nov 30",
   ]
   tab.click("Next day")
   expect tab.has_text(css("#versions"), "It was entered only on mornings when no figure changed.")
@@ -110,7 +110,7 @@ test "a day that has just been cut shows its lower figure, and says why it isn't
   expect tab.texts(css("h1")) == ["The recent dip is probably only reporting delay"]
   expect charted(tab)[31] == "Wed, Nov 25: 20 reported, not firm"
   expect tab.texts(css("#days tbody tr:nth-child(5) :is(td, th)")).join("|")
-    == "Wed, Nov 25|20|||Not firm|Nov 30"
+    == "Wed, Nov 25|20|||Not firm||Nov 30"
   tab.click(css("#chart .day:nth-of-type(32)"))
   expect tab.has_text(
     css("#versions"),
@@ -225,8 +225,8 @@ test "an age at which slow days just miss 95% isn't shown as firm" {
   tab = open_log(editions)
   expect tab.texts(css("#pace li")) == ["After 1 day 98% (94–98)", "After 2 days settled"]
   expect tab.count(css("#pace .firm")) == 1 and tab.count(css("#pace li:last-child .firm")) == 1
-  expect tab.texts(css("#days tbody :is(td, th)"))[..6].join("|")
-    == "Sat, Jan 16|980|≈ 1,000|1,000–1,033|Still growing|Jan 17"
+  expect tab.texts(css("#days tbody :is(td, th)"))[..7].join("|")
+    == "Sat, Jan 16|980|≈ 1,000|1,000–1,033|Still growing||Jan 17"
 }
 
 fn open_marked(log: Logbook) -> BrowserTab {
