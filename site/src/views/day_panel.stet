@@ -1,5 +1,6 @@
 import icons { Icon }
 import ../rules/calendar { Day, short_date, weekday_date }
+import ../rules/on_the_week { change_on_week, change_sentence }
 import ../rules/outlook { Outlook }
 import ../rules/reading { Reading }
 import ../rules/revisions { revisions_of }
@@ -36,6 +37,9 @@ pub view DayPanel(outlook: Outlook, reading: Reading, on.pick: Day) {
           estimate
         ) => "It’s likely to settle between {estimate.low.with_commas()} and {estimate.high.with_commas()}."
         :unknown(doubt) => "There’s no estimate. {doubt.reason}"
+      }
+      if change_on_week(outlook, reading) is some(percent) {
+        " {change_sentence(percent, reading.day)}"
       }
       " Pick any bar in the chart to follow that day instead."
     </p>
