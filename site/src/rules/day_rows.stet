@@ -37,6 +37,11 @@ pub fn rows_for(outlook: Outlook) -> List<DayRow> {
     (row.status == "Firm") == (outlook.readings[i].standing is :firm)
   }
 
+  claim every i, row in result {
+    shown = outlook.readings[i]
+    row.date == date_of(shown.day) and row.change_on_week == change_on_week(outlook, shown)
+  }
+
   checked = last_checks(outlook)
   outlook.readings.map(reading => DayRow {
     date: date_of(reading.day),
