@@ -51,6 +51,7 @@ The page expects the office to go on as it has. In these cases it follows the ru
 - **All weekdays have the same shares,** so a slow weekday that isn't marked closed only widens the range. If the desk misses the last morning before that weekday's reports come in, a log under about five weeks old can call a false fall a week or two later. A weekday that's 19 days late or more can be called firm too soon in any log.
 - **Very late growth isn't learned.** The page goes by the latest 35 dates, so that it follows an office that changes. If every date gets a second wave of reports 37 days on or later, days are called firm before it, even if the log has seen such waves. Growth that comes after you stop checking a date is never seen.
 - **A slip is held back only if it's a cut.** At an office that reports each day all at once, 20 typed as a date's first figure is firm that morning, and gives "The count fell 13%". The same goes for a low figure that's above the one before it, such as 41 for 200 after 40.
+- **"On the week" goes by what's in so far.** A firm date can be "down 3%" only because its last few reports are yet to come. A date that's still growing can be "up" or "level" by less than it will end on, even where its panel has just given an estimate. And a date can be "up" only because the one a week before is incomplete, as when the desk stopped checking it.
 
 ## The rules, and how they're checked
 
@@ -100,11 +101,12 @@ All but one of the proofs are about the functions in site/src/rules, for calls t
 - Proved: there's a trend just when there are 14 firm days in a row. Its totals are the reported counts of the latest such days, and a day that isn't firm has no effect on it. It's a fall or a rise just when the change is at least a tenth, and over twice the square root of the two totals' sum. After a fall, the later week would still be the lower if it had only 95% in.
 - Proved: the note's trend begins "On firm days the count fell" just when the trend is a fall, and then gives its percentage, totals and weeks. It says that the count rose just when the trend is a rise.
 - Proved: which days are dips, each measured against the rounded average for its kind, and which of those are waiting or are put down to delay. The headline calls the dip "probably only reporting delay" only if all of them are one or the other. "Figures are firm through" names the last firm day.
+- Proved: a date's change on the week is below 0 only if the date is firm, and its words begin "down" just when it's below 0.
 - Only tested: how dates are spelled, the table's other statuses, and the rest of the note's wording, including that no other sentence says "fell".
 - No proof says that an office will go on as it has. Tests check that a count which isn't falling is never said to, under generated delays, with one or two weekdays that are up to 14 days late, and when the office shuts for up to 14 days. In those tests, the desk enters figures every morning. They also check that a count which halves is said to fall.
 
 **A day that has just been cut is never firm, so it never counts toward a rise or a fall.**
-- Proved: in the view of any morning, no firm day's figures in the log end in a sharp cut. The trend is made of firm days alone, as above.
+- Proved: in the view of any morning, no firm day's figures in the log end in a sharp cut. The trend is made of firm days alone, as above. A change on the week is 0 or absent if either date's figures end in a sharp cut.
 - Only tested: the sentence in its panel, and that a slip in a firm day never makes a steady count rise or fall, if it's mended the next morning.
 
 **A morning that's set aside never makes a day firm, and never changes the learned shares, an estimate or the trend.**
@@ -114,6 +116,13 @@ All but one of the proofs are about the functions in site/src/rules, for calls t
 **The headline announces a fall only when firm days alone show it.**
 - Proved: the headline begins "The count fell" just when the trend of the firm days is a fall that ends on the last firm day. It then gives that trend's percentage and last date.
 - Only tested: that it heads the page, the copied note and the downloaded chart.
+
+**A percentage on the week always comes from the two reported counts in that morning's table, seven days apart.**
+- Proved: a date has a change on the week just when that morning's view has the date seven days before, with a count above 0, and the change isn't held back. It's then the percentage that "How it decides" gives, from those two reported counts. Each of the table's rows has its own date's count and change.
+- Only tested: how the number and the earlier date are spelled, and how the column sorts.
+
+**The table, its download and a day's panel always give the same comparison.**
+- Only tested, through the page, for every date of a log on two mornings. All three take it from one function, `change_on_week`.
 
 ## The code
 
