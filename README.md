@@ -55,54 +55,58 @@ The page expects the office to go on as it has. In these cases it follows the ru
 
 ## The rules, and how they're checked
 
-All but one of the proofs are about the functions in site/src/rules, for calls that return. It isn't proved that they never panic. That the views show what those functions give is only tested, by page tests that read back the text and measure the chart.
+The proofs cover what the page works out from a log. "Just when" means always in that case, and never otherwise. Three gaps apply to all the rules below:
+- That the page shows what it has worked out is only tested, by reading back its text and measuring its chart.
+- That each morning goes by the closed days last saved by then is only tested. The proofs take that choice as given.
+- It isn't proved that working out a view never stops with an error.
 
 **Every version is kept, and a day's reported count is its last.**
 - Proved: a morning's view has each day that had been entered by then, once and in order, with the last count entered for it. A day's panel is given every version, marked as corrected just when another count took its place that morning. Days are judged from their last figure on each morning. The slider is given every morning on which figures were entered or the closed days changed, in order.
-- Only tested: reading what's typed, pasted or imported, saving it in the browser, and the backup.
+- Only tested: reading what's typed, pasted or imported, saving it in the browser, and the backup. One tab can erase what another has saved, if its own save had failed or both save at once (see REVIEWS.md).
 - Checked at run time: a saved log is read only if its mornings are in order, its counts are in range, no figure is for a date after its morning, and its closed days are ones that the form would accept.
 
 **The view for a past morning uses only figures entered by then.**
-- Proved: figures from later mornings change nothing in a morning's counts, shares, estimates, firm days, dips or trend. Adding figures keeps all the earlier ones, and is refused just when the log already has a later morning. Undo removes a save of figures just when it's the last one, isn't from before today, and the log has no later morning.
+- Proved: figures from later mornings change nothing in a morning's counts, shares, estimates, firm days, dips or trend. Adding figures keeps all the earlier ones, and is refused just when the log already has a later morning. Undo removes only the last save of figures. It's refused just when that save has been followed by another or is from before today, or the log has a later morning.
 - Proved: "How earlier estimates did" has the count and the estimate that each day really had on the first morning it was entered. It leaves out none of the last seven firm days that had an estimate then. Its summary sentence is only tested.
 - Only tested: the form and Undo go by today's date, even just after midnight. The chart, its axis, the note and the panels of a past morning match those of a log that ended there.
 - The form can't backdate a figure. An import takes the file's word for its mornings, so it's never merged into a log that has figures.
 
 **Changing the closed days never changes the view of an earlier morning.**
 - Proved: a save of closed days keeps the figures and every earlier change, is refused just when the log has a later morning, and adds nothing if they're the same as before. A later change alters nothing in a morning's closed days, shares, estimates, firm days, dips or trend. "How earlier estimates did" goes by the closed days that each first morning had.
-- Proved: closed days are refused just when they have all seven weekdays, and a closure just when it ends before it starts or lasts over 60 days.
+- Proved: a choice of weekdays is refused just when it has all seven. A closure with both its dates is refused just when it ends before it starts or lasts over 60 days.
 - Only tested: that the form saves what it shows, to the open log and by today's date, and that a morning without figures isn't called silent.
 
 **A closed day never makes a figure older, and a waiting date is never firm.**
 - Proved: each figure's age is its number of open days. Closing more days never raises it, and with none closed it's the number of calendar days.
-- Proved: in the view of any morning, a date is waiting just when the rule above says so, and is then neither firm nor estimated.
+- Proved: in the view of any morning, a date is waiting just when "How it decides" says so, and is then neither firm nor estimated.
 - Only tested: which weekday a date is, a waiting date's status and sentences, and which dates the form lists. Tests also check that an office whose reports move only on its marked open days is never called firm too soon, or said to fall while its count is steady.
 
 **Importing a backup restores the view of every morning.**
-- Only tested, on generated logs with corrections, Undo and changes of the closed days, and through the page.
+- Only tested, on generated logs with corrections, Undo and changes of the closed days, and through the page. A backup of over 5 MB is refused as a file, so paste its text into "Rows of CSV" (see REVIEWS.md).
 
 **Figures begun on an earlier day are never saved unless the editor confirms them.**
-- Proved: typing, pasting and "Mark the rest unchanged" all keep a form's first day, until the form is wholly blank. Each call of `shelf.add_edition`, by which the form saves, comes after a check that a form wasn't begun before that morning, or after a yes to a question. That rests on Stet's experimental model of a page.
+- Proved: typing, pasting and "Mark the rest unchanged" all keep the day on which a form was begun, until it's wholly blank. The form saves only after a check that a form wasn't begun on an earlier day, or after a yes to a question. That last proof rests on Stet's experimental model of a page.
 - Only tested: that the form which is checked is the one that's saved, that each change is dated by the clock, even just after midnight, and the question's wording.
 
 **The shares and the estimates are as "How it decides" says.**
-- Proved: the settling age is the first, up to 120 days, by which the days have held still, and nothing is learned just when there's none. Each younger age has the slow, middle and fast share of the latest 28 settled days, or none if fewer than seven were seen at that age. Both go by each date's last figure of an age, and never by a closed date's of age 0.
-- Proved: a day that's too young to be firm has an estimate just when it isn't waiting, its count is above 0 and there's a slow share above 0 to scale it by. The estimate and its range are the count divided by the shares for its figure's age, to the nearest whole number.
+- Proved: the settling age is the first, up to 120 days, by which the days have held still, and nothing is learned just when there's none. Each younger age has the slow, middle and fast share of the latest 28 settled days, or none if fewer than seven were seen at that age. Both go by each date's last figure of an age, and never by a closed date's of age 0. Dates whose count is still 0 are left out.
+- Proved: a day that's too young to be firm has an estimate just when it isn't waiting, its count is above 0 and the middle share for its figure's age is above 0. The estimate and its range are the count divided by that age's shares, to the nearest whole number. If the slow share is 0, the lowest share above 0 takes its place, so the range doesn't allow for the slowest days.
 - Only tested, on made-up offices: that an estimate comes near the day's real total.
 
 **Estimates are always drawn differently from reported counts.**
 - Proved: each day in the chart gets one solid mark, which runs from zero to its reported count. An estimate gets a mark above that with another fill and outline, and is never below the reported count. A day with no estimate gets no other mark. The table's rows keep reported counts and estimates in separate fields.
-- Proved: the dates that are given to be shaded are just the closed ones on the axis.
-- Only tested: which days the chart has room for, the average's line, turning marks and shading into shapes on the page and in the SVG file, and setting estimates apart in the panels, the table and its CSV.
+- Proved: of the dates on the axis, the chart picks just the closed ones to shade.
+- Only tested: that the chart is handed that morning's counts and closed days, which days it has room for, the average's line, turning marks and shading into shapes on the page and in the SVG file, and setting estimates apart in the panels, the table and its CSV.
 - Only tested, by test/estimates_look.py: what the style sheets make of them. It opens the sample in Chromium, in light and dark, and reads the pixels and the computed styles. Estimates have to be hatched and dashed in the chart and the panels, and italic and in another color in text. Reported counts have to be solid and upright. The shading of closed dates has to be plain, and far paler than a count.
 
 **No decline is announced on the strength of days that are still expected to grow substantially.**
 - Proved: a day is firm just when the learned slow share for its last figure's age is at least 95%, it isn't waiting, and it hasn't just jumped, just been cut or stalled. Below the settling age, that means that at most one in 14 of the days learned from had under 95% in by then. From the settling age on, the share is taken to be 100%. The table says "Firm" for just those days.
 - Proved: there's a trend just when there are 14 firm days in a row. Its totals are the reported counts of the latest such days, and a day that isn't firm has no effect on it. It's a fall or a rise just when the change is at least a tenth, and over twice the square root of the two totals' sum. After a fall, the later week would still be the lower if it had only 95% in.
 - Proved: the note's trend begins "On firm days the count fell" just when the trend is a fall, and then gives its percentage, totals and weeks. It says that the count rose just when the trend is a rise.
-- Proved: which days are dips, each measured against the rounded average for its kind, and which of those are waiting or are put down to delay. The headline calls the dip "probably only reporting delay" only if all of them are one or the other. "Figures are firm through" names the last firm day.
+- Proved: which days are dips, and which of those are waiting or are put down to delay. The headline calls the dip "probably only reporting delay" only if all of them are one or the other.
+- Proved: "Figures are firm through" names the last firm day. Earlier days may not be firm, and listing those after "except for" is only tested.
 - Proved: a date's change on the week is below 0 only if the date is firm, and its words begin "down" just when it's below 0.
-- Only tested: how dates are spelled, the table's other statuses, and the rest of the note's wording, including that no other sentence says "fell".
+- Only tested: how dates are spelled, the table's other statuses, and the rest of the note. That includes the numbers for a rise, the dates that it names as dips, and that no other sentence says "fell".
 - No proof says that an office will go on as it has. Tests check that a count which isn't falling is never said to, under generated delays, with one or two weekdays that are up to 14 days late, and when the office shuts for up to 14 days. In those tests, the desk enters figures every morning. They also check that a count which halves is said to fall.
 
 **A day that has just been cut is never firm, so it never counts toward a rise or a fall.**
@@ -110,7 +114,7 @@ All but one of the proofs are about the functions in site/src/rules, for calls t
 - Only tested: the sentence in its panel, and that a slip in a firm day never makes a steady count rise or fall, if it's mended the next morning.
 
 **A morning that's set aside never makes a day firm, and never changes the learned shares, an estimate or the trend.**
-- Proved: a morning is set aside just when the rule above says so. In the view of any morning, the shares, firm days, estimates and trend are those that the log gives with such mornings taken out. That holds for "How earlier estimates did" too. Their dates and counts stay in the view.
+- Proved: a morning is set aside just when "How it decides" says so. In the view of any morning, the shares, firm days, estimates and trend are those that the log gives with such mornings taken out. That holds for "How earlier estimates did" too. The dates and counts entered on such mornings stay in the view.
 - Only tested: the dates under "Last checked" and in "No figure has changed since".
 
 **The headline announces a fall only when firm days alone show it.**
