@@ -1,6 +1,9 @@
-// Steps that several page tests share. Their clock starts on Monday, March 1, 2027.
+// Steps that several page tests share. Their clock starts on Monday, March 1, 2027, unless they
+// provide another.
+import clock { FakeClock }
 import test_tabs { BrowserTab, css, open_tab }
 import ./rules/archive
+import ./rules/calendar { Day }
 import ./rules/helpers { log_of }
 import ./rules/logbook { Edition }
 
@@ -41,4 +44,13 @@ pub fn open_log(editions: [Edition], browser: Str = "tab") -> BrowserTab {
   tab = open_tab("/", browser: browser)
   import_rows(tab, archive.to_csv(log_of(editions)).replace("1970-", "2027-"))
   tab
+}
+
+// A clock that starts at 09:00 on this day.
+pub fn morning_of(day: Day) -> FakeClock { FakeClock { ms: (Int(day) * 24 + 9) * 3_600_000 } }
+
+pub fn backup_rows(tab: BrowserTab) -> List<Text> {
+  pick(tab, "Download a backup (CSV)")
+  file = tab.downloads().last() else panic("the backup was downloaded")
+  file.text().lines()[1..].map(row => "{row}")
 }

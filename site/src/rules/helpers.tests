@@ -199,3 +199,8 @@ pub fn swinging_office() -> List<Edition> {
 
   entered_as(editions, nov(14), 208, nov(24), nov(24))
 }
+
+// An office that has 200 a day, with 80, 160 and 192 in after one, two and three days.
+pub fn steady_office(last_morning: Day, first_day: Day = oct(1)) -> List<Edition> {
+  closing_office(never_closed, first_day, last_morning, [0, 40, 80, 96])
+}

@@ -1,6 +1,6 @@
 import test_tabs { BrowserTab, css, open_blank_tab, open_tab, wait }
-import ../rules/helpers { office }
-import ../steps { charted, enter, import_rows, open_log, pick, start_log }
+import ../rules/helpers { nov, oct, office, steady_office }
+import ../steps { backup_rows, charted, enter, import_rows, morning_of, open_log, pick, start_log }
 
 with test_tabs
 
@@ -359,6 +359,55 @@ test "rows can be added for today and for older dates" {
   tab.type("Mon, Feb 8", "8")
   tab.click("Save the figures")
   expect charted(tab) == ["Mon, Feb 8: 8 reported, not firm", "Mon, Mar 1: 1 reported, not firm"]
+}
+
+// The form's dates from top to bottom, without their weekdays.
+fn listed(tab: BrowserTab) -> List<Text> { tab.texts(css(".line label")).map(it => "{it[5..]}") }
+
+fn november(newest: Int, oldest: Int) -> List<Text> {
+  List.filled_by(newest - oldest + 1, back => "Nov {newest - back}")
+}
+
+fn filled_in(tab: BrowserTab) -> List<Text> {
+  tab.texts(css(".line label")).map(date => tab.value(date)).filter(it => not it.is_empty())
+}
+
+test "after the desk has been away, a column is refused until the form has all its dates"
+    with Clock = morning_of(nov(30)) {
+  tab = open_log(steady_office(nov(9)))
+  tab.click("Enter today’s figures")
+  expect listed(tab) == november(29, 16) + november(8, 7)
+  column = ([100, 200, 240] + List.filled(18, 250)).map(count => "{count}")
+  for size in [21, 15] {
+    tab.paste("Sun, Nov 29", column[..size].join("\n"))
+    expect tab.is_visible("Nothing was pasted. The form has no row for Nov 15.")
+    expect filled_in(tab).is_empty()
+  }
+
+  tab.paste("Sun, Nov 29", column[..14].join("\n"))
+  expect filled_in(tab) == column[..14] and tab.count(css("dialog .alert")) == 0
+  tab.click("Add an earlier week")
+  expect listed(tab) == november(29, 7)
+  tab.paste("Sun, Nov 29", column.join("\n"))
+  tab.click("Save the figures")
+  expect backup_rows(tab).filter(row => row.starts_with("2026-11-30,"))
+    == List.filled_by(21, i => "2026-11-30,2026-11-{(9 + i).zero_pad(2)},{column[20 - i]}")
+}
+
+test "an earlier week is the newest that the form lacks, even above an old date"
+    with Clock = morning_of(nov(30)) {
+  var editions = steady_office(nov(29))
+  for edit saved in editions {
+    if saved.morning > oct(6) { saved.figures.retain(it => it.day != oct(5)) }
+  }
+
+  tab = open_log(editions)
+  tab.click("Enter today’s figures")
+  expect listed(tab) == november(29, 16) + ["Oct 5"]
+  tab.click("Add an earlier week")
+  expect listed(tab) == november(29, 9) + ["Oct 5"]
+  tab.click("Add an earlier week")
+  expect listed(tab) == november(29, 2) + ["Oct 5"]
 }
 
 test "two tabs with open forms both get their figures in" {
