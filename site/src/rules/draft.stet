@@ -58,8 +58,19 @@ spec fn is_dated_from(after: Draft, before: Draft, today: Day) -> Bool {
 // The entries go in at once, so a paste that replaces old figures never leaves the draft blank.
 pub fn Draft.enter(edit self, entries: [(Day, Text)], today: Day) {
   claim is_dated_from(self, old self, today)
+  claim every day: Day {
+    @text_for(day) == old @text_for(day) or entries.has((day, @text_for(day)))
+  }
 
-  for (day, text) in entries { @typed[day] = text }
+  for (day, text) in entries {
+    invariant every other: Day {
+      @typed.get(other) == (old @typed).get(other)
+        or entries.has((other, @typed.get(other) else ""))
+    }
+
+    @typed[day] = text
+  }
+
   is_blank = @typed.all((_, text) => text.is_blank())
   @begun_on = if is_blank { none } else { min(@begun_on else today, today) }
 }
@@ -76,6 +87,20 @@ pub fn Draft.rows(self, today: Outlook) -> List<Day> {
   }
 
   days.keys().sorted().reversed()
+}
+
+// The dates that "Add an earlier week" adds to these rows, newest first.
+pub fn earlier_week(rows: [Day], today: Day) -> List<Day> {
+  // They're the newest seven before today that the form lacks.
+  claim result.size == 7
+  claim every day: Day {
+    result.has(day) == (result[6] <= day < today and not rows.has(day))
+  }
+
+  claim every i in 1..7 { result[i] < result[i - 1] }
+
+  oldest = rows.last() else today
+  List.filled_by(7, back => Day(oldest - 1 - back))
 }
 
 // This is none if any entry can't be read, so that a morning is never saved in part.
@@ -96,10 +121,21 @@ pub fn Draft.mark_rest_unchanged(edit self, today: Outlook) {
   @enter(rest.map(before => (before.day, "{before.reported}")), today.morning)
 }
 
+// In a column without dates, each line is for the day before that of the line above.
+spec fn is_pasted_for(day: Day, count: Str, lines: [Str], rows: [Day]) -> Bool {
+  has_dates(lines)
+    or any index, line in lines { rows.first() == day + index and count == line.trim() }
+}
+
 // A line that has a date and a count goes to that date. Bare counts run down `rows`. If any line
 // can't be read, nothing is pasted.
 pub fn Draft.paste(edit self, text: Str, rows: [Day], today: Day) {
   claim if fails { identical(self, old self) } else { is_dated_from(self, old self, today) }
+
+  // A field changes only to what a line says about its date.
+  claim every day: Day {
+    @text_for(day) == old @text_for(day) or is_pasted_for(day, @text_for(day), lines_of(text), rows)
+  }
 
   @enter(read_lines(text, rows, today).map((day, count) => (day, count)), today)
 }
@@ -120,6 +156,10 @@ fn lines_of(text: Str) -> List<Str> {
 fn has_dates(lines: [Str]) -> Bool { lines.any(line => split_off_date(line) is not none) }
 
 fn read_lines(text: Str, rows: [Day], today: Day) -> Map<Day, Text> {
+  claim if succeeds {
+    every day, count in result { is_pasted_for(day, count, lines_of(text), rows) }
+  }
+
   lines = lines_of(text)
   is_dated = has_dates(lines)
   var pasted = Map<Day, Text>()

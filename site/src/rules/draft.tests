@@ -70,6 +70,29 @@ test "each cell of a pasted column goes to its own row" (
     == cells + ["", "5", "", ""][cells.size..].map(it => "{it}")
 }
 
+test "a column is pasted just when the form has each of its dates" (
+  is_listed: [Bool; 6],
+  above: FewCells,
+  last: Count,
+) {
+  rows = List.filled_by(7, back => Day(20 - back)).filter(day => day == 20 or is_listed[19 - day])
+  cells = (above + [last]).map(cell => written(cell))
+  dates = List.filled_by(cells.size, back => Day(20 - back))
+  var draft = Draft()
+  if dates.first_where(day => not rows.has(day)) is some(missing) {
+    why: Text = if rows.any(day => day < missing) {
+      "The form has no row for Jan {missing + 1}."
+    } else {
+      "There are more figures than rows."
+    }
+
+    expect draft.paste(cells.join("\n"), rows, 21) fails Unreadable { why }
+  } else {
+    draft.paste(cells.join("\n"), rows, 21)
+    expect dates.map(day => draft.text_for(day)) == cells
+  }
+}
+
 test "each pasted date gets its own cell, and no other date changes" (
   lines: [DatedLine?; 4],
   separator: Separator,

@@ -95,8 +95,8 @@ pub view EntryDialog(edit unsaved: Draft, on.close) {
   }
 
   fn add_week() {
-    oldest = @rows.last() else return
-    enter(List.filled_by(7, i => (Day(oldest - 7 + i), "")))
+    clock.catch_up()
+    enter(draft.earlier_week(@rows, clock.today).map(day => (day, "")))
   }
 
   fn fill_from_bulletin() {
