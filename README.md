@@ -17,6 +17,7 @@ The page opens on a made-up sample. Press **Replay**, or drag the slider, to see
 
 - **Logs** starts a log of your own. Logs are kept in this browser, so download a backup now and then.
 - Each morning, press **Enter today's figures**. Type the counts, or paste a column of them (newest first), or lines such as `2027-01-04 97`. A line such as `2027-01-04,97,120` is refused, since it could be one count or two. Enter the unchanged dates too, since that's how the page sees figures settle. A blank means "not checked", so type 0 for a day with none.
+- The form can skip dates, as it does after the desk has been away. A column that would cross such a date is refused, and the first is named. **Add an earlier week** adds the newest seven dates before today that the form lacks.
 - Figures that you've typed and not saved stay in their log's form while the tab is open, and the browser asks before you leave.
 - If a form has held figures since an earlier day, without being saved or wholly blank in between, saving it first asks whether they're still the latest. **Save as today's** puts them in today's morning, and **Keep editing** or Escape saves nothing. A form that would be refused anyway is refused without asking.
 - A new log takes about two weeks to start estimating, and longer for a slow office. To skip the wait, import old bulletins as CSV with the columns `morning,date,count`.

@@ -99,8 +99,18 @@ pub fn earlier_week(rows: [Day], today: Day) -> List<Day> {
 
   claim every i in 1..7 { result[i] < result[i - 1] }
 
-  oldest = rows.last() else today
-  List.filled_by(7, back => Day(oldest - 1 - back))
+  var week = List<Day>(), day: Day = today
+  while week.size < 7 {
+    invariant day <= today and week.size <= 7 and (week.size < 7 or week[6] == day)
+    invariant every other: Day {
+      week.has(other) == (day <= other < today and not rows.has(other))
+    }
+
+    day -= 1
+    if not rows.has(day) { week.push(day) }
+  }
+
+  week
 }
 
 // This is none if any entry can't be read, so that a morning is never saved in part.
@@ -127,8 +137,8 @@ spec fn is_pasted_for(day: Day, count: Str, lines: [Str], rows: [Day]) -> Bool {
     or any index, line in lines { rows.first() == day + index and count == line.trim() }
 }
 
-// A line that has a date and a count goes to that date. Bare counts run down `rows`. If any line
-// can't be read, nothing is pasted.
+// A line that has a date and a count goes to that date. Bare counts run down `rows`, for as long as
+// those skip no date. If any line can't be read or has no row, nothing is pasted.
 pub fn Draft.paste(edit self, text: Str, rows: [Day], today: Day) {
   claim if fails { identical(self, old self) } else { is_dated_from(self, old self, today) }
 
@@ -169,7 +179,7 @@ fn read_lines(text: Str, rows: [Day], today: Day) -> Map<Day, Text> {
     (day, count) = if split_off_date(line) is some(Dated { date, rest, .. }) {
       (read_day_up_to(today, date), rest)
     } else {
-      (rows.get(index) else fail Unreadable { why: "There are more figures than rows." }, line)
+      (column_day(rows, index), line)
     }
 
     if not count.is_blank() and read_count(count) is none {
@@ -188,6 +198,16 @@ fn read_lines(text: Str, rows: [Day], today: Day) -> Map<Day, Text> {
   }
 
   pasted
+}
+
+fn column_day(rows: [Day], index: Size) -> Day {
+  row = rows.get(index) else fail Unreadable { why: "There are more figures than rows." }
+  day = rows[0] - index
+  if row != day {
+    fail Unreadable { why: "The form has no row for {short_date(day)}." }
+  }
+
+  day
 }
 
 const separators = ascii_set("\t,; ")
