@@ -410,6 +410,21 @@ test "an earlier week is the newest that the form lacks, even above an old date"
   expect listed(tab) == november(29, 2) + ["Oct 5"]
 }
 
+test "a total beside dated lines is refused, and a blank line isn't"
+    with Clock = morning_of(nov(30)) {
+  tab = open_log(steady_office(nov(29)))
+  tab.click("Enter today’s figures")
+  counts = [80, 160, 192, 200, 200, 200, 200].map(count => "{count}")
+  week = List.filled_by(7, back => "2026-11-{29 - back}\t{counts[back]}").join("\n")
+  is_first = each(false, true)
+  tab.paste("Sun, Nov 29", if is_first { "\t1,232\n{week}" } else { "{week}\n\t1,232" })
+  expect filled_in(tab).is_empty()
+  expect tab.is_visible("Nothing was pasted. “1,232” has no date.")
+
+  tab.paste("Sun, Nov 29", if is_first { "\t\n{week}" } else { "{week}\n\t" })
+  expect filled_in(tab) == counts and tab.value("Mon, Nov 23") == "200"
+}
+
 test "two tabs with open forms both get their figures in" {
   first = new_log()
   second = open_tab("/")
