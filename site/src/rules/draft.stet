@@ -131,10 +131,16 @@ pub fn Draft.mark_rest_unchanged(edit self, today: Outlook) {
   @enter(rest.map(before => (before.day, "{before.reported}")), today.morning)
 }
 
-// In a column without dates, each line is for the day before that of the line above.
+// A count is for the date on its line. In a column without dates, it's for the day before that of
+// the line above.
 spec fn is_pasted_for(day: Day, count: Str, lines: [Str], rows: [Day]) -> Bool {
-  has_dates(lines)
-    or any index, line in lines { rows.first() == day + index and count == line.trim() }
+  any index, line in lines {
+    match split_off_date(line) {
+      some(Dated { date, rest, .. }) =>
+        time.Date.parse(date.trim())?.day_number() == day and count == rest.trim()
+      none => not has_dates(lines) and rows.first() == day + index and count == line.trim()
+    }
+  }
 }
 
 // A line that has a date and a count goes to that date. Bare counts run down `rows`, for as long as

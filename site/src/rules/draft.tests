@@ -108,6 +108,20 @@ test "each pasted date gets its own cell, and no other date changes" (
   expect after_pasting(text) == expected
 }
 
+test "a count without a date is refused wherever it stands among dated lines" (
+  above: FewCells,
+  below: FewCells,
+  total: Count,
+  separator: Separator,
+  has_empty_cell: Bool,
+) {
+  cells = above + below
+  if cells.is_empty() { return }
+  var lines = List.filled_by(cells.size, i => "1970-01-{20 - i}{separator.text}{written(cells[i])}")
+  lines.insert(above.size, if has_empty_cell { "{separator.text}{total}" } else { "{total}" })
+  expect after_pasting(lines.join("\n")) fails Unreadable { why: "“{total}” has no date." }
+}
+
 type Column = Int where 0 <= it <= 999
 
 test "a date with several columns of counts is never pasted" (
