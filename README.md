@@ -16,7 +16,7 @@ It's a web page with no server, written in Stet. Stet's pages are experimental, 
 The page opens on a made-up sample. Press **Replay**, or drag the slider, to see the chart as it looked on each past morning. Pick a bar to see every version of that day.
 
 - **Logs** starts a log of your own. Logs are kept in this browser, so download a backup now and then.
-- Each morning, press **Enter today's figures**. Type the counts, or paste a column of them (newest first), or lines such as `2027-01-04 97`. A line such as `2027-01-04,97,120` is refused, since it could be one count or two. Enter the unchanged dates too, since that's how the page sees figures settle. A blank means "not checked", so type 0 for a day with none.
+- Each morning, press **Enter today's figures**. Type the counts, or paste a column of them (newest first), or lines such as `2027-01-04 97`. A line such as `2027-01-04,97,120` is refused, since it could be one count or two. So is a count with no date among lines that have one, such as a total. Enter the unchanged dates too, since that's how the page sees figures settle. A blank means "not checked", so type 0 for a day with none.
 - The form can skip dates, as it does after the desk has been away. A column that would cross such a date is refused, and the first is named. **Add an earlier week** adds the newest seven dates before today that the form lacks.
 - Figures that you've typed and not saved stay in their log's form while the tab is open, and the browser asks before you leave.
 - If a form has held figures since an earlier day, without being saved or wholly blank in between, saving it first asks whether they're still the latest. **Save as today's** puts them in today's morning, and **Keep editing** or Escape saves nothing. A form that would be refused anyway is refused without asking.
@@ -65,6 +65,10 @@ The proofs cover what the page works out from a log. "Just when" means always in
 - Proved: a morning's view has each day that had been entered by then, once and in order, with the last count entered for it. A day's panel is given every version, marked as corrected just when another count took its place that morning. Days are judged from their last figure on each morning. The slider is given every morning on which figures were entered or the closed days changed, in order.
 - Only tested: reading what's typed, pasted or imported, saving it in the browser, and the backup. One tab can erase what another has saved, if its own save had failed or both save at once (see REVIEWS.md).
 - Checked at run time: a saved log is read only if its mornings are in order, its counts are in range, no figure is for a date after its morning, and its closed days are ones that the form would accept.
+
+**A pasted count goes only to the date on its line or, in a column without dates, to the day before that of the line above.**
+- Proved: a paste changes a date's field only to what such a line has, counting back from the field that it's pasted in. A paste that's refused changes nothing. "Add an earlier week" picks just the newest seven dates before today that the form lacks.
+- Only tested: where a line's date ends and its count begins, that a sound paste is taken in full, the wording of a refusal, and that the form hands over its own rows.
 
 **The view for a past morning uses only figures entered by then.**
 - Proved: figures from later mornings change nothing in a morning's counts, shares, estimates, firm days, dips or trend. Adding figures keeps all the earlier ones, and is refused just when the log already has a later morning. Undo removes only the last save of figures. It's refused just when that save has been followed by another or is from before today, or the log has a later morning.

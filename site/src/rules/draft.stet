@@ -131,20 +131,24 @@ pub fn Draft.mark_rest_unchanged(edit self, today: Outlook) {
   @enter(rest.map(before => (before.day, "{before.reported}")), today.morning)
 }
 
+spec fn is_dated_line_for(day: Day, count: Str, line: Str) -> Bool {
+  split_off_date(line) is some(Dated { date, rest, .. })
+    and time.Date.parse(date.trim())?.day_number() == day
+    and count == rest.trim()
+}
+
 // A count is for the date on its line. In a column without dates, it's for the day before that of
 // the line above.
 spec fn is_pasted_for(day: Day, count: Str, lines: [Str], rows: [Day]) -> Bool {
-  any index, line in lines {
-    match split_off_date(line) {
-      some(Dated { date, rest, .. }) =>
-        time.Date.parse(date.trim())?.day_number() == day and count == rest.trim()
-      none => not has_dates(lines) and rows.first() == day + index and count == line.trim()
-    }
+  if has_dates(lines) {
+    return lines.any(line => is_dated_line_for(day, count, line))
   }
+
+  any index, line in lines { rows.first() == day + index and count == line.trim() }
 }
 
-// A line that has a date and a count goes to that date. Bare counts run down `rows`, for as long as
-// those skip no date. If any line can't be read or has no row, nothing is pasted.
+// Either every count has its date, or none has and they run down `rows`, for as long as those skip
+// no date. If any line can't be read or placed, nothing is pasted.
 pub fn Draft.paste(edit self, text: Str, rows: [Day], today: Day) {
   claim if fails { identical(self, old self) } else { is_dated_from(self, old self, today) }
 
@@ -153,7 +157,9 @@ pub fn Draft.paste(edit self, text: Str, rows: [Day], today: Day) {
     @text_for(day) == old @text_for(day) or is_pasted_for(day, @text_for(day), lines_of(text), rows)
   }
 
-  @enter(read_lines(text, rows, today).map((day, count) => (day, count)), today)
+  lines = lines_of(text)
+  pasted = if has_dates(lines) { read_dated_lines(lines, today) } else { read_column(lines, rows) }
+  @enter(pasted.map((day, count) => (day, count)), today)
 }
 
 // Text that has no date and no second row is just for the field that it's pasted in.
@@ -171,29 +177,39 @@ fn lines_of(text: Str) -> List<Str> {
 
 fn has_dates(lines: [Str]) -> Bool { lines.any(line => split_off_date(line) is not none) }
 
-fn read_lines(text: Str, rows: [Day], today: Day) -> Map<Day, Text> {
+fn read_column(lines: [Str], rows: [Day]) -> Map<Day, Text> {
   claim if succeeds {
-    every day, count in result { is_pasted_for(day, count, lines_of(text), rows) }
+    every day, count in result {
+      any index, line in lines { rows.first() == day + index and count == line.trim() }
+    }
   }
 
-  lines = lines_of(text)
-  is_dated = has_dates(lines)
   var pasted = Map<Day, Text>()
   for index, line in lines {
-    // Among dated lines, a blank one doesn't stand for any date.
-    if is_dated and line.is_blank() { continue }
-    (day, count) = if split_off_date(line) is some(Dated { date, rest, .. }) {
-      (read_day_up_to(today, date), rest)
-    } else {
-      (column_day(rows, index), line)
+    row = rows.get(index) else fail Unreadable { why: "There are more figures than rows." }
+    day = rows[0] - index
+    if row != day {
+      fail Unreadable { why: "The form has no row for {short_date(day)}." }
     }
 
-    if not count.is_blank() and read_count(count) is none {
-      fail Unreadable { why: "“{count.trim().first_bytes(30)}” isn’t a count." }
-    }
+    pasted[day] = read_cell(line)
+  }
 
+  pasted
+}
+
+fn read_dated_lines(lines: [Str], today: Day) -> Map<Day, Text> {
+  claim if succeeds {
+    every day, count in result { lines.any(line => is_dated_line_for(day, count, line)) }
+  }
+
+  var pasted = Map<Day, Text>()
+  for line in lines {
+    if line.is_blank() or lone_count(line) is not none { continue }
+    Dated { date, rest, .. } = split_off_date(line) else fail not_a_count(line)
+    (day, count) = (read_day_up_to(today, date), read_cell(rest))
     if pasted.has(day) { fail Unreadable { why: "{short_date(day)} is there twice." } }
-    pasted[day] = count.trim()
+    pasted[day] = count
   }
 
   // Where commas part the columns, one in a count may part two more. Any other fault is told first.
@@ -203,17 +219,27 @@ fn read_lines(text: Str, rows: [Day], today: Day) -> Map<Day, Text> {
     }
   }
 
+  // This comes last, so that a column which ends in "Total 240" is refused for that line.
+  if lines.filter_map(lone_count).first() is some(count) {
+    fail Unreadable { why: "“{count.first_bytes(30)}” has no date." }
+  }
+
   pasted
 }
 
-fn column_day(rows: [Day], index: Size) -> Day {
-  row = rows.get(index) else fail Unreadable { why: "There are more figures than rows." }
-  day = rows[0] - index
-  if row != day {
-    fail Unreadable { why: "The form has no row for {short_date(day)}." }
-  }
+fn read_cell(cell: Str) -> Text {
+  if not cell.is_blank() and read_count(cell) is none { fail not_a_count(cell) }
+  cell.trim()
+}
 
-  day
+fn not_a_count(cell: Str) -> Unreadable {
+  Unreadable { why: "“{cell.trim().first_bytes(30)}” isn’t a count." }
+}
+
+// A count that stands alone, or after an empty cell, as a spreadsheet's total does.
+fn lone_count(line: Str) -> Str? {
+  cell = if split_off_date(line) is some(Dated { date: "", rest, .. }) { rest } else { line }
+  if read_count(cell) is none { none } else { cell.trim() }
 }
 
 const separators = ascii_set("\t,; ")
