@@ -1,6 +1,6 @@
 import test_tabs { BrowserTab, css, open_tab, wait }
 import ../rules/helpers { dec, steady_office }
-import ../steps { backup_rows, enter, morning_of, open_log, pick, start_log }
+import ../steps { backup_rows, enter, import_rows, morning_of, open_log, pick, start_log }
 
 with test_tabs
 
@@ -32,7 +32,7 @@ fn last_saved() -> List<Text> {
 test "a tab whose save has failed leaves another's figures, and works again once it's reloaded"
     with Clock = morning_of(jan(8)) {
   set_time_limit(120s)
-  failed = open_log(steady_office(jan(7)))
+  failed = open_log(steady_office(jan(7), first_day: dec(28)))
   wait(1s)
   failed.set_storage_full(true)
   enter(failed, [("Thu, Jan 7", "81")])
@@ -59,4 +59,73 @@ test "a tab whose save has failed leaves another's figures, and works again once
   expect backup_rows(failed).last_items(2) == others and not failed.screen().contains(refusal)
   enter(failed, [("Fri, Jan 8", "82")])
   expect last_saved() == [others[1], "2027-01-09,2027-01-08,82"]
+}
+
+// Every way in which the page changes a saved log.
+type Change = figures | closed_days | rename | start | import_log | delete
+
+fn make(tab: BrowserTab, change: Change) {
+  match change {
+    :figures => enter(tab, [("Sun, Feb 28", "81")])
+    :closed_days => close_sundays(tab)
+    :rename => rename_log(tab)
+    :start => start_log(tab, "Hail")
+    :import_log => import_rows(tab, "morning,date,count\n2027-02-02,2027-02-01,5")
+    :delete => {
+      pick(tab, "Delete this log…")
+      tab.click("Delete")
+    }
+  }
+
+  wait(1s)
+}
+
+// Saves a log of one figure, as another tab would.
+fn store_log(tab: BrowserTab, name: Str, count: Int) {
+  edition = `{"morning":20877,"figures":[{"day":20876,"count":` + "{count}" + "}]}"
+  tab.store_file("logs/{name}", `{"name":"` + name + `","log":{"editions":[` + edition + "]}}")
+  wait(1s)
+}
+
+fn stored_logs(tab: BrowserTab) -> List<Text?> {
+  ["Fires", "Storms"].map(name => tab.stored_file("logs/{name}")?.text())
+}
+
+// With Fires open, this change couldn't be saved. Another tab has since saved to both logs.
+fn after_failing(change: Change) -> BrowserTab {
+  tab = open_tab("/")
+  store_log(tab, "Fires", 5)
+  pick(tab, "Fires")
+  tab.set_storage_full(true)
+  make(tab, change)
+  tab.set_storage_full(false)
+  store_log(tab, "Fires", 160)
+  store_log(tab, "Storms", 80)
+  tab
+}
+
+fn says_why(tab: BrowserTab) -> Bool {
+  tab.texts(css("dialog .alert, .toast")).any(it => it.contains(refusal))
+}
+
+test "whichever save has failed, no later change reaches what another tab has saved" {
+  set_time_limit(120s)
+
+  // Deleting needs no room, so it can't be the one that fails.
+  tab = after_failing(each(Change.all.filter(it => it is not :delete)))
+  before = stored_logs(tab)
+  pick(tab, "Storms")
+  expect not says_why(tab)
+  make(tab, each(Change.all))
+  expect stored_logs(tab) == before
+  expect says_why(tab)
+}
+
+test "undoing a save that has failed leaves what another tab has saved" {
+  tab = after_failing(:figures)
+  before = stored_logs(tab)
+  tab.click("Undo")
+  wait(1s)
+  expect stored_logs(tab) == before
+  expect says_why(tab)
 }
