@@ -16,6 +16,7 @@ It's a web page with no server, written in Stet. Stet's pages are experimental, 
 The page opens on a made-up sample. Press **Replay**, or drag the slider, to see the chart as it looked on each past morning. Pick a bar to see every version of that day.
 
 - **Logs** starts a log of your own. Logs are kept in this browser, so download a backup now and then.
+- If a save fails, as when the browser's storage is full, that tab refuses every change to your logs until it's reloaded, and says so. Its backup still downloads, with what wasn't saved. A reload drops that, and shows what other tabs have saved.
 - Each morning, press **Enter today's figures**. Type the counts, or paste a column of them (newest first), or lines such as `2027-01-04 97`. A line such as `2027-01-04,97,120` is refused, since it could be one count or two. So is a count with no date among lines that have one, such as a total. Enter the unchanged dates too, since that's how the page sees figures settle. A blank means "not checked", so type 0 for a day with none.
 - The form can skip dates, as it does after the desk has been away. A column that would cross such a date is refused, and the first is named. **Add an earlier week** adds the newest seven dates before today that the form lacks.
 - Figures that you've typed and not saved stay in their log's form while the tab is open, and the browser asks before you leave.
@@ -54,6 +55,8 @@ The page expects the office to go on as it has. In these cases it follows the ru
 - **A slip is held back only if it's a cut.** At an office that reports each day all at once, 20 typed as a date's first figure is firm that morning, and gives "The count fell 13%". The same goes for a low figure that's above the one before it, such as 41 for 200 after 40.
 - **"On the week" goes by what's in so far.** A firm date can be "down 3%" only because its last few reports are yet to come. A date that's still growing can be "up" or "level" by less than it will end on, even where its panel has just given an estimate. And a date can be "up" only because the one a week before is incomplete, as when the desk stopped checking it.
 
+Apart from those, **two tabs that save one log at the same instant** can lose the first save, though both say that it was added. That takes saves within about a tenth of a second.
+
 ## The rules, and how they're checked
 
 The proofs cover what the page works out from a log. "Just when" means always in that case, and never otherwise. Three gaps apply to all the rules below:
@@ -63,8 +66,11 @@ The proofs cover what the page works out from a log. "Just when" means always in
 
 **Every version is kept, and a day's reported count is its last.**
 - Proved: a morning's view has each day that had been entered by then, once and in order, with the last count entered for it. A day's panel is given every version, marked as corrected just when another count took its place that morning. Days are judged from their last figure on each morning. The slider is given every morning on which figures were entered or the closed days changed, in order.
-- Only tested: reading what's typed, pasted or imported, saving it in the browser, and the backup. One tab can erase what another has saved, if its own save had failed or both save at once (see REVIEWS.md).
+- Only tested: reading what's typed, pasted or imported, saving it in the browser, and the backup.
 - Checked at run time: a saved log is read only if its mornings are in order, its counts are in range, no figure is for a date after its morning, and its closed days are ones that the form would accept.
+
+**A tab whose save has failed never erases what another tab has saved.**
+- Only tested, through the page: every kind of change after every kind of save that a full storage can refuse, and Undo after a failed save of figures.
 
 **A pasted count goes only to the date on its line or, in a column without dates, to the day before that of the line above.**
 - Proved: a paste changes a date's field only to what such a line has, counting back from the field that it's pasted in. A paste that's refused changes nothing. "Add an earlier week" picks just the newest seven dates before today that the form lacks.

@@ -32,6 +32,10 @@ fn open_entry() {
   @form = :entry(shelf.open_id)
 }
 
+fn create_log(name: Str) {
+  shelf.create(name, Logbook()) catch _ { toasts.show(shelf.why_locked, kind: :error) }
+}
+
 task guard_unsaved_figures {
   run while @drafts.any((id, draft) => shelf.is_kept(id) and not draft.is_blank())
 
@@ -73,6 +77,11 @@ view Masthead() {
 }
 
 view Notices() {
+  if shelf.is_locked {
+    <p class="alert danger">
+      "{shelf.why_locked} To keep what wasn’t saved, download a backup first."
+    </p>
+  }
   if shelf.unreadable_count > 0 {
     <p class="alert warning">
       "{shelf.unreadable_count.with_noun("saved log", "saved logs")} couldn’t be read."
@@ -124,7 +133,7 @@ view OpenForm() {
     some(:new_log) => <NameDialog
       title="Start a new log"
       accept="Start the log"
-      on.name={shelf.create(value, Logbook())}
+      on.name={create_log(value)}
       on.close={@form = none}
     />
   }

@@ -129,3 +129,21 @@ test "undoing a save that has failed leaves what another tab has saved" {
   expect stored_logs(tab) == before
   expect says_why(tab)
 }
+
+test "a locked tab says so, and refuses yesterday's form without a question" {
+  tab = after_failing(:rename)
+  expect tab.texts(css("main .alert"))
+    == ["{refusal} To keep what wasn’t saved, download a backup first."]
+  tab.click("Enter today’s figures")
+  tab.type("Sun, Feb 28", "12")
+  wait(24h)
+  tab.click("Save the figures")
+  expect says_why(tab) and tab.count(css("dialog")) == 1
+}
+
+test "a locked tab can still change the sample, which is never saved" {
+  tab = after_failing(:rename)
+  pick(tab, "The sample")
+  make(tab, :figures)
+  expect tab.is_visible("Storm damage claims, as of Monday, Mar 1, 2027") and not says_why(tab)
+}

@@ -9,6 +9,7 @@ import ../state/clock
 import ../state/shelf
 
 const too_early = "This device’s date is earlier than the figures’. Check its clock."
+const locked = "Nothing was saved. {shelf.why_locked}"
 
 action offer_undo(id: Text, edition: Edition) {
   restart if running
@@ -16,7 +17,12 @@ action offer_undo(id: Text, edition: Edition) {
   message = "Added {edition.figures.size.with_noun("figure", "figures")} to the log."
   if not await toasts.show_with_button(message, "Undo", kind: :success) { return }
   clock.catch_up()
-  if not shelf.take_back(id, edition) { toasts.show("That can no longer be undone.", kind: :error) }
+  is_undone = shelf.take_back(id, edition) catch _ {
+    toasts.show(shelf.why_locked, kind: :error)
+    return
+  }
+
+  if not is_undone { toasts.show("That can no longer be undone.", kind: :error) }
 }
 
 pub view EntryDialog(edit unsaved: Draft, on.close) {
@@ -49,7 +55,8 @@ pub view EntryDialog(edit unsaved: Draft, on.close) {
   }
 
   fn add_to_log(edition: Edition) {
-    if not shelf.add_edition(shelf.open_id, edition) { return refuse(too_early) }
+    is_added = shelf.add_edition(shelf.open_id, edition) catch _ { return refuse(locked) }
+    if not is_added { return refuse(too_early) }
     @unsaved = Draft()
     offer_undo(shelf.open_id, edition)
     on.close()
@@ -62,6 +69,7 @@ pub view EntryDialog(edit unsaved: Draft, on.close) {
     match @unsaved.figures() {
       none => refuse("Nothing was saved. Mend the marked figures first.")
       some([]) => refuse("Enter at least one figure.")
+      some(_) if shelf.is_locked and not shelf.is_sample => refuse(locked)
       some(figures) => {
         if shelf.current.log.accepts(clock.today) and figures.all(it => it.day <= clock.today) {
           return Edition { morning: clock.today, figures }

@@ -20,7 +20,11 @@ pub view ImportDialog(on.close) {
       return
     }
 
-    shelf.import_log(if @name.is_blank() { default_name } else { @name.trim() }, log)
+    shelf.import_log(if @name.is_blank() { default_name } else { @name.trim() }, log) catch _ {
+      @problem = "Nothing was imported. {shelf.why_locked}"
+      return
+    }
+
     on.close()
   }
 

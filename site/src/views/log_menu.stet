@@ -2,6 +2,7 @@ import browser
 import icons { Icon }
 import widgets/dialog
 import widgets/menus
+import widgets/toasts
 import ../rules/archive
 import ../state/shelf
 import ./name_dialog { NameDialog }
@@ -17,8 +18,12 @@ action delete_open_log() {
     accept: "Delete",
     is_destructive: true,
   ) {
-    shelf.delete(id)
+    shelf.delete(id) catch _ { toasts.show(shelf.why_locked, kind: :error) }
   }
+}
+
+fn rename_open_log(name: Str) {
+  shelf.rename(shelf.open_id, name) catch _ { toasts.show(shelf.why_locked, kind: :error) }
 }
 
 fn download_backup() {
@@ -58,7 +63,7 @@ pub view LogMenu(on.start, on.import_figures, on.mark_closed) {
       title="Rename this log"
       first_name={shelf.current.name}
       accept="Rename"
-      on.name={shelf.rename(shelf.open_id, value)}
+      on.name={rename_open_log(value)}
       on.close={@is_renaming = false}
     />
   }
