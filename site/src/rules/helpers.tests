@@ -204,3 +204,18 @@ pub fn swinging_office() -> List<Edition> {
 pub fn steady_office(last_morning: Day, first_day: Day = oct(1)) -> List<Edition> {
   closing_office(never_closed, first_day, last_morning, [0, 40, 80, 96])
 }
+
+pub fn jan(day: Int) -> Day { dec(31 + day) }
+
+// That office from October 1 to the morning of November 25, 2025, with its counts halved from
+// November 16.
+pub fn last_season() -> List<Edition> {
+  var editions = steady_office(nov(25) - 365, first_day: oct(1) - 365)
+  for edit saved in editions {
+    for edit figure in saved.figures {
+      if figure.day >= nov(16) - 365 { figure.count /= 2 }
+    }
+  }
+
+  editions
+}

@@ -1,13 +1,11 @@
 import test_tabs { BrowserTab, css, open_tab, wait }
-import ../rules/helpers { dec, steady_office }
+import ../rules/helpers { dec, jan, steady_office }
 import ../steps { backup_rows, enter, import_rows, morning_of, open_log, pick, start_log }
 
 with test_tabs
 
 const refusal =
   "This tab can’t change your logs until it’s reloaded, since one of its saves failed."
-
-fn jan(day: Int) -> Int { dec(31 + day) }
 
 fn rename_log(tab: BrowserTab) {
   pick(tab, "Rename this log…")

@@ -1,5 +1,5 @@
 import test_tabs { BrowserTab, css, open_blank_tab, open_tab, wait }
-import ../rules/helpers { nov, oct, office, steady_office }
+import ../rules/helpers { jan, nov, oct, office, steady_office }
 import ../steps { backup_rows, charted, enter, import_rows, morning_of, open_log, pick, start_log }
 
 with test_tabs
@@ -423,6 +423,15 @@ test "a total beside dated lines is refused, and a blank line isn't"
 
   tab.paste("Sun, Nov 29", if is_first { "\t\n{week}" } else { "{week}\n\t" })
   expect filled_in(tab) == counts and tab.value("Mon, Nov 23") == "200"
+}
+
+test "a pasted date with last year's number shows that year" with Clock = morning_of(jan(5)) {
+  tab = new_log()
+  tab.click("Enter today’s figures")
+  tab.paste("Mon, Jan 4", "2026-01-04 80")
+  expect tab.texts(css(".line label")).last() == "Sun, Jan 4, 2026"
+  expect ["Sun, Jan 4, 2026", "Mon, Jan 4", "Thu, Dec 31"].map(date => tab.value(date))
+    == ["80", "", ""]
 }
 
 test "two tabs with open forms both get their figures in" {

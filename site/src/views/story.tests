@@ -1,10 +1,10 @@
-import test_tabs { BrowserTab, css, open_tab }
+import test_tabs { BrowserTab, css, open_tab, wait }
 import ../rules/archive
 import ../rules/helpers {
-  claims_office, dec, edition, entered_as, marked, nov, office, shut, weekday_office, weekends,
-  quick_percents, thanksgiving, uneven_office, usual_percents,
+  claims_office, dec, edition, entered_as, last_season, marked, nov, oct, office, shut,
+  weekday_office, weekends, quick_percents, thanksgiving, uneven_office, usual_percents,
 }
-import ../steps { charted, import_rows, open_log, pick }
+import ../steps { charted, enter, import_rows, morning_of, open_log, pick }
 
 with test_tabs
 
@@ -77,6 +77,39 @@ test "a real fall heads the page, the copied note and the downloaded chart" {
   )
   tab.click("Download the chart")
   expect tab.downloads()[0].text().contains(">{headline}</text>")
+}
+
+test "last season's fall is given its year, until the slider goes back to it"
+    with Clock = morning_of(nov(30)) {
+  tab = open_log(last_season())
+  enter(tab, [("Sun, Nov 29", "120")])
+  headline = "The count fell 50% in the week to Nov 22, 2025"
+  expect tab.texts(css("h1, #firm-note, #trend-note")) == [
+    headline,
+    "Figures are firm through Nov 22, 2025. Reports for Nov 23–24, 2025 and Nov 29 are still coming in.",
+    "On firm days the count fell 50%: 1,400 for Nov 9–15, 2025, then 696 for Nov 16–22, 2025.",
+  ]
+  tab.click("Copy the note")
+  expect (tab.copied() else "").starts_with("Floods, as of Monday, Nov 30, 2026: {headline}. ")
+  tab.click("Download the chart")
+  expect tab.downloads()[0].text().contains(">{headline}</text>")
+  expect tab.texts(css("#days tbody :is(td, th)"))[..14].chunks(7).map(row => "{row[0]}|{row[6]}")
+    == ["Sun, Nov 29|Nov 30", "Mon, Nov 24, 2025|Nov 25, 2025"]
+
+  tab.click("Previous morning")
+  expect tab.texts(css("h1")) == ["The count fell 50% in the week to Nov 22"]
+}
+
+test "a date has its year once it's over 300 days old" with Clock = morning_of(oct(1) - 13) {
+  tab = open_log(last_season())
+  if each(false, true) {
+    wait(24h)
+    enter(tab, [("Fri, Sep 18", "120")])
+    expect tab.texts(css("h1")) == ["The count fell 50% in the week to Nov 22, 2025"]
+  } else {
+    enter(tab, [("Thu, Sep 17", "120")])
+    expect tab.texts(css("h1")) == ["The count fell 50% in the week to Nov 22"]
+  }
 }
 
 test "a holiday's mornings are kept and shown, and its zeros aren't firm" {
