@@ -219,3 +219,25 @@ pub fn last_season() -> List<Edition> {
 
   editions
 }
+
+// From just before last season's first date is over 300 days old, until after its last one is.
+pub type SummerMorning = Day where 20_660 <= it <= 20_720
+
+// Each October or November date in the text is taken to be of 2025. This gives them as numbers,
+// each with whether its year follows. A span goes by its first date.
+pub fn last_seasons_dates(text: Str) -> List<(Day, Bool)> {
+  words = text.words().list()
+  var found = List<(Day, Bool)>()
+  for at, month in words {
+    if month != "Oct" and month != "Nov" { continue }
+    days = words[at + 1]
+    number = days[..days.bytes.skip(0, digits)].to_int() else panic("a number follows a month")
+    year = words.get(if days.ends_with("–Nov") { at + 3 } else { at + 2 }) else ""
+    day = if month == "Oct" { oct(number) } else { nov(number) }
+    found.push((day - 365, year.starts_with("2025")))
+  }
+
+  found
+}
+
+const digits = ascii_set("0123456789")

@@ -1,6 +1,6 @@
 import ./helpers {
-  claims_office, dec, edition, entered_as, frozen, log_of, nov, office, outlook_for, quick_percents,
-  usual_percents,
+  SummerMorning, last_season, last_seasons_dates, marked, shut, claims_office, dec, edition,
+  entered_as, frozen, log_of, nov, office, outlook_for, quick_percents, usual_percents,
 }
 import ./logbook { Edition, Figure }
 
@@ -158,6 +158,29 @@ test "a rise from nothing has no percentage" {
   totals = List.filled(10, 100) + List.filled(7, 0) + List.filled(9, 100)
   expect note_for(outlook_for(totals)).trend
     == "On firm days the count rose: 0 for Jan 11–17, then 696 for Jan 18–24."
+}
+
+type DaysBack = Int where 0 <= it <= 54
+
+test "the note gives a date its year just when it's over 300 days old" (
+  morning: SummerMorning,
+  checked_once: List<DaysBack>,
+  closed: DaysBack,
+  last_count: u8,
+) {
+  newest = nov(24) - 365
+  var editions = entered_as(last_season(), newest, last_count, newest, newest + 1)
+  for edit saved in editions {
+    yesterday = saved.morning - 1
+    saved.figures.retain(
+      it => it.day == yesterday or not checked_once.any(back => it.day == newest - back)
+    )
+  }
+
+  log = marked(editions, [(morning, shut([(newest - closed, newest - closed)]))])
+  for (day, has_year) in last_seasons_dates(note_for(Outlook(log, morning)).text()) {
+    expect has_year == (morning - day > 300)
+  }
 }
 
 expect briefly([0, 2, 4, 6, 8, 10, 12, 14]) == "8 days between Jan 1 and Jan 15"

@@ -1,8 +1,9 @@
 import test_tabs { BrowserTab, css, open_tab, wait }
 import ../rules/archive
 import ../rules/helpers {
-  claims_office, dec, edition, entered_as, last_season, marked, nov, oct, office, shut,
-  weekday_office, weekends, quick_percents, thanksgiving, uneven_office, usual_percents,
+  claims_office, dec, edition, entered_as, last_season, last_seasons_dates, marked, nov, oct,
+  office, shut, weekday_office, weekends, quick_percents, thanksgiving, uneven_office,
+  usual_percents,
 }
 import ../steps { charted, enter, import_rows, morning_of, open_log, pick }
 
@@ -110,6 +111,21 @@ test "a date has its year once it's over 300 days old" with Clock = morning_of(o
     enter(tab, [("Thu, Sep 17", "120")])
     expect tab.texts(css("h1")) == ["The count fell 50% in the week to Nov 22"]
   }
+}
+
+test "everywhere but on the axis, a date has its year just when it's over 300 days old" {
+  set_time_limit(120s)
+
+  // The mornings are in 2026, on July 20, August 29, September 14 and September 30.
+  morning = oct(1) - each(73, 33, 17, 1)
+  tab = open_marked(marked(last_season(), [(morning, weekends())]))
+  tab.click(css("#chart .day:nth-of-type(40)"))
+  axis = tab.texts(css(".day-label"))
+  expect axis[..2] == ["Oct 13", "Oct 20"]
+  shown = tab.screen().replace(axis.join(" "), "")
+  dates = last_seasons_dates("{shown} {charted(tab).join(" ")}")
+  expect dates.size > 80
+  expect dates.filter(((day, has_year)) => has_year != (morning - day > 300)).is_empty()
 }
 
 test "a holiday's mornings are kept and shown, and its zeros aren't firm" {
