@@ -26,6 +26,7 @@ The page opens on a made-up sample. Press **Replay**, or drag the slider, to see
 - A save of closed days applies to all dates, but only in the views of today and later mornings. If it changes something, it puts today on the slider. If today has no figures, it's neither a check nor a silent morning. The chart shades each closed date on its axis, even one that's yet to come.
 - The backup has a row for each change of the closed days, in a fourth column, `closed_days`. It lists all that are closed from that morning on, as in `Saturday Sunday 2026-11-26/2026-11-29`, or says `none`. A log that never had any keeps its three columns.
 - In "Day by day", **On the week** sets each date's count against that of a week before, as "up 12%", "down 8%" or "level". It sorts as numbers do, with "down" below 0 and empty cells last. A day's panel says the same in a sentence, and the downloaded table has it in its last column, `change_on_week`, as 12, -8 or 0.
+- Except on the chart's axis, a date that's over 300 days before the morning in view has its year, as in "Nov 22, 2025". In the form, that's counted from today. A span goes by its first date, as in "Nov 9–15, 2025" or "Dec 29, 2025–Jan 4, 2026".
 - For any morning, you can copy the note, download the chart as SVG, and download the table as CSV.
 
 ## How it decides
@@ -117,7 +118,7 @@ The proofs cover what the page works out from a log. "Just when" means always in
 - Proved: which days are dips, and which of those are waiting or are put down to delay. The headline calls the dip "probably only reporting delay" only if all of them are one or the other.
 - Proved: "Figures are firm through" names the last firm day. Earlier days may not be firm, and listing those after "except for" is only tested.
 - Proved: a date's change on the week is below 0 only if the date is firm, and its words begin "down" just when it's below 0.
-- Only tested: how dates are spelled, the table's other statuses, and the rest of the note. That includes the numbers for a rise, the dates that it names as dips, and that no other sentence says "fell".
+- Only tested: how months and days are spelled, the table's other statuses, and the rest of the note. That includes the numbers for a rise, the dates that it names as dips, and that no other sentence says "fell".
 - No proof says that an office will go on as it has. Tests check that a count which isn't falling is never said to, under generated delays, with one or two weekdays that are up to 14 days late, and when the office shuts for up to 14 days. In those tests, the desk enters figures every morning. They also check that a count which halves is said to fall.
 
 **A day that has just been cut is never firm, so it never counts toward a rise or a fall.**
@@ -131,6 +132,11 @@ The proofs cover what the page works out from a log. "Just when" means always in
 **The headline announces a fall only when firm days alone show it.**
 - Proved: the headline begins "The count fell" just when the trend of the firm days is a fall that ends on the last firm day. It then gives that trend's percentage and last date.
 - Only tested: that it heads the page, the copied note and the downloaded chart.
+
+**The headline and the note never name a date over 300 days old without its year.**
+- Proved: the date in a fall's headline, and the one after "Figures are firm through", have their year just when they're that old. Each week of a fall ends in its year if its first date is that old.
+- Checked by the compiler: only the chart's axis uses the spelling that never has a year.
+- Only tested: the note's other dates and those elsewhere on the page, by finding each date in the text of last season's log on later mornings.
 
 **A percentage on the week always comes from the two reported counts in that morning's table, seven days apart.**
 - Proved: a date has a change on the week just when that morning's view has the date seven days before, with a count above 0, and the change isn't held back. It's then the percentage that "How it decides" gives, from those two reported counts. Each of the table's rows has its own date's count and change.

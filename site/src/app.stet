@@ -3,10 +3,13 @@ import router
 import widgets/dialog
 import widgets/toasts
 import widgets/tooltips
+import ./rules/artwork
+import ./rules/calendar
 import ./rules/logbook { Logbook, closed_after }
 import ./rules/draft { Draft }
 import ./state/clock
 import ./state/shelf
+import ./views/chart
 import ./views/closed_dialog { ClosedDialog }
 import ./views/entry_dialog { EntryDialog }
 import ./views/import_dialog { ImportDialog }
@@ -18,6 +21,15 @@ import ./views/story { Story }
 claim before shelf.add_edition(_, edition) {
   Draft.held_since(_, edition.morning) returned none or dialog.confirm returned true
 }
+
+// Except on the chart's axis, no date is spelled without asking whether it needs its year.
+claim never uses calendar.month_and_day except [
+  calendar.short_date,
+  calendar.span,
+  calendar.full_date,
+  chart.Axes,
+  artwork.axes,
+]
 
 type Form = new_log | past_figures | entry(log_id: Text) | closed_days(log_id: Text)
 

@@ -2,7 +2,7 @@
 // page, and carries the note about firm days with it.
 import markup
 import unicode/wrapping
-import ./calendar { short_date }
+import ./calendar { month_and_day }
 import ./note { note_for }
 import ./outlook { Outlook }
 import ./plot { Area, Ink, Plot, axis_label, marks_for, shading_fill, shading_label }
@@ -95,7 +95,7 @@ fn axes(frame: Plot) -> List<Html> {
 
   for day in frame.mondays() {
     parts.push(
-      "<text x='{across(frame.x(day))}' y='450' text-anchor='middle'>{short_date(day)}</text>"
+      "<text x='{across(frame.x(day))}' y='450' text-anchor='middle'>{month_and_day(day)}</text>"
     )
   }
 

@@ -158,7 +158,12 @@ pub fn Draft.paste(edit self, text: Str, rows: [Day], today: Day) {
   }
 
   lines = lines_of(text)
-  pasted = if has_dates(lines) { read_dated_lines(lines, today) } else { read_column(lines, rows) }
+  pasted = if has_dates(lines) {
+    read_dated_lines(lines, today)
+  } else {
+    read_column(lines, rows, today)
+  }
+
   @enter(pasted.map((day, count) => (day, count)), today)
 }
 
@@ -177,7 +182,7 @@ fn lines_of(text: Str) -> List<Str> {
 
 fn has_dates(lines: [Str]) -> Bool { lines.any(line => split_off_date(line) is not none) }
 
-fn read_column(lines: [Str], rows: [Day]) -> Map<Day, Text> {
+fn read_column(lines: [Str], rows: [Day], today: Day) -> Map<Day, Text> {
   claim if succeeds {
     every day, count in result {
       any index, line in lines { rows.first() == day + index and count == line.trim() }
@@ -189,7 +194,7 @@ fn read_column(lines: [Str], rows: [Day]) -> Map<Day, Text> {
     row = rows.get(index) else fail Unreadable { why: "There are more figures than rows." }
     day = rows[0] - index
     if row != day {
-      fail Unreadable { why: "The form has no row for {short_date(day)}." }
+      fail Unreadable { why: "The form has no row for {short_date(day, today)}." }
     }
 
     pasted[day] = read_cell(line)
@@ -208,7 +213,10 @@ fn read_dated_lines(lines: [Str], today: Day) -> Map<Day, Text> {
     if line.is_blank() or lone_count(line) is not none { continue }
     Dated { date, rest, .. } = split_off_date(line) else fail not_a_count(line)
     (day, count) = (read_day_up_to(today, date), read_cell(rest))
-    if pasted.has(day) { fail Unreadable { why: "{short_date(day)} is there twice." } }
+    if pasted.has(day) {
+      fail Unreadable { why: "{short_date(day, today)} is there twice." }
+    }
+
     pasted[day] = count
   }
 

@@ -21,6 +21,7 @@ expect pasted("1\t2") fails Unreadable { why: "“1\t2” isn’t a count." }
 expect pasted("1/9/70\t2") fails Unreadable { why: "“1/9/70” isn’t a date such as 2027-01-31." }
 expect pasted("1970-01-12 2") fails Unreadable { why: "1970-01-12 hasn’t happened yet." }
 expect pasted("1970-01-09 2\n1970-01-09 3") fails Unreadable { why: "Jan 9 is there twice." }
+expect pasted("1969-01-09 2\n1969-01-09 3") fails Unreadable { why: "Jan 9, 1969 is there twice." }
 expect pasted("1970-01-09, 1,204") fails Unreadable { why: "“1,204” could be one count or two." }
 expect pasted("1970-01-09,1204") == ["", "1204", ""]
 expect pasted("1970-01-09,97,12") fails Unreadable { why: "“97,12” isn’t a count." }

@@ -13,15 +13,15 @@ spec fn percent_change(trend: Trend) -> Int {
   if earlier <= 0 { 0 } else { ((later - earlier).abs() * 200 + earlier) / (2 * earlier) }
 }
 
-spec fn week_in_words(week: Week) -> [u8] {
-  "{week.total.with_commas()} for {span(week.first, week.last)}"
+spec fn week_in_words(week: Week, morning: Day) -> [u8] {
+  "{week.total.with_commas()} for {span(week.first, week.last, morning)}"
 }
 
-spec fn fall_in_words(trend: Trend) -> [u8] {
+spec fn fall_in_words(trend: Trend, morning: Day) -> [u8] {
   "On firm days the count fell {percent_change(trend)}%: "
-    + week_in_words(trend.earlier)
+    + week_in_words(trend.earlier, morning)
     + ", then "
-    + week_in_words(trend.later)
+    + week_in_words(trend.later, morning)
     + "."
 }
 
@@ -34,7 +34,7 @@ pub fn note_for(outlook: Outlook) -> Note {
 
   claim if result.headline.starts_with("The count fell") and outlook.trend is some(trend) {
     result.headline
-      == "The count fell {percent_change(trend)}% in the week to {short_date(trend.later.last)}"
+      == "The count fell {percent_change(trend)}% in the week to {short_date(trend.later.last, outlook.morning)}"
   }
 
   // The trend's sentence announces a fall or a rise just when firm days show one.
@@ -42,7 +42,7 @@ pub fn note_for(outlook: Outlook) -> Note {
   claim result.trend.starts_with("On firm days the count fell") == (direction == :fell)
   claim result.trend.starts_with("On firm days the count rose") == (direction == :rose)
   claim if outlook.trend is some(trend) and trend.direction is :fell {
-    result.trend == fall_in_words(trend)
+    result.trend == fall_in_words(trend, outlook.morning)
   }
 
   // The headline blames delay alone only if every dip is put down to it, or is a waiting date.
@@ -53,15 +53,17 @@ pub fn note_for(outlook: Outlook) -> Note {
   }
 
   claim match outlook.readings.last_where(it => it.standing is :firm) {
-    some(last) => result.firm.starts_with("Figures are firm through {short_date(last.day)}")
+    some(last) =>
+      result.firm.starts_with("Figures are firm through {short_date(last.day, outlook.morning)}")
     none => result.firm.starts_with("No day is firm yet.")
   }
 
   Note {
     headline: headline(outlook),
-    firm: firm_days(outlook.readings) + silence_so_far(outlook.unchanged_since()),
+    firm: firm_days(outlook.readings, outlook.morning)
+      + silence_so_far(outlook.unchanged_since(), outlook.morning),
     recent: recent_days(outlook),
-    trend: trend_so_far(outlook.trend),
+    trend: trend_so_far(outlook.trend, outlook.morning),
   }
 }
 
@@ -69,7 +71,7 @@ pub fn Note.text(self) -> Text { "{@headline}. {@firm} {@recent} {@trend}" }
 
 fn headline(outlook: Outlook) -> Text {
   if outlook.trend is some(trend) and trend.direction is :fell and is_current(trend, outlook) {
-    return "The count {describe_change(trend)} in the week to {short_date(trend.later.last)}"
+    return "The count {describe_change(trend)} in the week to {short_date(trend.later.last, outlook.morning)}"
   }
 
   if outlook.learned is none { return "Still learning how late these figures arrive" }
@@ -96,25 +98,29 @@ fn is_current(trend: Trend, outlook: Outlook) -> Bool {
   outlook.readings.last_where(it => it.is_firm())?.day == trend.later.last
 }
 
-fn firm_days(readings: [Reading]) -> Text {
+fn firm_days(readings: [Reading], morning: Day) -> Text {
   last = readings.find_last_where(it => it.is_firm()) else return "No day is firm yet."
   exceptions = readings[..last].filter(it => not it.is_firm()).map(it => it.day)
-  except = if exceptions.is_empty() { "" } else { ", except for {briefly(exceptions)}" }
-  firm = "Figures are firm through {short_date(readings[last].day)}{except}."
+  except = if exceptions.is_empty() { "" } else { ", except for {briefly(exceptions, morning)}" }
+  firm = "Figures are firm through {short_date(readings[last].day, morning)}{except}."
   rest = readings[last + 1..].map(it => it.day)
-  if rest.is_empty() { firm } else { "{firm} Reports for {list_days(rest)} are still coming in." }
+  if rest.is_empty() {
+    firm
+  } else {
+    "{firm} Reports for {list_days(rest, morning)} are still coming in."
+  }
 }
 
 // A patchy archive can leave more days unchecked than a sentence can name.
-fn briefly(days: [Day]) -> Text {
-  listed = list_days(days)
-  if listed.size <= 50 { return listed }
-  "{days.size} days between {short_date(days[0])} and {short_date(days[days.size - 1])}"
+fn briefly(days: [Day], morning: Day) -> Text {
+  // It's measured without years, so that a date which is named doesn't drop out as it grows old.
+  if list_days(days, days[0]).size <= 50 { return list_days(days, morning) }
+  "{days.size} days between {short_date(days[0], morning)} and {short_date(days[days.size - 1], morning)}"
 }
 
-fn silence_so_far(unchanged_since: Day?) -> Text {
+fn silence_so_far(unchanged_since: Day?, morning: Day) -> Text {
   last_change = unchanged_since else return ""
-  " No figure has changed since {short_date(last_change)}."
+  " No figure has changed since {short_date(last_change, morning)}."
 }
 
 fn recent_days(outlook: Outlook) -> Text {
@@ -128,7 +134,7 @@ fn recent_days(outlook: Outlook) -> Text {
     return "{level} No day since is more than a tenth below that."
   }
 
-  "{level} {explain_dips(recent)}"
+  "{level} {explain_dips(recent, outlook.morning)}"
 }
 
 fn describe_level(level: Level) -> Text {
@@ -139,38 +145,40 @@ fn describe_level(level: Level) -> Text {
   }
 }
 
-fn explain_dips(recent: Recent) -> Text {
+fn explain_dips(recent: Recent, morning: Day) -> Text {
   (delayed, unclear) = (recent.days_with(:delay), recent.days_with(:unclear))
   var sentences = List<Text>()
   if not delayed.is_empty() {
-    sentences.push("Late reports should lift {list_days(delayed)} to about that level or above.")
+    sentences.push(
+      "Late reports should lift {list_days(delayed, morning)} to about that level or above."
+    )
   }
 
   if not unclear.is_empty() {
-    sentences.push("It’s too early to say whether {list_days(unclear)} will catch up.")
+    sentences.push("It’s too early to say whether {list_days(unclear, morning)} will catch up.")
   }
 
   waiting = recent.days_with(:closure)
   if not waiting.is_empty() {
-    sentences.push("The office was closed on {list_days(waiting)}.")
+    sentences.push("The office was closed on {list_days(waiting, morning)}.")
   }
 
   sentences.join(" ")
 }
 
-fn trend_so_far(found: Trend?) -> Text {
+fn trend_so_far(found: Trend?, morning: Day) -> Text {
   claim result.starts_with("On firm days the count fell") == (found?.direction == :fell)
   claim result.starts_with("On firm days the count rose") == (found?.direction == :rose)
   claim if found is some(fall) and fall.direction is :fell and fall.earlier.total > 0 {
-    result == fall_in_words(fall)
+    result == fall_in_words(fall, morning)
   }
 
   trend = found else return "It takes 14 firm days in a row to call a rise or a fall."
-  "On firm days the count {describe_change(trend)}: {describe_week(trend.earlier)}, then {describe_week(trend.later)}."
+  "On firm days the count {describe_change(trend)}: {describe_week(trend.earlier, morning)}, then {describe_week(trend.later, morning)}."
 }
 
-fn describe_week(week: Week) -> Text {
-  "{week.total.with_commas()} for {span(week.first, week.last)}"
+fn describe_week(week: Week, morning: Day) -> Text {
+  "{week.total.with_commas()} for {span(week.first, week.last, morning)}"
 }
 
 fn describe_change(trend: Trend) -> Text {

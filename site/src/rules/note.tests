@@ -64,7 +64,7 @@ test "the headline and the trend agree about a fall, whatever the incomplete day
         and outlook.recent is some(recent)
         and outlook.trend?.later.last == recent.last_firm {
       expect note.headline
-        == "The count fell {rest.cut(':').0} in the week to {short_date(recent.last_firm)}"
+        == "The count fell {rest.cut(':').0} in the week to {short_date(recent.last_firm, morning)}"
     } else {
       expect not note.headline.contains("fell")
     }
@@ -183,4 +183,6 @@ test "the note gives a date its year just when it's over 300 days old" (
   }
 }
 
-expect briefly([0, 2, 4, 6, 8, 10, 12, 14]) == "8 days between Jan 1 and Jan 15"
+expect briefly([0, 2, 4, 6, 8, 10, 12, 14], 15) == "8 days between Jan 1 and Jan 15"
+expect briefly([0, 2, 4, 6, 8, 10, 12, 14], 301) == "8 days between Jan 1, 1970 and Jan 15"
+expect briefly([0, 2, 4, 6], 400) == "Jan 1, 1970, Jan 3, 1970, Jan 5, 1970 and Jan 7, 1970"

@@ -82,7 +82,7 @@ pub fn change_in_words(percent: Int) -> Text {
   "{direction} {percent.abs().with_commas()}%"
 }
 
-pub fn change_sentence(percent: Int, day: Day) -> Text {
+pub fn change_sentence(percent: Int, day: Day, morning: Day) -> Text {
   link = if percent == 0 { "with" } else { "on" }
-  "That’s {change_in_words(percent)} {link} {weekday_date(day - days_in_week)}."
+  "That’s {change_in_words(percent)} {link} {weekday_date(day - days_in_week, morning)}."
 }

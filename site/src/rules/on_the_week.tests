@@ -11,9 +11,9 @@ fn changes(outlook: Outlook, days: [Day]) -> List<Int?> {
 }
 
 expect [12, -8, 0, 1900].map(change_in_words) == ["up 12%", "down 8%", "level", "up 1,900%"]
-expect change_sentence(12, nov(9)) == "That’s up 12% on Mon, Nov 2."
-expect change_sentence(-11, nov(16)) == "That’s down 11% on Mon, Nov 9."
-expect change_sentence(0, nov(11)) == "That’s level with Wed, Nov 4."
+expect change_sentence(12, nov(9), nov(24)) == "That’s up 12% on Mon, Nov 2."
+expect change_sentence(-11, nov(16), nov(24)) == "That’s down 11% on Mon, Nov 9."
+expect change_sentence(0, nov(11), nov(24)) == "That’s level with Wed, Nov 4."
 
 expect percent_change(200, 201) == 1 and percent_change(200, 199) == -1
 expect percent_change(201, 202) == 0 and percent_change(201, 200) == 0

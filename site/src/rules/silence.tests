@@ -178,7 +178,7 @@ test "a morning that's set aside is kept, but is judged as if nobody had checked
         .map(it => (date_of(it.day), Int(it.latest.count), date_of(it.day + it.latest.age)))
     firm = note_for(outlook).firm
     if silent_since(changes, morning) is some(change) {
-      expect firm.ends_with(". No figure has changed since {short_date(change)}.")
+      expect firm.ends_with(". No figure has changed since {short_date(change, morning)}.")
     } else {
       expect not firm.contains("No figure")
     }

@@ -1,4 +1,4 @@
-import ../rules/calendar { Day, short_date, weekday_date }
+import ../rules/calendar { Day, month_and_day, short_date, weekday_date }
 import ../rules/dips { Recent }
 import ../rules/outlook { Outlook }
 import ../rules/plot { Area, Ink, Plot }
@@ -30,7 +30,9 @@ pub view Chart(outlook: Outlook, followed: Day?, on.pick: Day) {
       >
         <rect width="1.2" height="4" fill={Ink.estimate.stroke} opacity="0.5"/>
       </pattern>
-      if outlook.recent is some(recent) { <IncompleteZone frame={@frame} recent={recent}/> }
+      if outlook.recent is some(recent) {
+        <IncompleteZone frame={@frame} recent={recent} morning={outlook.morning}/>
+      }
       for day in @shaded {
         Area { x, y, width, height } = @frame.shading(day)
         <rect class="shading" x="{x}%" y="{y}%" width="{width}%" height="{height}%"/>
@@ -40,6 +42,7 @@ pub view Chart(outlook: Outlook, followed: Day?, on.pick: Day) {
         <Column
           frame={@frame}
           reading={reading}
+          morning={outlook.morning}
           class.followed={followed == reading.day}
           on.click={on.pick(reading.day)}
         />
@@ -87,12 +90,12 @@ view Axes(frame: Plot) {
   }
   for day in frame.mondays() {
     <text class="day-label" x="{frame.x(day)}%" y="100%" dy="1.5em" text-anchor="middle">
-      {short_date(day)}
+      {month_and_day(day)}
     </text>
   }
 }
 
-view IncompleteZone(frame: Plot, recent: Recent) {
+view IncompleteZone(frame: Plot, recent: Recent, morning: Day) {
   (left, right) = frame.span_from(recent.last_firm + 1)
 
   if left >= right { return }
@@ -108,7 +111,7 @@ view IncompleteZone(frame: Plot, recent: Recent) {
     y="-9"
     text-anchor={if is_near_left { "start" } else { "end" }}
   >
-    "Last firm day: {short_date(recent.last_firm)}"
+    "Last firm day: {short_date(recent.last_firm, morning)}"
   </text>
 }
 
@@ -119,9 +122,9 @@ view Level(frame: Plot, recent: Recent) {
   }
 }
 
-view Column(frame: Plot, reading: Reading, ...g) {
+view Column(frame: Plot, reading: Reading, morning: Day, ...g) {
   // A click is only a shortcut. The keyboard reaches each day through the panel of versions.
-  <g class="day" role="presentation" data-tip={describe(reading)} ...>
+  <g class="day" role="presentation" data-tip={describe(reading, morning)} ...>
     <rect
       class="backdrop"
       x="{frame.x(reading.day) - frame.day_width() / 2.0}%"
@@ -146,12 +149,12 @@ view Shape(ink: Ink, area: Area) {
   </g>
 }
 
-fn describe(reading: Reading) -> Text {
+fn describe(reading: Reading, morning: Day) -> Text {
   standing: Text = match reading.standing {
     :firm => "firm"
     :growing(estimate) => "estimated to settle near {estimate.likely.with_commas()}"
     :unknown(_) => "not firm"
   }
 
-  "{weekday_date(reading.day)}: {reading.reported.with_commas()} reported, {standing}"
+  "{weekday_date(reading.day, morning)}: {reading.reported.with_commas()} reported, {standing}"
 }

@@ -12,7 +12,7 @@ pub view DayPanel(outlook: Outlook, reading: Reading, on.pick: Day) {
 
   <section id="versions" class="panel">
     <header>
-      <h2>"Every version of {weekday_date(reading.day)}"</h2>
+      <h2>"Every version of {weekday_date(reading.day, outlook.morning)}"</h2>
       <button
         class="icon ghost small"
         aria-label="Previous day"
@@ -39,7 +39,7 @@ pub view DayPanel(outlook: Outlook, reading: Reading, on.pick: Day) {
         :unknown(doubt) => "There’s no estimate. {doubt.reason}"
       }
       if change_on_week(outlook, reading) is some(percent) {
-        " {change_sentence(percent, reading.day)}"
+        " {change_sentence(percent, reading.day, outlook.morning)}"
       }
       " Pick any bar in the chart to follow that day instead."
     </p>
@@ -55,7 +55,7 @@ view Versions(outlook: Outlook, reading: Reading) {
   <Bars label="The figure on each morning">
     for i, version in @versions key i {
       <Bar
-        label="On {short_date(version.morning)}"
+        label="On {short_date(version.morning, outlook.morning)}"
         reported={version.count}
         longest={@longest}
         is_firm={reading.is_firm() and i == @versions.size - 1}

@@ -1,7 +1,7 @@
 import browser
 import icons { Icon }
 import extra/data_table { column }
-import ../rules/calendar { date_of, short_date, weekday_date }
+import ../rules/calendar { Day, date_of, short_date, weekday_date }
 import ../rules/day_rows { DayRow, rows_for }
 import ../rules/on_the_week { change_in_words }
 import ../rules/outlook { Outlook }
@@ -40,15 +40,17 @@ pub view DayTable(name: Str, outlook: Outlook) {
       </button>
     </header>
     <data_table.Table table={@table} label="Day by day" cards={false} class="pin-first">
-      view cell(row, field) { <Cell row={row} field={field}/> }
+      view cell(row, field) {
+        <Cell row={row} field={field} morning={outlook.morning}/>
+      }
     </data_table.Table>
     <data_table.Footer table={@table}/>
   </section>
 }
 
-view Cell(row: DayRow, field: Text) {
+view Cell(row: DayRow, field: Text, morning: Day) {
   match field {
-    "date" => "{weekday_date(row.date.day_number())}"
+    "date" => "{weekday_date(row.date.day_number(), morning)}"
     "reported" => "{row.reported.with_commas()}"
     "estimate" => if row.estimate is some(likely) {
       <span class="estimated">"≈ {likely.with_commas()}"</span>
@@ -58,6 +60,6 @@ view Cell(row: DayRow, field: Text) {
     }
     "status" => "{row.status}"
     "change_on_week" => if row.change_on_week is some(percent) { "{change_in_words(percent)}" }
-    else => "{short_date(row.last_checked.day_number())}"
+    else => "{short_date(row.last_checked.day_number(), morning)}"
   }
 }

@@ -45,7 +45,8 @@ pub view EntryDialog(edit unsaved: Draft, on.close) {
   task confirm_old_figures {
     run while @day_in_question is some(day)
 
-    question = "You began these figures on {short_date(day)}. Are they still the latest today?"
+    question =
+      "You began these figures on {short_date(day, clock.today)}. Are they still the latest today?"
     is_confirmed =
       await dialog.confirm(question, accept: "Save as today’s", decline: "Keep editing")
     @day_in_question = none
@@ -183,7 +184,7 @@ view Line(
   live is_wrong = @count is none and not text.is_blank()
 
   <div class="line">
-    <label for="count-{day}">{weekday_date(day)}</label>
+    <label for="count-{day}">{weekday_date(day, clock.today)}</label>
     <span class="before">{before?.reported.with_commas() else "–"}</span>
     <input
       id="count-{day}"

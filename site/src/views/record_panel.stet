@@ -1,4 +1,4 @@
-import ../rules/calendar { short_date }
+import ../rules/calendar { Day, short_date }
 import ../rules/outlook { Outlook }
 import ../rules/track_record { Check, checks_for, summary }
 import ./bars { Bar, Bars }
@@ -9,17 +9,17 @@ pub view RecordPanel(outlook: Outlook) {
   <section id="record" class="panel">
     <h2>"How earlier estimates did"</h2>
     <p>{summary(@checks)}</p>
-    if not @checks.is_empty() { <Checks checks={@checks}/> }
+    if not @checks.is_empty() { <Checks checks={@checks} morning={outlook.morning}/> }
   </section>
 }
 
-view Checks(checks: List<Check>) {
+view Checks(checks: List<Check>, morning: Day) {
   live longest = checks.map(it => max(it.estimate.likely, it.firm)).max() else 0
 
   <Bars label="First estimates and firm counts">
     for check in checks {
       <Bar
-        label={short_date(check.day)}
+        label={short_date(check.day, morning)}
         reported={check.first}
         estimated={check.estimate.likely}
         outcome={check.firm}

@@ -7,6 +7,7 @@ const replay_step = 450ms
 pub view Timeline(mornings: List<Day>, edit position: Int) {
   var is_playing = false
   live last = mornings.size - 1
+  live shown = mornings[@position]
 
   fn go_to(target: Int) {
     @is_playing = false
@@ -41,15 +42,15 @@ pub view Timeline(mornings: List<Day>, edit position: Int) {
       <input
         type="range"
         aria-label="Morning"
-        aria-valuetext={full_date(mornings[@position])}
+        aria-valuetext={full_date(@shown)}
         min="0"
         max={@last}
         value={@position}
         on.input={go_to(value)}
       />
-      <small>{short_date(mornings[0])}</small>
-      <span>"Morning of " <strong>{weekday_date(mornings[@position])}</strong></span>
-      <small>{short_date(mornings[@last])}</small>
+      <small>{short_date(mornings[0], @shown)}</small>
+      <span>"Morning of " <strong>{weekday_date(@shown, @shown)}</strong></span>
+      <small>{short_date(mornings[@last], @shown)}</small>
     </div>
     <div class="steps">
       <button
