@@ -1,5 +1,7 @@
 import test_tabs { BrowserTab, css }
-import ../rules/helpers { swinging_office, uneven_office }
+import ../rules/helpers {
+  closing_office, entered_as, never_closed, nov, oct, steady_office, swinging_office, uneven_office,
+}
 import ../steps { open_log }
 
 with test_tabs
@@ -52,6 +54,29 @@ test "each date is set against a week before, as of the morning that's shown" {
   tab.click("Previous morning")
   expect on_the_week(tab)[1] == "Sat, Nov 21|level"
   expect on_the_week(tab)[8..] == ["Sat, Nov 14|level", "Fri, Nov 13|up 1,900%"]
+}
+
+test "a date that's half in isn't compared until it's firm" {
+  usual = closing_office(never_closed, oct(5), nov(25), [0, 50])
+  half_in = entered_as(usual, nov(23), 200, nov(24), nov(24))
+  tab = open_log(entered_as(half_in, nov(23), 400, nov(25), nov(25)))
+  expect on_the_week(tab)[..2] == ["Tue, Nov 24|", "Mon, Nov 23|up 100%"]
+  tab.click("Previous morning")
+  expect on_the_week(tab)[..2] == ["Mon, Nov 23|", "Sun, Nov 22|level"]
+  expect tab.texts(css("#versions :is(h2, p)")) == [
+    "Every version of Mon, Nov 23",
+    "It’s likely to settle between 400 and 400. Pick any bar in the chart to follow that day instead.",
+  ]
+  tab.click("Download the table")
+  expect tab.downloads()[0].text().lines().last()
+    == "2026-11-23,200,400,400,400,Still growing,2026-11-24,"
+}
+
+test "an extra digit is behind no comparison, for its own date or a week later" {
+  tab = open_log(entered_as(steady_office(nov(30)), nov(16), 2000, nov(30), nov(30)))
+  tab.type("Rows per page", "25")
+  expect [27, 23, 22, 16].map(day => on_the_week(tab)[29 - day])
+    == ["Fri, Nov 27|down 4%", "Mon, Nov 23|", "Sun, Nov 22|level", "Mon, Nov 16|"]
 }
 
 test "the change on the week sorts as a number" {
