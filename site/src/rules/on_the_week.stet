@@ -36,8 +36,11 @@ pub fn change_on_week(outlook: Outlook, later: Reading) -> Int? {
     }
   }
 
-  // No decline is announced on the strength of a day that may still grow.
-  claim if result is some(percent) and percent < 0 { later.standing is :firm }
+  // Nothing is said on the strength of a day that may still grow, or that needs another check.
+  claim if result is not none {
+    later.standing is :firm
+      and outlook.readings.all(it => it.day != later.day - 7 or it.standing is :firm)
+  }
 
   // A day that has just been cut never counts toward a rise or a fall.
   claim if outlook.readings.has(later) and result is some(percent) and percent != 0 {
