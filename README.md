@@ -7,10 +7,6 @@ It's a web page with no server, written in Stet. Stet's pages are experimental, 
     stet run --watch    # serves it at http://127.0.0.1:8080
     stet release        # writes the site to site/dist
 
-## Open question
-
-**Should "On the week" say anything where it's held back?** The ticket for that column compares any two reported counts. But no decline may be announced on the strength of a day that's still growing, and a day that has just been cut never counts toward a rise or a fall. Those rules win, so such cells are empty, with no reason given. At most offices that means the newest few dates. Otherwise a steady 200 a day, with 80 in by the next morning, would read "down 60%" every day.
-
 ## Using it
 
 The page opens on a made-up sample. Press **Replay**, or drag the slider, to see the chart as it looked on each past morning. Pick a bar to see every version of that day.
@@ -25,7 +21,7 @@ The page opens on a made-up sample. Press **Replay**, or drag the slider, to see
 - Once a log has figures, **Closed days…** under Logs says when its office is shut. Tick the weekdays that are always closed, and add or remove closures, past or future, which may overlap. It refuses all seven weekdays, a closure that lacks a date, ends before it starts or lasts over 60 days, and a save when the device's date is before the log's last morning. A closure with neither date is dropped, and so is an exact repeat. If another tab changes the closed days, the open form starts over from those.
 - A save of closed days applies to all dates, but only in the views of today and later mornings. If it changes something, it puts today on the slider. If today has no figures, it's neither a check nor a silent morning. The chart shades each closed date on its axis, even one that's yet to come.
 - The backup has a row for each change of the closed days, in a fourth column, `closed_days`. It lists all that are closed from that morning on, as in `Saturday Sunday 2026-11-26/2026-11-29`, or says `none`. A log that never had any keeps its three columns.
-- In "Day by day", **On the week** sets each date's count against that of a week before, as "up 12%", "down 8%" or "level". It sorts as numbers do, with "down" below 0 and empty cells last. A day's panel says the same in a sentence, and the downloaded table has it in its last column, `change_on_week`, as 12, -8 or 0.
+- In "Day by day", **On the week** sets each firm date's count against that of a week before, as "up 12%", "down 8%" or "level". It sorts as numbers do, with "down" below 0 and empty cells last. A day's panel says the same in a sentence, and the downloaded table has it in its last column, `change_on_week`, as 12, -8 or 0.
 - Except on the chart's axis, a date that's over 300 days before the morning in view has its year, as in "Nov 22, 2025". In the form, that's counted from today. A span goes by its first date, as in "Nov 9–15, 2025" or "Dec 29, 2025–Jan 4, 2026".
 - For any morning, you can copy the note, download the chart as SVG, and download the table as CSV.
 
@@ -43,7 +39,7 @@ The page opens on a made-up sample. Press **Replay**, or drag the slider, to see
 - **Dips.** A day after the last firm one is a dip if it's more than a tenth below the average of the last seven firm days. It's "probably delay" if its estimate isn't that low, and otherwise "too early to call". If those seven have both open and closed days, each date is set against the average of its own kind, which the chart's line follows. A waiting date that's a dip counts as delay for the headline, and the note says that the office was closed.
 - **The trend** compares the two halves of the latest 14 firm days in a row. A change has to be at least a tenth, and too large to put down to chance.
 - **The headline** gives the trend's fall if its later week ends on the last firm day, as in "The count fell 50% in the week to Dec 2". Otherwise it's about the dips.
-- **On the week** compares a date's reported count with that of the date seven days before, whether either is open or closed. The percentage is the gap as a share of the earlier count, to the nearest whole number, with a half rounded up, and 0 is "level". There's no comparison if the earlier date has no figure or has 0. "Down" is held back until the date is firm, and both "up" and "down" are held back while either date has just been cut. In all those cases the cell is empty, and the panel has no sentence.
+- **On the week** compares a date's reported count with that of the date seven days before, whether either is open or closed. The percentage is the gap as a share of the earlier count, to the nearest whole number, with a half rounded up, and 0 is "level". There's no comparison unless both dates are firm and the earlier has a count above 0. Otherwise the cell is empty, in the download too, with no reason given, and the panel has no such sentence.
 
 ## Limits
 
@@ -54,7 +50,7 @@ The page expects the office to go on as it has. In these cases it follows the ru
 - **All weekdays have the same shares,** so a slow weekday that isn't marked closed only widens the range. If the desk misses the last morning before that weekday's reports come in, a log under about five weeks old can call a false fall a week or two later. A weekday that's 19 days late or more can be called firm too soon in any log.
 - **Very late growth isn't learned.** The page goes by the latest 35 dates, so that it follows an office that changes. If every date gets a second wave of reports 37 days on or later, days are called firm before it, even if the log has seen such waves. Growth that comes after you stop checking a date is never seen.
 - **A slip is held back only if it's a cut.** At an office that reports each day all at once, 20 typed as a date's first figure is firm that morning, and gives "The count fell 13%". The same goes for a low figure that's above the one before it, such as 41 for 200 after 40.
-- **"On the week" goes by what's in so far.** A firm date can be "down 3%" only because its last few reports are yet to come. A date that's still growing can be "up" or "level" by less than it will end on, even where its panel has just given an estimate. And a date can be "up" only because the one a week before is incomplete, as when the desk stopped checking it.
+- **"On the week" goes by what's in so far.** A firm date can be "down 3%" only because its last few reports are yet to come. It can be "up" by as little in the same way, if the desk stopped checking the date a week before as soon as that was firm.
 
 Apart from those, **two tabs that save one log at the same instant** can lose the first save, though both say that it was added. That takes saves within about a tenth of a second.
 
@@ -117,12 +113,12 @@ The proofs cover what the page works out from a log. "Just when" means always in
 - Proved: the note's trend begins "On firm days the count fell" just when the trend is a fall, and then gives its percentage, totals and weeks. It says that the count rose just when the trend is a rise.
 - Proved: which days are dips, and which of those are waiting or are put down to delay. The headline calls the dip "probably only reporting delay" only if all of them are one or the other.
 - Proved: "Figures are firm through" names the last firm day. Earlier days may not be firm, and listing those after "except for" is only tested.
-- Proved: a date's change on the week is below 0 only if the date is firm, and its words begin "down" just when it's below 0.
+- Proved: a date has a change on the week only if it and the date a week before are both firm, and its words begin "down" just when it's below 0.
 - Only tested: how months and days are spelled, the table's other statuses, and the rest of the note. That includes the numbers for a rise, the dates that it names as dips, and that no other sentence says "fell".
 - No proof says that an office will go on as it has. Tests check that a count which isn't falling is never said to, under generated delays, with one or two weekdays that are up to 14 days late, and when the office shuts for up to 14 days. In those tests, the desk enters figures every morning. They also check that a count which halves is said to fall.
 
 **A day that has just been cut is never firm, so it never counts toward a rise or a fall.**
-- Proved: in the view of any morning, no firm day's figures in the log end in a sharp cut. The trend is made of firm days alone, as above. A change on the week is 0 or absent if either date's figures end in a sharp cut.
+- Proved: in the view of any morning, no firm day's figures in the log end in a sharp cut. The trend is made of firm days alone, as above. There's no change on the week if either date's figures end in a sharp cut.
 - Only tested: the sentence in its panel, and that a slip in a firm day never makes a steady count rise or fall, if it's mended the next morning.
 
 **A morning that's set aside never makes a day firm, and never changes the learned shares, an estimate or the trend.**
@@ -139,7 +135,7 @@ The proofs cover what the page works out from a log. "Just when" means always in
 - Only tested: the note's other dates and those elsewhere on the page, by finding each date in the text of last season's log on later mornings.
 
 **A percentage on the week always comes from the two reported counts in that morning's table, seven days apart.**
-- Proved: a date has a change on the week just when that morning's view has the date seven days before, with a count above 0, and the change isn't held back. It's then the percentage that "How it decides" gives, from those two reported counts. Each of the table's rows has its own date's count and change.
+- Proved: a date has a change on the week just when that morning's view has the date seven days before, with a count above 0, and both dates are firm. It's then the percentage that "How it decides" gives, from those two reported counts. Each of the table's rows has its own date's count and change.
 - Only tested: how the number and the earlier date are spelled, and how the column sorts.
 
 **The table, its download and a day's panel always give the same comparison.**

@@ -16,18 +16,13 @@ spec fn is_percent_change(percent: Int, earlier: Int, later: Int) -> Bool {
     and (percent == 0 or (percent < 0) == (later < earlier))
 }
 
-// The counts are at least half a percent apart, and may not be called a rise or a fall yet.
-spec fn is_held_back(earlier: Reading, later: Reading) -> Bool {
-  (later.reported - earlier.reported).abs() * 200 >= earlier.reported
-    and (earlier.is_cut
-      or later.is_cut
-      or (later.reported < earlier.reported and later.standing is not :firm))
-}
-
 // The change as a percentage of the earlier count, which is below 0 for a fall.
 pub fn change_on_week(outlook: Outlook, later: Reading) -> Int? {
   claim (result is not none) == any earlier in outlook.readings {
-    earlier.day == later.day - 7 and earlier.reported > 0 and not is_held_back(earlier, later)
+    earlier.day == later.day - 7
+      and earlier.reported > 0
+      and earlier.standing is :firm
+      and later.standing is :firm
   }
 
   claim every earlier in outlook.readings {
@@ -42,8 +37,8 @@ pub fn change_on_week(outlook: Outlook, later: Reading) -> Int? {
       and outlook.readings.all(it => it.day != later.day - 7 or it.standing is :firm)
   }
 
-  // A day that has just been cut never counts toward a rise or a fall.
-  claim if outlook.readings.has(later) and result is some(percent) and percent != 0 {
+  // A day that has just been cut is never compared.
+  claim if outlook.readings.has(later) and result is not none {
     every shown in outlook.readings {
       if shown.day == later.day or shown.day == later.day - 7 {
         not ends_in_a_cut(entered_for(shown.day, heeded(outlook.editions), outlook.closed))
@@ -52,13 +47,8 @@ pub fn change_on_week(outlook: Outlook, later: Reading) -> Int? {
   }
 
   earlier = try week_before(outlook, later.day)
-  if earlier.reported == 0 { return none }
-  percent = percent_change(earlier.reported, later.reported)
-
-  // Late reports may yet close the gap, and a sharp cut may be a dropped digit.
-  if percent < 0 and not later.is_firm() { return none }
-  if percent != 0 and (earlier.is_cut or later.is_cut) { return none }
-  percent
+  if earlier.reported == 0 or not earlier.is_firm() or not later.is_firm() { return none }
+  percent_change(earlier.reported, later.reported)
 }
 
 // The table asks this for every date, so it can't be a scan.

@@ -49,17 +49,17 @@ test "a date isn't down until it's firm" {
   expect changes(seen_on(nov(28), halved), [nov(26), nov(27)]) == [-52, none]
 }
 
-test "a date that's still growing is up or level by its reported count, and not its estimate" {
-  for (total, percent) in [(500, 100), (250, 0), (249, none)] {
+test "a date that's still growing isn't compared, however much of it is in" {
+  for total in [500, 250, 249] {
     outlook = outlook_for(List.filled(20, 100) + [total])
     expect outlook.reading_for(20)?.estimate() is not none
-    expect changes(outlook, [20]) == [percent]
+    expect changes(outlook, [20]) == [none]
   }
 }
 
-test "no date is down while the log is still learning" {
+test "no date is compared while the log is still learning" {
   outlook = seen_on(9, office(List.filled(7, 100) + [50, 150], [100]))
-  expect outlook.learned is none and changes(outlook, [7, 8]) == [none, 50]
+  expect outlook.learned is none and changes(outlook, [7, 8]) == [none, none]
 }
 
 test "a holiday's zeros aren't down, whether or not it's marked" {
@@ -72,10 +72,10 @@ test "a holiday's zeros aren't down, whether or not it's marked" {
   expect changes(outlook, [nov(28), nov(29)]) == [none, none]
 }
 
-test "a firm date is down on one that isn't firm, since more reports would only widen the gap" {
+test "a date that has just jumped isn't compared, with the week before or the week after" {
   outlook = seen_on(nov(24), entered_as(swinging_office(), nov(14), 400, nov(24), nov(24)))
   expect outlook.reading_for(nov(14))?.standing == :unknown(:just_jumped)
-  expect changes(outlook, [nov(14), nov(21)]) == [100, -50]
+  expect changes(outlook, [nov(14), nov(21)]) == [none, none]
 }
 
 test "a day that has just been cut is behind no rise or fall until it's checked again" {
@@ -84,10 +84,10 @@ test "a day that has just been cut is behind no rise or fall until it's checked 
   expect changes(seen_on(dec(1), slipped), [nov(18), nov(25)]) == [-90, 900]
 }
 
-test "a cut holds back a rise even before anything is firm, but not a level" {
+test "two dates that aren't firm aren't compared, even if one is cut to level" {
   first = edition(8, [(0, 100), (7, 400)])
-  for (day, count, percent) in [(7, 380, 280), (7, 379, none), (0, 94, none), (7, 100, 0)] {
-    expect changes(seen_on(9, [first, edition(9, [(day, count)])]), [7]) == [percent]
+  for (day, count) in [(7, 380), (7, 379), (0, 94), (7, 100)] {
+    expect changes(seen_on(9, [first, edition(9, [(day, count)])]), [7]) == [none]
   }
 }
 
