@@ -57,11 +57,6 @@ pub type Outlook {
     }
   }
 
-  // A day says that it has just been cut just when it has, however young it is.
-  claim every shown in @readings {
-    shown.is_cut == ends_in_a_cut(entered_for(shown.day, heeded(@editions), @closed))
-  }
-
   // A date says that it's waiting just when it is, so such a date is never firm or estimated.
   claim every shown in @readings {
     (shown.standing is :unknown(:waiting)) == is_waiting(shown.day, @editions, @closed)
@@ -187,7 +182,7 @@ fn work_out(
       not ends_in_a_cut(entered_for(day.day, heeded(editions), closed))
     }
   } by {
-    cuts_are_noticed(heeded(editions), closed, day, learned)
+    firm_days_are_not_cut(heeded(editions), closed, day, learned)
   }
 
   readings = with_unheard_days(
@@ -204,16 +199,6 @@ fn work_out(
   prove every shown in readings { is_from_last_figure(shown, editions, closed, learned) } by {
     heeded_or_set_aside(editions, shown.day, closed)
     silence.no_count_is_lost(editions, shown.day, closed)
-  }
-
-  prove every shown in readings {
-    shown.is_cut == ends_in_a_cut(entered_for(shown.day, heeded(editions), closed))
-  } by {
-    if days.first_where(it => it.day == shown.day) is some(day) {
-      cuts_are_noticed(heeded(editions), closed, day, learned)
-    } else {
-      uncut_if_unheard(entered_for(shown.day, heeded(editions), closed))
-    }
   }
 
   prove every shown in readings {

@@ -28,8 +28,7 @@ pub table Doubt  | reason: Str {
 
 pub type Standing = firm | growing(Estimate) | unknown(Doubt)
 
-// A day can have just been cut whatever its standing, as when it's too young to be firm anyway.
-pub data Reading { key day: Day, reported: Count, standing: Standing, is_cut: Bool = false }
+pub data Reading { key day: Day, reported: Count, standing: Standing }
 
 pub spec fn is_by_day(readings: [Reading]) -> Bool {
   every i in 0..readings.size {
@@ -75,7 +74,6 @@ pub spec fn is_scaled_up(total: Int, count: Int, share: Int) -> Bool {
 
 pub fn read_day(history: History, learned: Delays?) -> Reading {
   claim result.day == history.day and result.reported == history.latest.count
-  claim result.is_cut == is_after_a_cut(history)
 
   // A closed date waits until it has a figure of age 1 or more.
   spec is_waiting = history.is_closed and history.versions().all(it => it.age < 1)
@@ -130,7 +128,6 @@ pub fn read_day(history: History, learned: Delays?) -> Reading {
     day: history.day,
     reported: history.latest.count,
     standing: standing_of(history, learned),
-    is_cut: has_just_been_cut(history),
   }
 }
 

@@ -13,13 +13,12 @@ const known = Delays {
 
 data Version { age: Size, count: Count }
 
-fn read_at(age: Size, count: Count, earlier: List<Version>) -> Reading {
-  versions = earlier + [Version { age, count }]
-  read_day(histories(versions.map(it => edition(it.age, [(0, it.count)])), never_closed)[0], known)
-}
-
 fn standing(age: Size, count: Count, earlier: List<Version> = []) -> Standing {
-  read_at(age, count, earlier).standing
+  versions = earlier + [Version { age, count }]
+  read_day(
+    histories(versions.map(it => edition(it.age, [(0, it.count)])), never_closed)[0],
+    known,
+  ).standing
 }
 
 expect standing(0, 50) == :unknown(:unfamiliar_age)
@@ -57,14 +56,6 @@ test "a cut changes nothing for a day that wouldn't have been firm" {
   expect standing(2, 50, earlier: [Version { age: 1, count: 90 }]) == standing(2, 50)
   stuck = [Version { age: 2, count: 40 }, Version { age: 3, count: 400 }]
   expect standing(4, 40, earlier: stuck) == :unknown(:stalled)
-}
-
-test "a reading says that it has just been cut, even if it's too young to be firm" {
-  age = each(1, 2, 9)
-  before = [Version { age: age - 1, count: 100 }]
-  expect read_at(age, 94, before).is_cut
-  expect not read_at(age, 95, before).is_cut and not read_at(age, 94, []).is_cut
-  expect not read_at(age + 1, 94, before + [Version { age, count: 94 }]).is_cut
 }
 
 test "a large revision is no surprise if the figure before it was young" {

@@ -18,16 +18,10 @@ spec fn as_first_seen(outlook: Outlook, day: Day) -> Reading? {
   outlook.back_on(first.morning).readings.last_where(it => it.day == day)
 }
 
-spec fn begins_with(check: Check, first_seen: Reading?) -> Bool {
-  first_seen is some(then)
-    and then.day == check.day
-    and then.reported == check.first
-    and then.standing == :growing(check.estimate)
-}
-
 pub fn checks_for(outlook: Outlook) -> List<Check> {
   claim every check in result {
-    begins_with(check, as_first_seen(outlook, check.day))
+    as_first_seen(outlook, check.day)
+        == Reading { day: check.day, reported: check.first, standing: :growing(check.estimate) }
       and outlook.readings.has(Reading { day: check.day, reported: check.firm, standing: :firm })
   }
 
@@ -46,7 +40,10 @@ pub fn checks_for(outlook: Outlook) -> List<Check> {
 fn check_day(outlook: Outlook, now: Reading) -> Check? {
   spec first_seen = as_first_seen(outlook, now.day)
   claim if result is some(check) {
-    begins_with(check, first_seen) and check.day == now.day and check.firm == now.reported
+    first_seen
+        == Reading { day: check.day, reported: check.first, standing: :growing(check.estimate) }
+      and check.day == now.day
+      and check.firm == now.reported
   } else {
     first_seen?.standing is not some(:growing(_))
   }

@@ -18,7 +18,6 @@ spec fn has_unheard_days(
     and every shown in all {
       heard.has(shown)
         or (shown.reported == 0
-          and not shown.is_cut
           and shown.standing is :unknown(_)
           and (shown.standing is :unknown(:waiting)) == closed.has(shown.day)
           and not heard.any(it => it.day == shown.day))
@@ -45,21 +44,20 @@ proof fn entered_in_some_edition(editions: [Edition], day: Day, closed: ClosedDa
   }
 }
 
-proof fn cuts_are_noticed(editions: [Edition], closed: ClosedDays, day: History, learned: Delays?) {
+proof fn firm_days_are_not_cut(
+  editions: [Edition],
+  closed: ClosedDays,
+  day: History,
+  learned: Delays?,
+) {
   require is_in_order(editions)
   require history.has_last_of_each_morning(day, entered_for(day.day, editions, closed))
-  claim read_day(day, learned).is_cut == ends_in_a_cut(entered_for(day.day, editions, closed))
   claim if read_day(day, learned).standing is :firm {
     not ends_in_a_cut(entered_for(day.day, editions, closed))
   }
 
   history.entered_by_morning(editions, day.day, closed)
   history.previous_morning_agrees(day, entered_for(day.day, editions, closed))
-}
-
-proof fn uncut_if_unheard(entered: [history.Version]) {
-  require entered.size == 0
-  claim not ends_in_a_cut(entered)
 }
 
 proof fn waits_until_it_has_aged(
