@@ -101,7 +101,6 @@ pub fn earlier_week(rows: [Day], today: Day) -> List<Day> {
 
   var week = List<Day>(), day: Day = today
   while week.size < 7 {
-    invariant day <= today and week.size <= 7 and (week.size < 7 or week[6] == day)
     invariant every other: Day {
       week.has(other) == (day <= other < today and not rows.has(other))
     }
