@@ -1,7 +1,8 @@
 import test_tabs { BrowserTab, css, open_blank_tab, open_tab }
 import ./rules/archive
-import ./rules/helpers { log_of, office }
+import ./rules/helpers { log_of }
 import ./rules/logbook { max_count }
+import ./rules/offices { office }
 import ./steps { charted, enter, import_rows, pick, start_log }
 
 with test_tabs
@@ -26,7 +27,7 @@ test "a phone gets three weeks, and nothing sticks out" {
 
 test "three years of the largest counts can be shown" {
   set_time_limit(120s)
-  editions = office(List.filled(1100, max_count), [1, 50] + List.filled(12, 100))
+  editions = office(List.filled(1100, max_count), percents: [1, 50], days_back: 14)
   tab = open_tab("/")
   import_rows(tab, archive.to_csv(log_of(editions)))
   tab.click("Previous morning")

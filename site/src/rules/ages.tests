@@ -1,11 +1,9 @@
 import ./day_rows { rows_for }
 import ./delays { percent }
-import ./helpers {
-  closing_office, dec, edition, holiday_office, long_weekend, marked, nov, oct, shut,
-  weekday_office, weekends,
-}
+import ./helpers { dec, edition, long_weekend, marked, nov, oct, shut, weekends }
 import ./logbook { Logbook }
 import ./note { note_for }
+import ./offices { holiday_office, quick_percents, steady_office, weekday_office }
 import ./outlook { Outlook }
 import ./track_record { checks_for }
 
@@ -76,7 +74,8 @@ test "a morning that's set aside doesn't end a date's wait" {
 
 // The desk checks on November 26, and the next morning gives November 24 this count.
 fn revised_while_closed(count: Int) -> Logbook {
-  editions = closing_office(long_weekend(), oct(25), nov(26), [0, 85, 97])
+  editions =
+    steady_office(nov(26), percents: quick_percents, first_day: oct(25), closed: long_weekend())
   marked(editions + [edition(nov(27), [(nov(24), count)])], [(nov(20), long_weekend())])
 }
 

@@ -1,10 +1,8 @@
 import ./day_rows { rows_for }
-import ./helpers {
-  closing_office, dec, entered_as, holiday_office, long_weekend, marked, nov, oct, shut,
-  weekday_office, weekends,
-}
+import ./helpers { dec, long_weekend, marked, nov, oct, shut, weekends }
 import ./logbook { Edition }
 import ./note { note_for }
+import ./offices { entered_as, holiday_office, steady_office, weekday_office }
 import ./outlook { Outlook }
 
 const only_delay = "The recent dip is probably only reporting delay"
@@ -29,8 +27,8 @@ test "waiting dates are the only delay that a headline needs" {
     "ones. It’s too early to say whether Nov 19–20 will catch up. The office was closed on Nov 21–22."
   )
 
-  prompt = note_for(with_weekends(closing_office(weekends(), oct(5), nov(23), [0]), nov(23)))
-  expect prompt.headline == only_delay
+  prompt = steady_office(nov(23), percents: [], first_day: oct(5), closed: weekends())
+  expect note_for(with_weekends(prompt, nov(23))).headline == only_delay
 }
 
 test "a quiet weekend is set against other weekends" {

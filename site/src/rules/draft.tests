@@ -1,6 +1,5 @@
-import ./helpers {
-  edition, log_of, marked, nov, office, outlook_for, shut, weekday_office, weekends,
-}
+import ./helpers { edition, log_of, marked, nov, shut, weekends }
+import ./offices { office, outlook_for, weekday_office }
 
 expect ["0", " 1204 ", "1,204", "999,999,999"].filter_map(read_count)
   == [0, 1204, 1204, 999_999_999]
@@ -158,8 +157,8 @@ test "it asks for two weeks, and for older days that aren't firm" {
 }
 
 test "at a slow office, it asks for a week past the settling age" {
-  slow =
-    office(List.filled(40, 100), List.filled_by(11, age => 8 * (age + 1)) + List.filled(8, 100))
+  percents = List.filled_by(11, age => 8 * (age + 1))
+  slow = office(List.filled(40, 100), percents: percents, days_back: 19)
   today = Outlook(log_of(slow), 41)
   expect today.learned?.settling_age() == 12
   expect Draft().rows(today) == List.filled_by(19, back => Day(40 - back))

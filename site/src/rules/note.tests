@@ -1,8 +1,6 @@
-import ./helpers {
-  SummerMorning, last_season, last_seasons_dates, marked, shut, claims_office, dec, edition,
-  entered_as, frozen, log_of, nov, office, outlook_for, quick_percents, usual_percents,
-}
+import ./helpers { SummerMorning, dec, edition, last_seasons_dates, log_of, marked, nov, shut }
 import ./logbook { Edition, Figure }
+import ./offices { entered_as, frozen, last_season, office, outlook_for, quick_office }
 
 fn note_after(last_totals: [Int]) -> Note {
   note_for(outlook_for(List.filled(18, 100) + last_totals))
@@ -29,20 +27,20 @@ test "a real collapse isn't announced until its days are firm" {
 test "the headline follows the dips" {
   expect note_after([100, 25]).headline == "Delay probably explains part of the recent dip"
   expect note_after([300, 300]).headline == "The incomplete days show no dip"
-  prompt = Outlook(log_of(office(List.filled(20, 100), [100, 100, 100, 100])), 20)
+  prompt = Outlook(log_of(office(List.filled(20, 100), percents: [], days_back: 4)), 20)
   expect note_for(prompt).headline == "The latest figures are firm"
   expect note_for(prompt).firm == "Figures are firm through Jan 20."
 }
 
 test "a fall that ends on the last firm day is the headline" {
-  log = log_of(claims_office(quick_percents, dec(4), later_total: 100))
+  log = log_of(quick_office(dec(4), later_total: 100))
   expect note_for(Outlook(log, nov(28))).headline == "It’s too early to call the recent dip"
   expect note_for(Outlook(log, nov(29))).headline == "The count fell 15% in the week to Nov 27"
   expect note_for(Outlook(log, dec(4))).headline == "The count fell 50% in the week to Dec 2"
 }
 
 test "a fall that ends before the last firm day isn't the headline" {
-  var editions = claims_office(quick_percents, dec(8), later_total: 100)
+  var editions = quick_office(dec(8), later_total: 100)
   for edit saved in editions { saved.figures.retain(figure => figure.day != dec(3)) }
   note = note_for(Outlook(log_of(editions), dec(8)))
   expect note.firm.starts_with("Figures are firm through Dec 6. ")
@@ -55,7 +53,7 @@ test "the headline and the trend agree about a fall, whatever the incomplete day
   later_totals: [u8; 10],
 ) {
   totals = List.filled(16, 200) + later_totals.map(it => Int(it))
-  log = log_of(office(totals, usual_percents))
+  log = log_of(office(totals))
   for morning in log.mornings() {
     outlook = Outlook(log, morning)
     note = note_for(outlook)
@@ -80,7 +78,7 @@ test "a young log says that it's still learning" {
 
 test "with shares learned but under seven firm days, no dip is judged" {
   // Just seven days are followed. Each later one has a figure on its own date, which isn't firm.
-  var editions = office(List.filled(10, 100), [100, 100, 100, 100])
+  var editions = office(List.filled(10, 100), percents: [], days_back: 4)
   for edit saved in editions {
     saved.figures.retain(figure => figure.day < 7)
     if saved.morning > 7 { saved.figures.push(Figure { day: saved.morning, count: 5 }) }
@@ -96,14 +94,14 @@ test "with shares learned but under seven firm days, no dip is judged" {
 }
 
 test "an older day that isn't firm is named" {
-  editions = office(List.filled(27, 100), usual_percents) + [edition(27, [(2, 150)])]
+  editions = office(List.filled(27, 100)) + [edition(27, [(2, 150)])]
   expect note_for(Outlook(log_of(editions), 27)).firm
     .starts_with("Figures are firm through Jan 25, except for Jan 3.")
 }
 
 // The quick office, at which a day is entered as `count` from November 30 to the `last` morning.
 fn cut_to(count: Int, day: Day = nov(25), last: Day = nov(30)) -> List<Edition> {
-  entered_as(claims_office(quick_percents, dec(2)), day, count, nov(30), last)
+  entered_as(quick_office(dec(2)), day, count, nov(30), last)
 }
 
 fn seen_on(morning: Day, editions: [Edition]) -> Outlook { Outlook(log_of(editions), morning) }
@@ -118,7 +116,7 @@ test "a dropped digit in a firm day's figure isn't a fall" {
 }
 
 test "a dropped digit that's mended is firm that morning, or after the next if it jumps back" {
-  mended = entered_as(claims_office(quick_percents, nov(30)), nov(25), 20, nov(30), nov(30))
+  mended = entered_as(quick_office(nov(30)), nov(25), 20, nov(30), nov(30))
     + [edition(nov(30), [(nov(25), 200)])]
   expect seen_on(nov(30), mended).reading_for(nov(25))?.standing == :firm
   expect seen_on(dec(1), cut_to(20)).reading_for(nov(25))?.standing == :unknown(:just_jumped)

@@ -1,8 +1,9 @@
-import ./helpers {
-  claims_office, dec, edition, entered_as, holiday_office, log_of, long_weekend, marked, nov, oct,
-  office, outlook_for, quick_percents, shut, swinging_office, thanksgiving,
-}
+import ./helpers { dec, edition, log_of, long_weekend, marked, nov, oct, shut }
 import ./logbook { Edition, max_count }
+import ./offices {
+  Percent, entered_as, holiday_office, office, outlook_for, quick_office, rising, steady_office,
+  swinging_office, thanksgiving,
+}
 
 fn seen_on(morning: Day, editions: [Edition]) -> Outlook { Outlook(log_of(editions), morning) }
 
@@ -44,7 +45,7 @@ test "a week is seven calendar days, open or closed" {
 }
 
 test "a date isn't down until it's firm" {
-  halved = claims_office(quick_percents, dec(4), later_total: 100)
+  halved = quick_office(dec(4), later_total: 100)
   expect changes(seen_on(nov(27), halved), [nov(26)]) == [none]
   expect changes(seen_on(nov(28), halved), [nov(26), nov(27)]) == [-52, none]
 }
@@ -58,7 +59,7 @@ test "a date that's still growing isn't compared, however much of it is in" {
 }
 
 test "no date is compared while the log is still learning" {
-  outlook = seen_on(9, office(List.filled(7, 100) + [50, 150], [100]))
+  outlook = seen_on(9, office(List.filled(7, 100) + [50, 150], percents: [], days_back: 1))
   expect outlook.learned is none and changes(outlook, [7, 8]) == [none, none]
 }
 
@@ -79,7 +80,8 @@ test "a date that has just jumped isn't compared, with the week before or the we
 }
 
 test "a day that has just been cut is behind no rise or fall until it's checked again" {
-  slipped = entered_as(claims_office([], dec(1)), nov(18), 20, nov(30), dec(1))
+  prompt = steady_office(dec(1), percents: [], first_day: oct(25))
+  slipped = entered_as(prompt, nov(18), 20, nov(30), dec(1))
   expect changes(seen_on(nov(30), slipped), [nov(18), nov(25)]) == [none, none]
   expect changes(seen_on(dec(1), slipped), [nov(18), nov(25)]) == [-90, 900]
 }
@@ -91,13 +93,10 @@ test "two dates that aren't firm aren't compared, even if one is cut to level" {
   }
 }
 
-type Percent = Int where 0 <= it <= 100
-
 test "a steady count is never down by more than a firm day can have to come" (
   arrivals: [Percent; 5],
 ) {
-  percents = arrivals.map(it => Int(it)).sorted() + List.filled(6, 100)
-  log = log_of(office(List.filled(26, 1000), percents))
+  log = log_of(office(List.filled(26, 1000), percents: rising(arrivals), days_back: 11))
   for morning in log.mornings() {
     outlook = Outlook(log, morning)
     expect outlook.readings.all(it => (change_on_week(outlook, it) else 0) >= -5)

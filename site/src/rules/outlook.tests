@@ -2,36 +2,35 @@ import ./archive
 import ./calendar { Weekday }
 import ./closed_days { Closure }
 import ./day_rows { DayRow, rows_for }
-import ./helpers {
-  closing_office, edition, log_of, marked, never_closed, office, open_days_between, usual_percents,
-}
+import ./helpers { edition, log_of, marked, never_closed, open_days_between }
 import ./note { Note, note_for }
+import ./offices { Percent, office, rising, steady_office }
 import ./revisions { Revision, revisions_of }
 import ./track_record { Check, checks_for }
 
 test "the incomplete days are estimated at their true totals" {
   totals = List.filled(17, 100) + [200, 300, 50]
-  outlook = Outlook(log_of(office(totals, usual_percents)), 20)
+  outlook = Outlook(log_of(office(totals)), 20)
   expect outlook.readings[16..].map(it => it.reported) == [100, 192, 240, 20]
   expect outlook.readings[..18].all(it => it.is_firm())
   expect outlook.readings[18..].filter_map(it => it.estimate()?.likely) == [300, 50]
 }
 
 test "a past morning doesn't use what was learned later" {
-  log = log_of(office(List.filled(20, 100), usual_percents))
+  log = log_of(office(List.filled(20, 100)))
   early = Outlook(log, 8)
   expect early.readings.map(it => it.reported) == [100, 100, 100, 100, 100, 96, 80, 40]
   expect early.readings.all(it => it.standing == :unknown(:still_learning))
 }
 
 test "a figure that nobody has checked doesn't become firm by waiting" {
-  editions = office(List.filled(20, 100), usual_percents) + [edition(40, [(39, 40)])]
+  editions = office(List.filled(20, 100)) + [edition(40, [(39, 40)])]
   stale = Outlook(log_of(editions), 40).reading_for(19) else panic("day 19 has a figure")
   expect stale.reported == 40 and stale.estimate()?.likely == 100
 }
 
 test "silent weekends don't stop the other days from being estimated" {
-  var editions = office(List.filled(31, 100), usual_percents)
+  var editions = office(List.filled(31, 100))
   for day in 0..31 {
     if day % 7 >= 5 { editions[day].figures[min(day, 6)].count = 0 }
   }
@@ -41,7 +40,6 @@ test "silent weekends don't stop the other days from being estimated" {
   expect Outlook(log, 28).readings[27].standing == :unknown(:too_little_in)
 }
 
-type Percent = Int where 0 <= it <= 100
 type ClosingDay = Int where 0 <= it <= 50
 type DaysShut = Int where 1 <= it <= 20
 
@@ -62,7 +60,7 @@ test "no marked closure makes an incomplete day firm, an estimate wrong or a ste
   is_desk_away: Bool,
 ) {
   closed = habits.closed()
-  editions = closing_office(closed, 0, 90, [0] + arrivals.map(it => Int(it)).sorted())
+  editions = steady_office(90, percents: rising(arrivals), first_day: 0, closed: closed)
     .filter(it => not (is_desk_away and closed.has(it.morning)))
   log = marked(editions, [(1, closed)])
   for morning in log.mornings() {
@@ -137,7 +135,7 @@ fn view_of(log: Logbook, morning: Day) -> View {
 }
 
 test "no save changes an earlier morning's view, and a backup restores them all" (steps: Steps) {
-  var log = log_of(office(List.filled(20, 100), usual_percents)), today = 20
+  var log = log_of(office(List.filled(20, 100))), today = 20
   var views = Map<Day, View>()
   for step in steps {
     match step {

@@ -1,6 +1,5 @@
-import ./helpers {
-  log_of, marked, nov, oct, office, outlook_for, usual_percents, weekday_office, weekends,
-}
+import ./helpers { log_of, marked, nov, oct, weekends }
+import ./offices { office, outlook_for, weekday_office }
 
 test "the axis has round steps, and room for the estimates" {
   plot = Plot(outlook_for(List.filled(19, 100) + [330]))
@@ -10,7 +9,7 @@ test "the axis has round steps, and room for the estimates" {
 }
 
 test "a past morning's axis doesn't give away a later peak" {
-  log = log_of(office(List.filled(10, 100) + List.filled(10, 9000), usual_percents))
+  log = log_of(office(List.filled(10, 100) + List.filled(10, 9000)))
   expect Plot(Outlook(log, 10)).top == 100
 }
 

@@ -1,13 +1,13 @@
 import ./calendar { Day, date_of, short_date }
 import ./day_rows { rows_for }
 import ./delays
-import ./helpers {
-  claims_office, dec, edition, frozen, log_of, never_closed, nov, office, quick_percents,
-  thanksgiving,
-}
+import ./helpers { dec, edition, log_of, never_closed, nov, oct }
 import ./history { histories }
 import ./logbook { Edition }
 import ./note { Note, note_for }
+import ./offices {
+  Percent, frozen, office, quick_office, quick_percents, rising, steady_office, thanksgiving,
+}
 import ./outlook { Outlook }
 import ./reading { read_day }
 import ./trend { firm_trend }
@@ -51,14 +51,16 @@ test "a typo that's corrected the same morning doesn't break the silence" {
 }
 
 test "a holiday isn't a fall at an office that reports each day all at once" {
-  note = note_on(nov(30), frozen(claims_office([], nov(30)), nov(27), nov(30)))
+  prompt = steady_office(nov(30), percents: [], first_day: oct(25))
+  note = note_on(nov(30), frozen(prompt, nov(27), nov(30)))
   expect note.trend
     == "On firm days the count shows no clear change: 1,400 for Nov 12–18, then 1,400 for Nov 19–25."
   expect note.firm.starts_with("Figures are firm through Nov 25. ")
 }
 
 test "two weeks' closure isn't a fall at a slow office" {
-  editions = frozen(claims_office([25, 50, 75, 90, 97], dec(11)), nov(27), dec(10))
+  slow = steady_office(dec(11), percents: [25, 50, 75, 90, 97], first_day: oct(25))
+  editions = frozen(slow, nov(27), dec(10))
   expect note_on(dec(10), editions).trend
     == "On firm days the count shows no clear change: 1,400 for Nov 8–14, then 1,394 for Nov 15–21."
   expect note_on(dec(10), editions).firm.starts_with("Figures are firm through Nov 21. ")
@@ -66,14 +68,13 @@ test "two weeks' closure isn't a fall at a slow office" {
 }
 
 test "a count that has really stopped is believed after 14 days of silence" {
-  editions = claims_office(quick_percents, dec(13), later_total: 0)
+  editions = quick_office(dec(13), later_total: 0)
   expect note_on(dec(12), editions).firm
     == "Figures are firm through Nov 26. Reports for Nov 27–Dec 11 are still coming in. No figure has changed since Nov 28."
   expect note_on(dec(13), editions).firm
     == "Figures are firm through Dec 11. Reports for Dec 12 are still coming in."
 }
 
-type Percent = Int where 0 <= it <= 100
 type ClosingDay = Int where 2 <= it <= 30
 type DaysShut = Int where 1 <= it <= 14
 
@@ -83,8 +84,9 @@ test "no closure of up to 14 days makes an incomplete day firm, or a steady coun
   closing: ClosingDay,
   days_shut: DaysShut,
 ) {
-  percents = arrivals[..days_to_arrive % 7].map(it => Int(it)).sorted() + List.filled(21, 100)
-  log = log_of(frozen(office(List.filled(55, 1000), percents), closing, closing + days_shut - 1))
+  percents = rising(arrivals[..days_to_arrive % 7])
+  editions = office(List.filled(55, 1000), percents: percents, days_back: percents.size + 21)
+  log = log_of(frozen(editions, closing, closing + days_shut - 1))
   for morning in closing..closing + days_shut + 7 {
     outlook = Outlook(log, morning)
     expect outlook.trend?.direction != :fell
@@ -134,7 +136,7 @@ type Step = enter(Age, Entry) | repeat_figures(Days) | stay_away(Days)
 type Steps = List<Step> where it.size <= 8
 
 fn editions_after(days_open: Int, steps: Steps) -> List<Edition> {
-  var editions = office(List.filled(days_open, 200), quick_percents + [100, 100, 100, 100])
+  var editions = office(List.filled(days_open, 200), percents: quick_percents, days_back: 6)
   var today = days_open
   for step in steps {
     match step {

@@ -1,5 +1,6 @@
-import ./helpers { entered_as, log_of, office, outlook_for }
+import ./helpers { log_of }
 import ./logbook { Edition }
+import ./offices { Percent, entered_as, frozen, office, outlook_for, rising }
 import ./outlook { Outlook }
 
 expect direction_of(1000, 900) == :fell
@@ -27,14 +28,12 @@ test "a missing day isn't counted as zero" {
   expect firm_trend(readings.filter(it => it.day != 10)) is none
 }
 
-type Percent = Int where 0 <= it <= 100
-
 test "a count that never falls is never said to, however late it arrives" (
   arrivals: [Percent; 9],
   rises: [u8; 30],
 ) {
   totals = List.filled_by(30, day => 1000 + rises[..day].sum(rise => Int(rise)))
-  log = log_of(office(totals, arrivals.map(it => Int(it)).sorted() + List.filled(12, 100)))
+  log = log_of(office(totals, percents: rising(arrivals), days_back: 21))
   for morning in log.mornings() { expect Outlook(log, morning).trend?.direction != :fell }
 
   expect Outlook(log, 30).trend is not none
@@ -44,7 +43,7 @@ test "a count that halves is said to fall, but only from days that have 95% in" 
   arrivals: [Percent; 9],
 ) {
   totals = List.filled(24, 1000) + List.filled(16, 500)
-  log = log_of(office(totals, arrivals.map(it => Int(it)).sorted() + List.filled(12, 100)))
+  log = log_of(office(totals, percents: rising(arrivals), days_back: 21))
   for morning in log.mornings() {
     trend = Outlook(log, morning).trend else continue
     Week { first, last, total } = trend.later
@@ -64,8 +63,8 @@ test "no slip in a day that was firm makes a steady count fall, if it's mended t
   day: EarlyDay,
   slip: LowCount,
 ) {
-  percents = arrivals.map(it => Int(it)).sorted() + List.filled(36, 100)
-  log = log_of(entered_as(office(List.filled(37, 1000), percents), day, slip, 35, 35))
+  editions = office(List.filled(37, 1000), percents: rising(arrivals), days_back: 40)
+  log = log_of(entered_as(editions, day, slip, 35, 35))
   expect Outlook(log, 34).reading_for(day)?.standing == :firm
   for morning in 35..=37 { expect Outlook(log, morning).trend?.direction == :unclear }
 
@@ -97,7 +96,7 @@ fn with_slow_weekday(
 }
 
 fn prompt_office(days: Int) -> List<Edition> {
-  office(List.filled(days, 1000), List.filled(14, 100))
+  office(List.filled(days, 1000), percents: [], days_back: 14)
 }
 
 test "one slow day in each week isn't taken for a fall" {
@@ -129,8 +128,7 @@ test "late weekdays never make a steady count fall, and aren't firm early once t
   also_late: (Weekday, DaysLate, Percent)?,
   first_morning: DaysLate?,
 ) {
-  percents = arrivals.map(it => Int(it)).sorted() + List.filled(19, 100)
-  var editions = office(List.filled(49, 1000), percents)
+  var editions = office(List.filled(49, 1000), percents: rising(arrivals), days_back: 21)
   for (weekday, delay, early) in [late, also_late else late] {
     editions = with_slow_weekday(editions, weekday, early * 10, delay)
   }
@@ -148,12 +146,6 @@ test "late weekdays never make a steady count fall, and aren't firm early once t
 }
 
 test "an office that closes for a week isn't taken for a fall" {
-  percents = [24, 46, 66, 81, 91, 97] + List.filled(14, 100)
-  var editions = office(List.filled(50, 1000), percents)
-  at_closing = Map.of(editions[29].figures, figure => (figure.day, figure.count))
-  for closed in 30..37 {
-    for edit figure in editions[closed].figures { figure.count = at_closing.get(figure.day) else 0 }
-  }
-
-  expect not announces_a_fall(editions)
+  editions = office(List.filled(50, 1000), percents: [24, 46, 66, 81, 91, 97], days_back: 20)
+  expect not announces_a_fall(frozen(editions, 31, 37))
 }

@@ -1,5 +1,6 @@
 import test_tabs { BrowserTab, css, open_tab, wait }
-import ../rules/helpers { dec, jan, steady_office }
+import ../rules/helpers { dec, jan }
+import ../rules/offices { steady_office }
 import ../steps { backup_rows, enter, import_rows, morning_of, open_log, pick, start_log }
 
 with test_tabs

@@ -1,7 +1,8 @@
 import clock as system_clock { FakeClock }
 import test_tabs { BrowserTab, css, open_tab, wait }
 import ../rules/archive
-import ../rules/helpers { dec, holiday_office, log_of, nov, weekday_office }
+import ../rules/helpers { dec, log_of, nov }
+import ../rules/offices { holiday_office, weekday_office }
 import ../steps { enter, import_rows, open_log, pick, start_log }
 
 with test_tabs, Clock = nine_on(nov(24))

@@ -1,5 +1,5 @@
 import test_tabs { BrowserTab, css }
-import ../rules/helpers { entered_as, office, swinging_office, uneven_office, usual_percents }
+import ../rules/offices { entered_as, office, swinging_office, uneven_office }
 import ../steps { open_log }
 
 with test_tabs
@@ -38,7 +38,7 @@ test "a panel doesn't call a day down while it's still growing" {
 test "the table, its download and the panels give the same comparison for every date" {
   set_time_limit(120s)
   totals = [100, 0, 100, 5] + List.filled(6, 100) + [200, 199, 0] + List.filled(6, 100) + [900]
-  tab = open_log(entered_as(office(totals, usual_percents), 15, 10, 20, 20))
+  tab = open_log(entered_as(office(totals), 15, 10, 20, 20))
   tab.type("Morning", each("18", "19"))
   tab.type("Rows per page", "25")
   tab.click("Download the table")

@@ -1,7 +1,6 @@
 import test_tabs { BrowserTab, css }
-import ../rules/helpers {
-  closing_office, entered_as, never_closed, nov, oct, steady_office, swinging_office, uneven_office,
-}
+import ../rules/helpers { nov, oct }
+import ../rules/offices { entered_as, steady_office, swinging_office, uneven_office }
 import ../steps { open_log }
 
 with test_tabs
@@ -57,7 +56,7 @@ test "each date is set against a week before, as of the morning that's shown" {
 }
 
 test "a date that's half in isn't compared until it's firm" {
-  usual = closing_office(never_closed, oct(5), nov(25), [0, 50])
+  usual = steady_office(nov(25), percents: [50], first_day: oct(5))
   half_in = entered_as(usual, nov(23), 200, nov(24), nov(24))
   tab = open_log(entered_as(half_in, nov(23), 400, nov(25), nov(25)))
   expect on_the_week(tab)[..2] == ["Tue, Nov 24|", "Mon, Nov 23|up 100%"]

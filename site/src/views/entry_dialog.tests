@@ -1,5 +1,6 @@
 import test_tabs { BrowserTab, css, open_blank_tab, open_tab, wait }
-import ../rules/helpers { jan, nov, oct, office, steady_office }
+import ../rules/helpers { jan, nov, oct }
+import ../rules/offices { office, steady_office }
 import ../steps { backup_rows, charted, enter, import_rows, morning_of, open_log, pick, start_log }
 
 with test_tabs
@@ -169,7 +170,7 @@ const question = "You began these figures on Mar 1. Are they still the latest to
 // An office has 200 a day from January 24, and a fifth of that by the next morning. Monday's
 // figures have been typed and not saved, and it's now Tuesday.
 fn mondays_form_on_tuesday() -> BrowserTab {
-  var editions = office(List.filled(58, 200), [20] + List.filled(13, 100))
+  var editions = office(List.filled(58, 200), percents: [20], days_back: 14)
   for edit saved in editions { saved.figures.retain(figure => figure.day >= 23) }
   tab = open_log(editions[23..])
   tab.click("Enter today’s figures")

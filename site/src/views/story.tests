@@ -1,9 +1,8 @@
 import test_tabs { BrowserTab, css, open_tab, wait }
 import ../rules/archive
-import ../rules/helpers {
-  claims_office, dec, edition, entered_as, last_season, last_seasons_dates, marked, nov, oct,
-  office, shut, weekday_office, weekends, quick_percents, thanksgiving, uneven_office,
-  usual_percents,
+import ../rules/helpers { dec, edition, last_seasons_dates, marked, nov, oct, shut, weekends }
+import ../rules/offices {
+  entered_as, last_season, office, quick_office, thanksgiving, uneven_office, weekday_office,
 }
 import ../steps { charted, enter, import_rows, morning_of, open_log, pick }
 
@@ -45,8 +44,7 @@ test "bars are as tall as their reported counts, and estimates are hatched above
 
 test "a past morning looks just as it would if the log had ended there" {
   set_time_limit(120s)
-  editions =
-    office(List.filled(18, 100) + List.filled(6, 5000), usual_percents) + [edition(25, [(2, 900)])]
+  editions = office(List.filled(18, 100) + List.filled(6, 5000)) + [edition(25, [(2, 900)])]
   mornings = each(3, 18)
   (then, now) = (open_log(editions[..mornings]), open_log(editions, browser: "other"))
   now.type("Morning", "{mornings - 1}")
@@ -56,7 +54,7 @@ test "a past morning looks just as it would if the log had ended there" {
 }
 
 test "a fall is announced only once its days are firm" {
-  tab = open_log(office(List.filled(18, 100) + [25, 25, 25, 25], usual_percents))
+  tab = open_log(office(List.filled(18, 100) + [25, 25, 25, 25]))
   expect tab.texts(css("#trend-note"))
     == ["On firm days the count fell 22%: 700 for Jan 7–13, then 549 for Jan 14–20."]
   tab.type("Morning", "19")
@@ -65,7 +63,7 @@ test "a fall is announced only once its days are firm" {
 }
 
 test "a real fall heads the page, the copied note and the downloaded chart" {
-  tab = open_log(claims_office(quick_percents, dec(4), later_total: 100))
+  tab = open_log(quick_office(dec(4), later_total: 100))
   headline = "The count fell 50% in the week to Dec 2"
   expect tab.texts(css("h1")) == [headline]
   expect tab.has_text(
@@ -155,7 +153,7 @@ test "a holiday's mornings are kept and shown, and its zeros aren't firm" {
 }
 
 test "a day that has just been cut shows its lower figure, and says why it isn't firm" {
-  tab = open_log(entered_as(claims_office(quick_percents, nov(30)), nov(25), 20, nov(30), nov(30)))
+  tab = open_log(entered_as(quick_office(nov(30)), nov(25), 20, nov(30), nov(30)))
   expect tab.texts(css("h1")) == ["The recent dip is probably only reporting delay"]
   expect charted(tab)[31] == "Wed, Nov 25: 20 reported, not firm"
   expect tab.texts(css("#days tbody tr:nth-child(5) :is(td, th)")).join("|")
@@ -268,7 +266,7 @@ test "the panels set each estimate apart, and draw only a firm figure as firm" {
 }
 
 test "an age at which slow days just miss 95% isn't shown as firm" {
-  var editions = office(List.filled(16, 1000), [98, 100, 100, 100, 100])
+  var editions = office(List.filled(16, 1000), percents: [98], days_back: 5)
   editions[0].figures[0].count = 949
   editions[1].figures[1].count = 949
   tab = open_log(editions)
