@@ -1,9 +1,7 @@
 import test_tabs { BrowserTab, css, open_blank_tab, open_tab }
-import ./rules/archive
-import ./rules/helpers { log_of }
 import ./rules/logbook { max_count }
 import ./rules/offices { office }
-import ./steps { charted, enter, import_rows, pick, start_log }
+import ./steps { charted, enter, open_log, pick, start_log }
 
 with test_tabs
 
@@ -28,8 +26,7 @@ test "a phone gets three weeks, and nothing sticks out" {
 test "three years of the largest counts can be shown" {
   set_time_limit(120s)
   editions = office(List.filled(1100, max_count), percents: [1, 50], days_back: 14)
-  tab = open_tab("/")
-  import_rows(tab, archive.to_csv(log_of(editions)))
+  tab = open_log(editions)
   tab.click("Previous morning")
   expect tab.texts(css(".count-label")) == ["0", "200M", "400M", "600M", "800M", "1000M"]
   expect tab.texts(css("#days .estimated"))[0] == "≈ 999,999,900"

@@ -4,7 +4,8 @@ import clock { FakeClock }
 import test_tabs { BrowserTab, css, open_tab }
 import ./rules/archive
 import ./rules/calendar { Day }
-import ./rules/helpers { log_of }
+import ./rules/closed_days { ClosedDays }
+import ./rules/helpers { marked }
 import ./rules/logbook { Edition }
 
 pub fn pick(tab: BrowserTab, item: Str) {
@@ -39,11 +40,52 @@ pub fn import_rows(tab: BrowserTab, rows: Str) {
   tab.click("Import the rows")
 }
 
-// Opens a log of these editions, in which day 0 is January 1, 2027.
-pub fn open_log(editions: [Edition], browser: Str = "tab") -> BrowserTab {
+// Opens a log of these editions, whose closed days were changed on these mornings.
+pub fn open_log(
+  editions: [Edition],
+  changes: [(Int, ClosedDays)] = [],
+  browser: Str = "tab",
+) -> BrowserTab {
   tab = open_tab("/", browser: browser)
-  import_rows(tab, archive.to_csv(log_of(editions)).replace("1970-", "2027-"))
+  import_rows(tab, archive.to_csv(marked(editions, changes)))
   tab
+}
+
+pub fn shown_morning(tab: BrowserTab) -> Text { tab.texts(css(".slider strong"))[0] }
+
+// The cells of a row in "Day by day".
+pub data TableRow {
+  date: Text,
+  reported: Text,
+  estimate: Text,
+  range: Text,
+  status: Text,
+  on_the_week: Text,
+  last_checked: Text,
+}
+
+// The rows on the table's open page, from top to bottom.
+pub fn table_rows(tab: BrowserTab) -> List<TableRow> {
+  tab.texts(css("#days tbody :is(td, th)")).chunks(7).map(cells => {
+    [date, reported, estimate, range, status, on_the_week, last_checked] =
+      cells else panic("a row has seven cells")
+    TableRow { date, reported, estimate, range, status, on_the_week, last_checked }
+  })
+}
+
+// The same rows, with a bar between their cells.
+pub fn table_lines(tab: BrowserTab) -> List<Text> {
+  table_rows(tab).map(
+    it => [
+      it.date,
+      it.reported,
+      it.estimate,
+      it.range,
+      it.status,
+      it.on_the_week,
+      it.last_checked,
+    ].join("|")
+  )
 }
 
 // A clock that starts at 09:00 on this day.

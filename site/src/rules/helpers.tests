@@ -1,20 +1,16 @@
 import ./calendar { Day }
 import ./closed_days { ClosedDays, Closure }
 import ./logbook { Edition, Figure, Logbook, Marking }
+import ./outlook { Outlook }
 
 // Each figure is a day and its count.
 pub fn edition(morning: Day, figures: [(Int, Int)]) -> Edition {
   Edition { morning, figures: figures.map(((day, count)) => Figure { day, count }) }
 }
 
-pub fn log_of(editions: [Edition]) -> Logbook {
-  var log = Logbook()
-  for next in editions {
-    if not log.add(next) { panic("the editions are out of order") }
-  }
+pub fn log_of(editions: [Edition]) -> Logbook { marked(editions, []) }
 
-  log
-}
+pub fn seen_on(morning: Day, editions: [Edition]) -> Outlook { Outlook(log_of(editions), morning) }
 
 // Dates from October 2026 to January 2027.
 pub fn oct(day: Int) -> Day { nov(day - 31) }

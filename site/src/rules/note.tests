@@ -1,4 +1,6 @@
-import ./helpers { SummerMorning, dec, edition, last_seasons_dates, log_of, marked, nov, shut }
+import ./helpers {
+  SummerMorning, dec, edition, last_seasons_dates, log_of, marked, nov, seen_on, shut,
+}
 import ./logbook { Edition, Figure }
 import ./offices { entered_as, frozen, last_season, office, outlook_for, quick_office }
 
@@ -103,8 +105,6 @@ test "an older day that isn't firm is named" {
 fn cut_to(count: Int, day: Day = nov(25), last: Day = nov(30)) -> List<Edition> {
   entered_as(quick_office(dec(2)), day, count, nov(30), last)
 }
-
-fn seen_on(morning: Day, editions: [Edition]) -> Outlook { Outlook(log_of(editions), morning) }
 
 test "a dropped digit in a firm day's figure isn't a fall" {
   expect note_for(seen_on(nov(30), cut_to(20))) == Note {

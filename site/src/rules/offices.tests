@@ -1,7 +1,7 @@
 // Made-up offices for the tests. They all come from `office`.
 import ./calendar { Day }
 import ./closed_days { ClosedDays }
-import ./helpers { log_of, long_weekend, never_closed, nov, oct, open_days_between, weekends }
+import ./helpers { jan, long_weekend, never_closed, nov, oct, open_days_between, seen_on, weekends }
 import ./logbook { Edition, Figure }
 import ./outlook { Outlook }
 
@@ -39,7 +39,7 @@ pub fn office(
 }
 
 // The usual office's outlook on the morning after its last total.
-pub fn outlook_for(totals: [Int]) -> Outlook { Outlook(log_of(office(totals)), totals.size) }
+pub fn outlook_for(totals: [Int]) -> Outlook { seen_on(totals.size, office(totals)) }
 
 // It has 200 a day, and each morning lists the 21 dates before it.
 pub fn steady_office(
@@ -98,10 +98,10 @@ pub fn entered_as(
   editions
 }
 
-// Twenty mornings, whose last three days will total 100, 50 and 150. Two days began slowly and two
+// January 1 to 20, whose last three days will total 100, 50 and 150. Two days began slowly and two
 // quickly, which gives the newest day's estimate a range.
 pub fn uneven_office() -> List<Edition> {
-  var editions = office(List.filled(18, 100) + [50, 150])
+  var editions = office(List.filled(18, 100) + [50, 150], first_day: jan(1))
   for (day, first_count) in [(0, 30), (1, 50), (2, 50), (15, 30)] {
     editions[day].figures[min(day, 6)].count = first_count
   }

@@ -1,11 +1,9 @@
-import ./helpers { dec, edition, log_of, long_weekend, marked, nov, oct, shut }
+import ./helpers { dec, edition, log_of, long_weekend, marked, nov, oct, seen_on, shut }
 import ./logbook { Edition, max_count }
 import ./offices {
   Percent, entered_as, holiday_office, office, outlook_for, quick_office, rising, steady_office,
   swinging_office, thanksgiving,
 }
-
-fn seen_on(morning: Day, editions: [Edition]) -> Outlook { Outlook(log_of(editions), morning) }
 
 fn changes(outlook: Outlook, days: [Day]) -> List<Int?> {
   days.map(day => change_on_week(outlook, outlook.reading_for(day) else panic("it was entered")))

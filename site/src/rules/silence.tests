@@ -1,7 +1,7 @@
 import ./calendar { Day, date_of, short_date }
 import ./day_rows { rows_for }
 import ./delays
-import ./helpers { dec, edition, log_of, never_closed, nov, oct }
+import ./helpers { dec, edition, log_of, never_closed, nov, oct, seen_on }
 import ./history { histories }
 import ./logbook { Edition }
 import ./note { Note, note_for }
@@ -12,7 +12,6 @@ import ./outlook { Outlook }
 import ./reading { read_day }
 import ./trend { firm_trend }
 
-fn seen_on(morning: Day, editions: [Edition]) -> Outlook { Outlook(log_of(editions), morning) }
 fn note_on(morning: Day, editions: [Edition]) -> Note { note_for(seen_on(morning, editions)) }
 
 test "a holiday's zeros aren't firm, and aren't a fall" {

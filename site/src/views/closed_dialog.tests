@@ -1,13 +1,12 @@
-import clock as system_clock { FakeClock }
 import test_tabs { BrowserTab, css, open_tab, wait }
 import ../rules/archive
 import ../rules/helpers { dec, log_of, nov }
 import ../rules/offices { holiday_office, weekday_office }
-import ../steps { enter, import_rows, open_log, pick, start_log }
+import ../steps {
+  enter, import_rows, morning_of, open_log, pick, shown_morning, start_log, table_lines,
+}
 
-with test_tabs, Clock = nine_on(nov(24))
-
-fn nine_on(day: Int) -> FakeClock { FakeClock { ms: (24h * day + 9h).ms() } }
+with test_tabs, Clock = morning_of(nov(24))
 
 const only_delay = "The recent dip is probably only reporting delay"
 const false_fall = "The count fell 45% in the week to Nov 28"
@@ -28,29 +27,24 @@ fn mark_weekends(tab: BrowserTab) {
 }
 
 fn headline(tab: BrowserTab) -> Text { tab.texts(css("h1"))[0] }
-fn morning(tab: BrowserTab) -> Text { tab.texts(css(".slider strong"))[0] }
 
 fn words(tab: BrowserTab) -> List<Text> {
   tab.texts(css("#dateline, h1, aside p, .panel, .legend"))
 }
 
-fn table_rows(tab: BrowserTab, count: Size) -> List<Text> {
-  tab.texts(css("#days tbody :is(td, th)")).chunks(7).map(row => row.join("|"))[..count].list()
-}
-
 test "ticking weekends changes today's view, and not yesterday's" {
   tab = open_log(weekday_office(nov(24)))
-  expect table_rows(tab, 2)[1] == "Sun, Nov 22|100|≈ 125|125–200|Too early to call||Nov 24"
+  expect table_lines(tab)[1] == "Sun, Nov 22|100|≈ 125|125–200|Too early to call||Nov 24"
   tab.click("Previous morning")
   yesterday = words(tab)
   mark_weekends(tab)
-  expect morning(tab) == "Tue, Nov 24" and headline(tab) == only_delay
+  expect shown_morning(tab) == "Tue, Nov 24" and headline(tab) == only_delay
   expect tab.texts(css("#pace li")) == [
     "After 1 open day 50% (50–50)",
     "After 2 open days 80% (80–80)",
     "After 3 open days settled",
   ]
-  expect table_rows(tab, 5) == [
+  expect table_lines(tab)[..5] == [
     "Mon, Nov 23|100|≈ 200|200–200|Probably delay||Nov 24",
     "Sun, Nov 22|100|≈ 200|200–200|Probably delay||Nov 24",
     "Sat, Nov 21|100|≈ 200|200–200|Probably delay||Nov 24",
@@ -75,18 +69,18 @@ fn last_mornings(tab: BrowserTab) -> List<List<Text>> {
 }
 
 test "each change has a morning of its own, even after a reload or an import"
-    with Clock = nine_on(dec(1)) {
+    with Clock = morning_of(dec(1)) {
   set_time_limit(120s)
   tab = open_log(holiday_office(nov(30)))
   pick(tab, "Closed days…")
   add_closure(tab, "2026-11-26", "2026-11-29")
   save(tab)
-  expect morning(tab) == "Tue, Dec 1" and headline(tab) == only_delay
+  expect shown_morning(tab) == "Tue, Dec 1" and headline(tab) == only_delay
   expect tab.texts(css("#firm-note, #recent-note")) == [
     "Figures are firm through Nov 24. Reports for Nov 25–29 are still coming in.",
     "The last seven firm days averaged 199. Late reports should lift Nov 25 to about that level or above. The office was closed on Nov 26–29.",
   ]
-  expect table_rows(tab, 1) == ["Sun, Nov 29|0|||Office closed||Nov 30"]
+  expect table_lines(tab)[0] == "Sun, Nov 29|0|||Office closed||Nov 30"
   expect tab.is_visible("Enter today’s figures")
   first_of_december = words(tab)
   tab.click("Next day")
@@ -103,7 +97,7 @@ test "each change has a morning of its own, even after a reload or an import"
   wait(24h)
   pick(tab, "Closed days…")
   save(tab)
-  expect morning(tab) == "Wed, Dec 2" and tab.count(css("dialog")) == 0
+  expect shown_morning(tab) == "Wed, Dec 2" and tab.count(css("dialog")) == 0
   seen = last_mornings(tab)
   expect seen[0].has(false_fall) and seen[1] == first_of_december and seen[2].has(false_fall)
 
@@ -116,7 +110,7 @@ test "each change has a morning of its own, even after a reload or an import"
 }
 
 test "impossible closed days are refused, and no other log is affected"
-    with Clock = nine_on(nov(30)) {
+    with Clock = morning_of(nov(30)) {
   set_time_limit(120s)
   tab = open_log(holiday_office(nov(30)))
   pick(tab, "Rename this log…")
@@ -151,7 +145,7 @@ test "impossible closed days are refused, and no other log is affected"
   add_closure(tab, "2026-12-01", "2027-01-29")
   tab.click("Add a closure")
   save(tab)
-  expect morning(tab) == "Mon, Nov 30" and headline(tab) == false_fall
+  expect shown_morning(tab) == "Mon, Nov 30" and headline(tab) == false_fall
   expect tab.has_text(css("#pace"), "After 2 open days")
   pick(tab, "Closed days…")
   add_closure(tab, "2026-11-26", "2026-11-28")
@@ -185,7 +179,7 @@ test "closed days outlast the undoing of a log's only figures" {
   wait(24h)
   enter(tab, [("Sun, Nov 22", "5")])
   tab.click("Previous morning")
-  expect morning(tab) == "Tue, Nov 24" and tab.count(css("#chart .day")) == 0
+  expect shown_morning(tab) == "Tue, Nov 24" and tab.count(css("#chart .day")) == 0
   expect tab.texts(css("#firm-note")) == ["No day is firm yet."]
 }
 
@@ -195,7 +189,7 @@ test "a save just after midnight goes to the new day" {
   tab.reload()
   wait(40s)
   mark_weekends(tab)
-  expect morning(tab) == "Wed, Nov 25"
+  expect shown_morning(tab) == "Wed, Nov 25"
 }
 
 test "two tabs can't undo each other's closed days unseen" {

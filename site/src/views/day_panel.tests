@@ -1,6 +1,7 @@
 import test_tabs { BrowserTab, css }
+import ../rules/helpers { jan }
 import ../rules/offices { entered_as, office, swinging_office, uneven_office }
-import ../steps { open_log }
+import ../steps { open_log, table_rows }
 
 with test_tabs
 
@@ -38,23 +39,23 @@ test "a panel doesn't call a day down while it's still growing" {
 test "the table, its download and the panels give the same comparison for every date" {
   set_time_limit(120s)
   totals = [100, 0, 100, 5] + List.filled(6, 100) + [200, 199, 0] + List.filled(6, 100) + [900]
-  tab = open_log(entered_as(office(totals), 15, 10, 20, 20))
+  tab = open_log(entered_as(office(totals, first_day: jan(1)), jan(16), 10, jan(21), jan(21)))
   tab.type("Morning", each("18", "19"))
   tab.type("Rows per page", "25")
   tab.click("Download the table")
   numbers = tab.downloads()[0].text().lines()[1..].map(line => line.cut_last(',').1 else "?")
-  rows = tab.texts(css("#days tbody :is(td, th)")).chunks(7).list().reversed()
+  rows = table_rows(tab).reversed()
   expect rows.size == numbers.size and rows.size >= 19
   for i, row in rows {
-    (cell, panel) = (row[5], follow(tab, i + 1))
+    (cell, panel) = (row.on_the_week, follow(tab, i + 1))
     if cell.is_empty() {
       expect numbers[i] == "" and not panel.contains("That’s")
     } else if cell == "level" {
-      expect numbers[i] == "0" and panel.contains(" That’s level with {rows[i - 7][0]}. ")
+      expect numbers[i] == "0" and panel.contains(" That’s level with {rows[i - 7].date}. ")
     } else {
       expect numbers[i]
         == cell.replace("up ", "").replace("down ", "-").replace(",", "").replace("%", "")
-      expect panel.contains(" That’s {cell} on {rows[i - 7][0]}. ")
+      expect panel.contains(" That’s {cell} on {rows[i - 7].date}. ")
     }
   }
 }

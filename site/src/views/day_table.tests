@@ -1,13 +1,13 @@
 import test_tabs { BrowserTab, css }
 import ../rules/helpers { nov, oct }
 import ../rules/offices { entered_as, steady_office, swinging_office, uneven_office }
-import ../steps { open_log }
+import ../steps { open_log, table_lines, table_rows }
 
 with test_tabs
 
 test "the table has the newest day first, and sets estimates apart" {
   tab = open_log(uneven_office())
-  expect tab.texts(css("#days tbody :is(td, th)"))[..21].chunks(7).map(row => row.join("|")) == [
+  expect table_lines(tab)[..3] == [
     "Wed, Jan 20|60|≈ 150|120–200|Probably delay||Jan 21",
     "Tue, Jan 19|40|≈ 50|50–50|Too early to call||Jan 21",
     "Mon, Jan 18|96|||Firm|down 4%|Jan 21",
@@ -32,7 +32,7 @@ test "the download is of the morning that's shown" {
 
 // Each row's date and what it says under "On the week", on the page of the table that's shown.
 fn on_the_week(tab: BrowserTab) -> List<Text> {
-  tab.texts(css("#days tbody :is(td, th)")).chunks(7).map(row => "{row[0]}|{row[5]}")
+  table_rows(tab).map(row => "{row.date}|{row.on_the_week}")
 }
 
 test "each date is set against a week before, as of the morning that's shown" {

@@ -170,9 +170,7 @@ const question = "You began these figures on Mar 1. Are they still the latest to
 // An office has 200 a day from January 24, and a fifth of that by the next morning. Monday's
 // figures have been typed and not saved, and it's now Tuesday.
 fn mondays_form_on_tuesday() -> BrowserTab {
-  var editions = office(List.filled(58, 200), percents: [20], days_back: 14)
-  for edit saved in editions { saved.figures.retain(figure => figure.day >= 23) }
-  tab = open_log(editions[23..])
+  tab = open_log(office(List.filled(35, 200), percents: [20], days_back: 14, first_day: jan(24)))
   tab.click("Enter today’s figures")
   tab.type("Sun, Feb 28", "40")
   tab.type("Sat, Feb 27", "200")

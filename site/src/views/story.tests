@@ -1,10 +1,9 @@
 import test_tabs { BrowserTab, css, open_tab, wait }
-import ../rules/archive
-import ../rules/helpers { dec, edition, last_seasons_dates, marked, nov, oct, shut, weekends }
+import ../rules/helpers { dec, edition, jan, last_seasons_dates, nov, oct, shut, weekends }
 import ../rules/offices {
   entered_as, last_season, office, quick_office, thanksgiving, uneven_office, weekday_office,
 }
-import ../steps { charted, enter, import_rows, morning_of, open_log, pick }
+import ../steps { charted, enter, morning_of, open_log, pick, table_lines, table_rows }
 
 with test_tabs
 
@@ -44,7 +43,8 @@ test "bars are as tall as their reported counts, and estimates are hatched above
 
 test "a past morning looks just as it would if the log had ended there" {
   set_time_limit(120s)
-  editions = office(List.filled(18, 100) + List.filled(6, 5000)) + [edition(25, [(2, 900)])]
+  editions = office(List.filled(18, 100) + List.filled(6, 5000), first_day: jan(1))
+    + [edition(jan(26), [(jan(3), 900)])]
   mornings = each(3, 18)
   (then, now) = (open_log(editions[..mornings]), open_log(editions, browser: "other"))
   now.type("Morning", "{mornings - 1}")
@@ -54,7 +54,7 @@ test "a past morning looks just as it would if the log had ended there" {
 }
 
 test "a fall is announced only once its days are firm" {
-  tab = open_log(office(List.filled(18, 100) + [25, 25, 25, 25]))
+  tab = open_log(office(List.filled(18, 100) + [25, 25, 25, 25], first_day: jan(1)))
   expect tab.texts(css("#trend-note"))
     == ["On firm days the count fell 22%: 700 for Jan 7–13, then 549 for Jan 14–20."]
   tab.type("Morning", "19")
@@ -92,7 +92,7 @@ test "last season's fall is given its year, until the slider goes back to it"
   expect (tab.copied() else "").starts_with("Floods, as of Monday, Nov 30, 2026: {headline}. ")
   tab.click("Download the chart")
   expect tab.downloads()[0].text().contains(">{headline}</text>")
-  expect tab.texts(css("#days tbody :is(td, th)"))[..14].chunks(7).map(row => "{row[0]}|{row[6]}")
+  expect table_rows(tab)[..2].map(row => "{row.date}|{row.last_checked}")
     == ["Sun, Nov 29|Nov 30", "Mon, Nov 24, 2025|Nov 25, 2025"]
 
   tab.click("Previous morning")
@@ -116,7 +116,7 @@ test "everywhere but on the axis, a date has its year just when it's over 300 da
 
   // The mornings are in 2026, on July 20, August 29, September 14 and September 30.
   morning = oct(1) - each(73, 33, 17, 1)
-  tab = open_marked(marked(last_season(), [(morning, weekends())]))
+  tab = open_log(last_season(), changes: [(morning, weekends())])
   tab.click(css("#chart .day:nth-of-type(40)"))
   axis = tab.texts(css(".day-label"))
   expect axis[..2] == ["Oct 13", "Oct 20"]
@@ -136,7 +136,7 @@ test "a holiday's mornings are kept and shown, and its zeros aren't firm" {
     "On firm days the count shows no clear change: 1,400 for Nov 11–17, then 1,394 for Nov 18–24.",
   ]
   expect charted(tab).last_items(4)[0] == "Thu, Nov 26: 0 reported, not firm"
-  expect tab.texts(css("#days tbody :is(td, th)"))[..42].chunks(7).map(row => row.join("|")) == [
+  expect table_lines(tab)[..6] == [
     "Sun, Nov 29|0|||Too early to call||Nov 30",
     "Sat, Nov 28|0|||Too early to call||Nov 30",
     "Fri, Nov 27|0|||Too early to call||Nov 30",
@@ -156,8 +156,7 @@ test "a day that has just been cut shows its lower figure, and says why it isn't
   tab = open_log(entered_as(quick_office(nov(30)), nov(25), 20, nov(30), nov(30)))
   expect tab.texts(css("h1")) == ["The recent dip is probably only reporting delay"]
   expect charted(tab)[31] == "Wed, Nov 25: 20 reported, not firm"
-  expect tab.texts(css("#days tbody tr:nth-child(5) :is(td, th)")).join("|")
-    == "Wed, Nov 25|20|||Not firm||Nov 30"
+  expect table_lines(tab)[4] == "Wed, Nov 25|20|||Not firm||Nov 30"
   tab.click(css("#chart .day:nth-of-type(32)"))
   expect tab.has_text(
     css("#versions"),
@@ -175,7 +174,7 @@ test "the learned shares are listed" {
 }
 
 test "every version of a day is listed, even one that was corrected" {
-  tab = open_log(uneven_office() + [edition(20, [(18, 44)])])
+  tab = open_log(uneven_office() + [edition(jan(21), [(jan(19), 44)])])
   expect tab.texts(css("#versions li"))
     == ["On Jan 20 20", "On Jan 21 corrected 40", "On Jan 21 44", "Estimate ≈ 55"]
   tab.click("Next day")
@@ -190,7 +189,7 @@ test "every version of a day is listed, even one that was corrected" {
 }
 
 test "earlier estimates are checked as they were first made" {
-  tab = open_log(entered_as(uneven_office(), 14, 70, 19, 20))
+  tab = open_log(entered_as(uneven_office(), jan(15), 70, jan(20), jan(21)))
 
   // Jan 16 began at 30 when 40% was usual, so it was put at 75, in a range from 60 to 100. Jan 15
   // has been revised to below its range of 80 to 133.
@@ -266,24 +265,17 @@ test "the panels set each estimate apart, and draw only a firm figure as firm" {
 }
 
 test "an age at which slow days just miss 95% isn't shown as firm" {
-  var editions = office(List.filled(16, 1000), percents: [98], days_back: 5)
+  var editions = office(List.filled(16, 1000), percents: [98], days_back: 5, first_day: jan(1))
   editions[0].figures[0].count = 949
   editions[1].figures[1].count = 949
   tab = open_log(editions)
   expect tab.texts(css("#pace li")) == ["After 1 day 98% (94–98)", "After 2 days settled"]
   expect tab.count(css("#pace .firm")) == 1 and tab.count(css("#pace li:last-child .firm")) == 1
-  expect tab.texts(css("#days tbody :is(td, th)"))[..7].join("|")
-    == "Sat, Jan 16|980|≈ 1,000|1,000–1,033|Still growing||Jan 17"
-}
-
-fn open_marked(log: Logbook) -> BrowserTab {
-  tab = open_tab("/")
-  import_rows(tab, archive.to_csv(log))
-  tab
+  expect table_lines(tab)[0] == "Sat, Jan 16|980|≈ 1,000|1,000–1,033|Still growing||Jan 17"
 }
 
 test "closed dates are shaded past both ends of the axis, and have their own average" {
-  tab = open_marked(marked(weekday_office(nov(24), weekend_total: 80), [(nov(24), weekends())]))
+  tab = open_log(weekday_office(nov(24), weekend_total: 80), changes: [(nov(24), weekends())])
   tab.resize(1280, 1000)
   expect tab.texts(css(".legend li")).last() == "Office closed"
 
@@ -304,11 +296,10 @@ test "closed dates are shaded past both ends of the axis, and have their own ave
 }
 
 test "the downloaded chart has shading and its legend just when a date on its axis is closed" {
-  log = marked(weekday_office(nov(24)), [
+  tab = open_log(weekday_office(nov(24)), changes: [
     (nov(23), shut([(nov(30), nov(30))])),
     (nov(24), shut([(nov(23), nov(30))])),
   ])
-  tab = open_marked(log)
   tab.click("Download the chart")
   tab.click("Previous morning")
   tab.click("Download the chart")

@@ -1,20 +1,19 @@
-import test_tabs { BrowserTab, css, open_tab, wait }
+import test_tabs { css, open_tab, wait }
+import ../steps { shown_morning }
 
 with test_tabs
 
-fn morning(tab: BrowserTab) -> Text { tab.texts(css(".slider strong"))[0] }
-
 test "the slider and its buttons move among the mornings" {
   tab = open_tab("/")
-  expect morning(tab) == "Sun, Feb 28" and tab.is_disabled("Next morning")
+  expect shown_morning(tab) == "Sun, Feb 28" and tab.is_disabled("Next morning")
   tab.type("Morning", "0")
   expect tab.is_visible("Storm damage claims, as of Tuesday, Jan 12, 2027")
   expect tab.is_visible("No day is firm yet.") and tab.is_disabled("Previous morning")
   tab.click("Next morning")
-  expect morning(tab) == "Wed, Jan 13" and tab.count(css("#chart .day")) == 2
+  expect shown_morning(tab) == "Wed, Jan 13" and tab.count(css("#chart .day")) == 2
   tab.click("Latest")
   tab.click("Previous morning")
-  expect morning(tab) == "Sat, Feb 27"
+  expect shown_morning(tab) == "Sat, Feb 27"
 }
 
 test "a replay starts from the first morning, can be paused, and stops at the last" {
@@ -23,11 +22,11 @@ test "a replay starts from the first morning, can be paused, and stops at the la
   wait(1s)
   tab.click("Pause")
   wait(5s)
-  expect morning(tab) == "Thu, Jan 14"
+  expect shown_morning(tab) == "Thu, Jan 14"
   tab.click("Replay")
-  expect morning(tab) == "Thu, Jan 14"
+  expect shown_morning(tab) == "Thu, Jan 14"
   wait(30s)
-  expect morning(tab) == "Sun, Feb 28" and tab.is_visible("Replay")
+  expect shown_morning(tab) == "Sun, Feb 28" and tab.is_visible("Replay")
 }
 
 test "moving the slider stops a replay" {
@@ -35,5 +34,5 @@ test "moving the slider stops a replay" {
   tab.click("Replay")
   tab.type("Morning", "10")
   wait(5s)
-  expect morning(tab) == "Fri, Jan 22"
+  expect shown_morning(tab) == "Fri, Jan 22"
 }
