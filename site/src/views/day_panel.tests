@@ -1,7 +1,7 @@
 import test_tabs { BrowserTab, css }
-import ../rules/helpers { jan }
-import ../rules/offices { entered_as, office, swinging_office, uneven_office }
-import ../steps { open_log, table_rows }
+import ../rules/helpers { edition, jan, nov }
+import ../rules/offices { entered_as, office, quick_office, swinging_office, uneven_office }
+import ../steps { charted, open_log, table_lines, table_rows }
 
 with test_tabs
 
@@ -58,4 +58,31 @@ test "the table, its download and the panels give the same comparison for every 
       expect panel.contains(" That’s {cell} on {rows[i - 7].date}. ")
     }
   }
+}
+
+test "every version of a day is listed, even one that was corrected" {
+  tab = open_log(uneven_office() + [edition(jan(21), [(jan(19), 44)])])
+  expect tab.texts(css("#versions li"))
+    == ["On Jan 20 20", "On Jan 21 corrected 40", "On Jan 21 44", "Estimate ≈ 55"]
+  tab.click("Next day")
+  expect tab.has_text(css("#versions"), "It’s likely to settle between 120 and 200.")
+  tab.click(css("#chart .day:nth-of-type(18)"))
+  expect tab.is_visible("Every version of Mon, Jan 18")
+  expect tab.texts(css("#versions li")) == ["On Jan 19 40", "On Jan 20 80", "On Jan 21 96"]
+  tab.click("Previous morning")
+  expect tab.texts(css("#versions li")) == ["On Jan 19 40", "On Jan 20 80", "Estimate ≈ 100"]
+  tab.type("Morning", "0")
+  expect tab.is_visible("Every version of Fri, Jan 1")
+}
+
+test "a day that has just been cut shows its lower figure, and says why it isn't firm" {
+  tab = open_log(entered_as(quick_office(nov(30)), nov(25), 20, nov(30), nov(30)))
+  expect tab.texts(css("h1")) == ["The recent dip is probably only reporting delay"]
+  expect charted(tab)[31] == "Wed, Nov 25: 20 reported, not firm"
+  expect table_lines(tab)[4] == "Wed, Nov 25|20|||Not firm||Nov 30"
+  tab.click(css("#chart .day:nth-of-type(32)"))
+  expect tab.has_text(
+    css("#versions"),
+    "There’s no estimate. Its last revision was a sharp cut, so it needs another check.",
+  )
 }
