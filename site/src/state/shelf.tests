@@ -1,7 +1,9 @@
 import test_tabs { BrowserTab, css, open_tab, wait }
-import ../rules/helpers { dec, jan }
+import ../rules/helpers { dec, jan, nov }
 import ../rules/offices { steady_office }
-import ../steps { backup_rows, enter, import_rows, morning_of, open_log, pick, start_log }
+import ../steps {
+  backup_rows, enter, import_rows, morning_of, open_log, pick, start_log, table_lines,
+}
 
 with test_tabs
 
@@ -145,4 +147,36 @@ test "a locked tab can still change the sample, which is never saved" {
   pick(tab, "The sample")
   make(tab, :figures)
   expect tab.is_visible("Storm damage claims, as of Monday, Mar 1, 2027") and not says_why(tab)
+}
+
+test "a locked tab tells of a form's own faults first" {
+  tab = after_failing(:rename)
+  enter(tab, [])
+  expect tab.texts(css("dialog .alert")) == ["Enter at least one figure."]
+  for (typed, why) in [("4.5", "Mend the marked figures first."), ("81", refusal)] {
+    tab.type("Sun, Feb 28", typed)
+    tab.click("Save the figures")
+    expect tab.texts(css("dialog .alert")) == ["Nothing was saved. {why}"]
+  }
+}
+
+test "a saved log opens, and one that breaks the rules is only counted"
+    with Clock = morning_of(nov(30)) {
+  tab = open_tab("/")
+  tab.store_file(
+    "logs/floods",
+    `{"name":"Floods","log":{"editions":[{"morning":20786,"figures":[{"day":20785,"count":80}]}],"markings":[{"morning":20787,"closed":{"weekdays":["sunday"],"closures":[{"first":20783,"last":20784}]}}]}}`,
+  )
+  tab.store_file(
+    "logs/fires",
+    `{"name":"Fires","log":{"editions":[{"morning":20786,"figures":[{"day":20787,"count":80}]}]}}`,
+  )
+  tab.reload()
+  expect tab.is_visible("1 saved log couldn’t be read.")
+  pick(tab, "Floods")
+  expect tab.is_visible("Floods, as of Monday, Nov 30, 2026")
+  expect table_lines(tab) == ["Sat, Nov 28|80|||Not firm||Nov 29"]
+  expect tab.texts(css("#pace p")) == [
+    "Nothing has been learned yet. Keep entering each date until its figure has held still for at least three open days. It takes seven such dates.",
+  ]
 }

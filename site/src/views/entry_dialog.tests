@@ -1,7 +1,9 @@
 import test_tabs { BrowserTab, css, open_blank_tab, open_tab, wait }
 import ../rules/helpers { jan, nov, oct }
 import ../rules/offices { office, steady_office }
-import ../steps { backup_rows, charted, enter, import_rows, morning_of, open_log, pick, start_log }
+import ../steps {
+  backup_rows, charted, enter, import_rows, morning_of, open_log, pick, start_log, table_lines,
+}
 
 with test_tabs
 
@@ -360,6 +362,19 @@ test "rows can be added for today and for older dates" {
   expect charted(tab) == ["Mon, Feb 8: 8 reported, not firm", "Mon, Mar 1: 1 reported, not firm"]
 }
 
+test "a figure for today is too young to estimate" with Clock = morning_of(nov(30)) {
+  tab = open_log(steady_office(nov(30)))
+  tab.click("Correct today’s figures")
+  tab.click("Add today’s date")
+  tab.type("Mon, Nov 30", "5")
+  tab.click("Save the figures")
+  expect table_lines(tab)[0] == "Mon, Nov 30|5|||Too early to call||Nov 30"
+  expect tab.texts(css("h1")) == ["Delay probably explains part of the recent dip"]
+  tab.click(css("#chart .day:nth-of-type(49)"))
+  expect tab.texts(css("#versions > p"))[0]
+    .starts_with("There’s no estimate. Too few settled days were checked at this age.")
+}
+
 // The form's dates from top to bottom, without their weekdays.
 fn listed(tab: BrowserTab) -> List<Text> { tab.texts(css(".line label")).map(it => "{it[5..]}") }
 
@@ -422,6 +437,34 @@ test "a total beside dated lines is refused, and a blank line isn't"
 
   tab.paste("Sun, Nov 29", if is_first { "\t\n{week}" } else { "{week}\n\t" })
   expect filled_in(tab) == counts and tab.value("Mon, Nov 23") == "200"
+}
+
+test "of several faults among dated lines, the same one is told in any order"
+    with Clock = morning_of(nov(30)) {
+  tab = open_log(steady_office(nov(30)))
+  tab.click("Correct today’s figures")
+  lines = each("2026-11-29,97,120\n1232", "1232\n2026-11-29,97,120")
+  tab.paste("Sun, Nov 29", lines)
+  expect tab.is_visible("Nothing was pasted. “97,120” could be one count or two.")
+  tab.paste("Sun, Nov 29", "{lines}\n2026-11-28,n/a")
+  expect tab.is_visible("Nothing was pasted. “n/a” isn’t a count.")
+}
+
+test "a column is refused for its first fault, and can be pasted below a gap"
+    with Clock = morning_of(nov(30)) {
+  tab = open_log(steady_office(nov(9)))
+  tab.click("Enter today’s figures")
+  for (field, column, why) in [
+    ("Mon, Nov 16", "7\nn/a", "The form has no row for Nov 15."),
+    ("Mon, Nov 16", "n/a\n7", "“n/a” isn’t a count."),
+    ("Sun, Nov 8", "7\n8\n9", "There are more figures than rows."),
+  ] {
+    tab.paste(field, column)
+    expect tab.is_visible("Nothing was pasted. {why}")
+  }
+
+  tab.paste("Sun, Nov 8", "7\n8")
+  expect [tab.value("Sun, Nov 8"), tab.value("Sat, Nov 7")] == ["7", "8"]
 }
 
 test "a pasted date with last year's number shows that year" with Clock = morning_of(jan(5)) {

@@ -1,5 +1,6 @@
 import test_tabs { css, open_tab }
-import ../steps { charted, import_rows, pick, start_log }
+import ../rules/helpers { nov }
+import ../steps { charted, import_rows, morning_of, pick, start_log }
 
 with test_tabs
 
@@ -34,6 +35,33 @@ test "a file that isn't text is refused" {
   pick(tab, "Import past figures…")
   tab.drop_files(css(".drop-zone"), ["claims.xlsx"])
   expect tab.is_visible("That file isn’t text. Save it as CSV first.")
+}
+
+test "rows without the three columns are refused" {
+  tab = open_tab("/")
+  import_rows(tab, "morning,day,count\n2026-11-29,2026-11-28,5")
+  expect tab.is_visible(
+    "Nothing was imported. The first line has to name the columns morning, date and count."
+  )
+}
+
+test "a file of over 5 MB is refused" {
+  set_time_limit(120s)
+  tab = open_tab("/")
+  tab.add_file("claims.csv", "text/csv", "x".repeat(5_000_001).bytes)
+  pick(tab, "Import past figures…")
+  tab.type(css("input[type=file]"), "claims.csv")
+  expect tab.is_visible("That file is over 5 MB. Keep just the recent dates from each morning.")
+}
+
+test "rows may be parted by semicolons, and the log needs no name"
+    with Clock = morning_of(nov(30)) {
+  tab = open_tab("/")
+  pick(tab, "Import past figures…")
+  tab.paste("Rows of CSV", "morning;date;count\n2026-11-29;2026-11-28;1,204")
+  tab.click("Import the rows")
+  expect tab.is_visible("Imported log, as of Sunday, Nov 29, 2026")
+  expect charted(tab) == ["Sat, Nov 28: 1,204 reported, not firm"]
 }
 
 test "an import fills an empty log, and never replaces one that has figures" {

@@ -1,6 +1,8 @@
 import test_tabs { css, wait }
 import ../rules/helpers { dec, edition, jan, last_seasons_dates, nov, oct, weekends }
-import ../rules/offices { last_season, office, quick_office, thanksgiving }
+import ../rules/offices {
+  last_season, office, quick_office, steady_office, thanksgiving, with_total,
+}
 import ../steps { charted, enter, morning_of, open_log, pick, table_lines, table_rows }
 
 with test_tabs
@@ -24,6 +26,28 @@ test "a fall is announced only once its days are firm" {
   tab.type("Morning", "19")
   expect tab.texts(css("h1")) == ["It’s too early to call the recent dip"]
   expect not tab.screen().contains("fell")
+}
+
+test "a rise is given its percentage, and isn't the headline" with Clock = morning_of(nov(30)) {
+  tab = open_log(with_total(steady_office(nov(30)), 300, day => day >= nov(21)))
+  expect tab.texts(css("h1, #trend-note")) == [
+    "The recent dip is probably only reporting delay",
+    "On firm days the count rose 49%: 1,400 for Nov 14–20, then 2,088 for Nov 21–27.",
+  ]
+  expect table_rows(tab)[2..4].map(row => "{row.date}|{row.on_the_week}")
+    == ["Fri, Nov 27|up 44%", "Thu, Nov 26|up 50%"]
+}
+
+test "the note and the table both round half a percent away from 0"
+    with Clock = morning_of(nov(30)) {
+  (total, headline, trend, change) = each(
+    (175, "The count fell 13% in the week to Nov 29", "fell 13%", "down 13%"),
+    (225, "The latest figures are firm", "rose 13%", "up 13%"),
+  )
+  tab = open_log(with_total(steady_office(nov(30), percents: []), total, day => day >= nov(23)))
+  expect tab.texts(css("h1")) == [headline]
+  expect tab.texts(css("#trend-note"))[0].starts_with("On firm days the count {trend}")
+  expect table_rows(tab)[..7].all(row => row.on_the_week == change)
 }
 
 test "a real fall heads the page, the copied note and the downloaded chart" {
