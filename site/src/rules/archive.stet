@@ -3,8 +3,8 @@
 import csv
 import time
 import ./calendar { Day, Weekday, date_of }
+import ./cells { Unreadable, read_count, read_day_up_to }
 import ./closed_days { ClosedDays, Closure, Refusal }
-import ./draft { Unreadable, read_count, read_day_up_to }
 import ./logbook { Edition, Figure, Logbook, Marking }
 
 const columns: List<Text> = ["morning", "date", "count"]

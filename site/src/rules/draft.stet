@@ -1,36 +1,11 @@
 // A morning's figures, while they're being typed or pasted.
 import time
-import ./ages { oldest_within }
 import ./calendar { Day, short_date }
+import ./cells { Unreadable, read_count, read_day_up_to }
+import ./form_rows { dates_to_list }
 import ./logbook { Count, Figure }
 import ./outlook { Outlook }
 import ./reading { Reading }
-
-// Every date is asked for until it's at least this old.
-const min_age_asked_for = 14
-
-// A day that never became firm is asked for until it's this old.
-const max_age_asked_for = 130
-
-pub data Unreadable { why: Text }
-
-// Reads 1204 or 1,204, but not 1,2 or 1.204, which may have been meant as something else.
-pub fn read_count(text: Str) -> Count? {
-  groups = text.trim().split(',').list()
-  if groups.size > 1 and (groups[0].size is not 1..=3 or groups[1..].any(it => it.size != 3)) {
-    return none
-  }
-
-  Count.of(try groups.join("").parse_digits(10))
-}
-
-pub fn read_day_up_to(today: Day, text: Str) -> Day {
-  date = time.Date.parse(text.trim())
-    else fail Unreadable { why: "“{text.first_bytes(30)}” isn’t a date such as 2027-01-31." }
-  if date.year < 1900 { fail Unreadable { why: "{date} is before 1900." } }
-  if date.day_number() > today { fail Unreadable { why: "{date} hasn’t happened yet." } }
-  date.day_number()
-}
 
 // A blank means that the day wasn't checked, and not that it's zero or unchanged.
 pub type Draft { typed: Map<Day, Text>, begun_on: Day? }
@@ -75,42 +50,7 @@ pub fn Draft.enter(edit self, entries: [(Day, Text)], today: Day) {
   @begun_on = if is_blank { none } else { min(@begun_on else today, today) }
 }
 
-// The days to ask for, newest first. They run a week past settling, since that's how the log goes
-// on seeing that figures do settle.
-pub fn Draft.rows(self, today: Outlook) -> List<Day> {
-  age = max(min_age_asked_for, (today.learned?.settling_age() else 0) + 7)
-  var days = Set.of(@typed.keys())
-  for day in oldest_within(age, today.morning, today.closed)..today.morning { days.add(day) }
-  oldest = oldest_within(max_age_asked_for, today.morning, today.closed)
-  for reading in today.readings {
-    if not reading.is_firm() and reading.day >= oldest { days.add(reading.day) }
-  }
-
-  days.keys().sorted().reversed()
-}
-
-// The dates that "Add an earlier week" adds to these rows, newest first.
-pub fn earlier_week(rows: [Day], today: Day) -> List<Day> {
-  // They're the newest seven before today that the form lacks.
-  claim result.size == 7
-  claim every day: Day {
-    result.has(day) == (result[6] <= day < today and not rows.has(day))
-  }
-
-  claim every i in 1..7 { result[i] < result[i - 1] }
-
-  var week = List<Day>(), day: Day = today
-  while week.size < 7 {
-    invariant every other: Day {
-      week.has(other) == (day <= other < today and not rows.has(other))
-    }
-
-    day -= 1
-    if not rows.has(day) { week.push(day) }
-  }
-
-  week
-}
+pub fn Draft.rows(self, today: Outlook) -> List<Day> { dates_to_list(@typed.keys(), today) }
 
 // This is none if any entry can't be read, so that a morning is never saved in part.
 pub fn Draft.figures(self) -> List<Figure>? {

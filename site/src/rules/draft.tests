@@ -1,11 +1,5 @@
-import ./helpers { edition, log_of, marked, nov, shut, weekends }
-import ./offices { office, outlook_for, weekday_office }
-
-expect ["0", " 1204 ", "1,204", "999,999,999"].filter_map(read_count)
-  == [0, 1204, 1204, 999_999_999]
-
-expect ["", "-1", "1,2", "1.204", ",204", "1204,000", "12a", "1000000000"].filter_map(read_count)
-  .is_empty()
+import ./helpers { edition }
+import ./offices { outlook_for }
 
 fn pasted(text: Str) -> List<Text> {
   var draft = Draft()
@@ -151,19 +145,6 @@ test "a count may have commas, unless a comma follows its date" (
   }
 }
 
-test "it asks for two weeks, and for older days that aren't firm" {
-  today = Outlook(log_of([edition(5, [(4, 10)])]), 30)
-  expect Draft().rows(today) == [29, 28, 27, 26, 25, 24, 23, 22, 21, 20, 19, 18, 17, 16, 4]
-}
-
-test "at a slow office, it asks for a week past the settling age" {
-  percents = List.filled_by(11, age => 8 * (age + 1))
-  slow = office(List.filled(40, 100), percents: percents, days_back: 19)
-  today = Outlook(log_of(slow), 41)
-  expect today.learned?.settling_age() == 12
-  expect Draft().rows(today) == List.filled_by(19, back => Day(40 - back))
-}
-
 test "blanks are left out unless they're marked unchanged" {
   var draft = Draft()
   draft.enter([(2, "55")], 20)
@@ -190,19 +171,4 @@ test "a likely slip is pointed out" {
   expect surprise(newest, 39) == "Lower than before"
   expect surprise(newest, each(40, 160)) is none
   expect surprise(newest, 800) == "Far above what was expected"
-}
-
-test "the form goes back 14 open days, and has the closed dates among them" {
-  log = marked(weekday_office(nov(24)), [(nov(24), weekends())])
-  expect Draft().rows(Outlook(log, nov(24))) == List.filled_by(20, i => nov(23 - i))
-
-  // Monday, November 9 is 14 open days old, and so is the weekend before it.
-  expect Draft().rows(Outlook(log, nov(27))).last() == nov(7)
-  expect Draft().rows(Outlook(log, nov(30)))[..2] == [nov(29), nov(28)]
-}
-
-test "a day that never became firm is asked for until it's 130 open days old" {
-  log = marked([edition(1, [(0, 5)])], [(1, shut([(10, 69)]))])
-  expect Draft().rows(Outlook(log, 190)).last() == 0
-  expect Draft().rows(Outlook(log, 191)).last() == 177
 }

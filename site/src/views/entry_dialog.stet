@@ -1,7 +1,9 @@
 import widgets/dialog
 import widgets/toasts
 import ../rules/calendar { Day, full_date, short_date, weekday_date }
+import ../rules/cells { read_count }
 import ../rules/draft { Draft }
+import ../rules/form_rows { earlier_week }
 import ../rules/logbook { Edition }
 import ../rules/outlook { Outlook }
 import ../rules/reading { Reading }
@@ -105,7 +107,7 @@ pub view EntryDialog(edit unsaved: Draft, on.close) {
 
   fn add_week() {
     clock.catch_up()
-    enter(draft.earlier_week(@rows, clock.today).map(day => (day, "")))
+    enter(earlier_week(@rows, clock.today).map(day => (day, "")))
   }
 
   fn fill_from_bulletin() {
@@ -180,7 +182,7 @@ view Line(
   on.next,
   on.paste_lines: Text,
 ) {
-  live count = draft.read_count(text)
+  live count = read_count(text)
   live is_wrong = @count is none and not text.is_blank()
 
   <div class="line">
