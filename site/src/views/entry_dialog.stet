@@ -6,6 +6,7 @@ import ../rules/draft { Draft }
 import ../rules/form_rows { earlier_week }
 import ../rules/logbook { Edition }
 import ../rules/outlook { Outlook }
+import ../rules/paste { is_for_one_field }
 import ../rules/reading { Reading }
 import ../state/clock
 import ../state/shelf
@@ -200,7 +201,7 @@ view Line(
       // As in a spreadsheet, Enter goes down a row. It would otherwise save half a morning.
       on.keydown.enter.prevent={on.next()}
       on.paste={
-        if not draft.is_for_one_field(event.text) {
+        if not is_for_one_field(event.text) {
           event.prevent_default()
           on.paste_lines(event.text)
         }
