@@ -72,10 +72,26 @@ fn read_dated_lines(lines: [Str], today: Day) -> Map<Day, Text> {
     every day, count in result { lines.any(line => is_dated_line_for(day, count, line)) }
   }
 
-  var pasted = Map<Day, Text>()
+  // These two faults are told only if no line has any other. So a column that ends in "Total 240"
+  // is refused for that line, and not for the counts above it.
+  var pasted = Map<Day, Text>(), ambiguous: Text? = none, undated: Text? = none
   for line in lines {
-    if line.is_blank() or lone_count(line) is not none { continue }
-    Dated { date, rest, .. } = split_off_date(line) else fail not_a_count(line)
+    if line.is_blank() { continue }
+    Dated { date, separator, rest } = split_off_date(line) else {
+      count = read_cell(line)
+      if undated is none { undated = count }
+      continue
+    }
+
+    // Where commas part the columns, one in a count may part two more.
+    if ambiguous is none and separator == ',' and rest.has(',') { ambiguous = rest.trim() }
+
+    // A spreadsheet's total has an empty cell in place of its date.
+    if date.is_empty() and read_count(rest) is not none {
+      if undated is none { undated = rest.trim() }
+      continue
+    }
+
     (day, count) = (read_day_up_to(today, date), read_cell(rest))
     if pasted.has(day) {
       fail Unreadable { why: "{short_date(day, today)} is there twice." }
@@ -84,34 +100,18 @@ fn read_dated_lines(lines: [Str], today: Day) -> Map<Day, Text> {
     pasted[day] = count
   }
 
-  // Where commas part the columns, one in a count may part two more. Any other fault is told first.
-  for Dated { separator, rest, .. } in lines.filter_map(split_off_date) {
-    if separator == ',' and rest.has(',') {
-      fail Unreadable { why: "“{rest.trim().first_bytes(30)}” could be one count or two." }
-    }
-  }
-
-  // This comes last, so that a column which ends in "Total 240" is refused for that line.
-  if lines.filter_map(lone_count).first() is some(count) {
-    fail Unreadable { why: "“{count.first_bytes(30)}” has no date." }
-  }
-
+  if ambiguous is some(cell) { fail fault_in(cell, "could be one count or two") }
+  if undated is some(cell) { fail fault_in(cell, "has no date") }
   pasted
 }
 
 fn read_cell(cell: Str) -> Text {
-  if not cell.is_blank() and read_count(cell) is none { fail not_a_count(cell) }
+  if not cell.is_blank() and read_count(cell) is none { fail fault_in(cell, "isn’t a count") }
   cell.trim()
 }
 
-fn not_a_count(cell: Str) -> Unreadable {
-  Unreadable { why: "“{cell.trim().first_bytes(30)}” isn’t a count." }
-}
-
-// A count that stands alone, or after an empty cell, as a spreadsheet's total does.
-fn lone_count(line: Str) -> Str? {
-  cell = if split_off_date(line) is some(Dated { date: "", rest, .. }) { rest } else { line }
-  if read_count(cell) is none { none } else { cell.trim() }
+fn fault_in(cell: Str, fault: Str) -> Unreadable {
+  Unreadable { why: "“{cell.trim().first_bytes(30)}” {fault}." }
 }
 
 const separators = ascii_set("\t,; ")

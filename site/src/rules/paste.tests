@@ -20,6 +20,8 @@ expect pasted("1970-01-09,1204") == ["", "1204", ""]
 expect pasted("1970-01-09,97,12") fails Unreadable { why: "“97,12” isn’t a count." }
 expect pasted("1970-01-09,97,120\n1970-01-08,n/a") fails Unreadable { why: "“n/a” isn’t a count." }
 expect pasted("1970-01-09 2\n1970-01-08") fails Unreadable { why: "“1970-01-08” isn’t a count." }
+expect pasted("1970-01-09 2\n,1,232") fails Unreadable { why: "“1,232” could be one count or two." }
+expect pasted("1970-01-09 2\n7\n\t8") fails Unreadable { why: "“7” has no date." }
 expect pasted("1\n2\nSum 3") fails Unreadable { why: "“Sum” isn’t a date such as 2027-01-31." }
 
 expect ["", "97", "1,204", " 97\t\r\n\r\n", "n/a"].all(is_for_one_field)
