@@ -8,7 +8,9 @@ import ./rules/calendar
 import ./rules/logbook { Logbook, closed_after }
 import ./rules/draft { Draft }
 import ./state/clock
+import ./state/refusal { Refusal }
 import ./state/shelf
+import ./state/store
 import ./views/chart
 import ./views/closed_dialog { ClosedDialog }
 import ./views/entry_dialog { EntryDialog }
@@ -45,7 +47,7 @@ fn open_entry() {
 }
 
 fn create_log(name: Str) {
-  shelf.create(name, Logbook()) catch _ { toasts.show(shelf.why_locked, kind: :error) }
+  shelf.create(name, Logbook()) catch e { toasts.show(e.reason, kind: :error) }
 }
 
 task guard_unsaved_figures {
@@ -57,7 +59,7 @@ task guard_unsaved_figures {
 view Page() {
   <div class="page">
     // Until the logs have been read, the sample would stand in for the one that's wanted.
-    if not shelf.is_loading {
+    if not store.is_loading {
       <Masthead/>
       <main>
         <Notices/>
@@ -89,14 +91,14 @@ view Masthead() {
 }
 
 view Notices() {
-  if shelf.is_locked {
+  if store.is_locked {
     <p class="alert danger">
-      "{shelf.why_locked} To keep what wasn’t saved, download a backup first."
+      "{Refusal.locked.reason} To keep what wasn’t saved, download a backup first."
     </p>
   }
-  if shelf.unreadable_count > 0 {
+  if store.unreadable_count > 0 {
     <p class="alert warning">
-      "{shelf.unreadable_count.with_noun("saved log", "saved logs")} couldn’t be read."
+      "{store.unreadable_count.with_noun("saved log", "saved logs")} couldn’t be read."
     </p>
   }
   if shelf.is_sample {
@@ -108,7 +110,7 @@ view Notices() {
 }
 
 view OpenLog() {
-  shelf.NamedLog { name, log } = shelf.current
+  store.NamedLog { name, log } = shelf.current
 
   if shelf.is_empty {
     <div class="first-morning">

@@ -1,11 +1,13 @@
 import test_tabs { BrowserTab, css, open_tab, wait }
 import ../rules/helpers { dec, jan, nov }
 import ../rules/offices { steady_office }
-import ../steps { backup_rows, enter, import_rows, morning_of, open_log, pick, start_log, table_lines }
+import ../steps {
+  backup_rows, enter, import_rows, morning_of, open_log, pick, start_log, table_lines,
+}
 
 with test_tabs
 
-const refusal =
+const why_locked =
   "This tab can’t change your logs until it’s reloaded, since one of its saves failed."
 
 fn rename_log(tab: BrowserTab) {
@@ -43,7 +45,7 @@ test "a tab whose save has failed leaves another's figures, and works again once
 
   enter(failed, [("Fri, Jan 8", "82")])
   expect last_saved() == others
-  expect failed.has_text(css("dialog .alert"), refusal) and failed.value("Fri, Jan 8") == "82"
+  expect failed.has_text(css("dialog .alert"), why_locked) and failed.value("Fri, Jan 8") == "82"
   failed.click("Close")
   rename_log(failed)
   expect last_saved() == others
@@ -55,7 +57,7 @@ test "a tab whose save has failed leaves another's figures, and works again once
   expect backup_rows(failed).last() == "2027-01-08,2027-01-07,81"
 
   failed.reload()
-  expect backup_rows(failed).last_items(2) == others and not failed.screen().contains(refusal)
+  expect backup_rows(failed).last_items(2) == others and not failed.screen().contains(why_locked)
   enter(failed, [("Fri, Jan 8", "82")])
   expect last_saved() == [others[1], "2027-01-09,2027-01-08,82"]
 }
@@ -104,7 +106,7 @@ fn after_failing(change: Change) -> BrowserTab {
 }
 
 fn says_why(tab: BrowserTab) -> Bool {
-  tab.texts(css("dialog .alert, .toast")).any(it => it.contains(refusal))
+  tab.texts(css("dialog .alert, .toast")).any(it => it.contains(why_locked))
 }
 
 test "whichever save has failed, no later change reaches what another tab has saved" {
@@ -132,7 +134,7 @@ test "undoing a save that has failed leaves what another tab has saved" {
 test "a locked tab says so, and refuses yesterday's form without a question" {
   tab = after_failing(:rename)
   expect tab.texts(css("main .alert"))
-    == ["{refusal} To keep what wasn’t saved, download a backup first."]
+    == ["{why_locked} To keep what wasn’t saved, download a backup first."]
   tab.click("Enter today’s figures")
   tab.type("Sun, Feb 28", "12")
   wait(24h)
@@ -151,7 +153,7 @@ test "a locked tab tells of a form's own faults first" {
   tab = after_failing(:rename)
   enter(tab, [])
   expect tab.texts(css("dialog .alert")) == ["Enter at least one figure."]
-  for (typed, why) in [("4.5", "Mend the marked figures first."), ("81", refusal)] {
+  for (typed, why) in [("4.5", "Mend the marked figures first."), ("81", why_locked)] {
     tab.type("Sun, Feb 28", typed)
     tab.click("Save the figures")
     expect tab.texts(css("dialog .alert")) == ["Nothing was saved. {why}"]

@@ -47,12 +47,8 @@ pub view ClosedDialog(saved: ClosedDays, on.close) {
 
     // There's no choice of morning, since an earlier one's view has to stay as it was.
     clock.catch_up()
-    is_accepted = shelf.mark(shelf.open_id, Marking { morning: clock.today, closed }) catch _ {
-      return refuse(shelf.why_locked)
-    }
-
-    if not is_accepted {
-      return refuse("This device’s date is earlier than the log’s last morning. Check its clock.")
+    shelf.mark(shelf.open_id, Marking { morning: clock.today, closed }) catch e {
+      return refuse(e.reason)
     }
 
     on.close()

@@ -4,15 +4,12 @@ import ../rules/calendar { Day, full_date, short_date, weekday_date }
 import ../rules/cells { read_count }
 import ../rules/draft { Draft }
 import ../rules/form_rows { earlier_week }
-import ../rules/logbook { Edition }
+import ../rules/logbook { Edition, Figure }
 import ../rules/outlook { Outlook }
 import ../rules/paste { is_for_one_field }
 import ../rules/reading { Reading }
 import ../state/clock
 import ../state/shelf
-
-const too_early = "This device’s date is earlier than the figures’. Check its clock."
-const locked = "Nothing was saved. {shelf.why_locked}"
 
 action offer_undo(id: Text, edition: Edition) {
   restart if running
@@ -20,12 +17,7 @@ action offer_undo(id: Text, edition: Edition) {
   message = "Added {edition.figures.size.with_noun("figure", "figures")} to the log."
   if not await toasts.show_with_button(message, "Undo", kind: :success) { return }
   clock.catch_up()
-  is_undone = shelf.take_back(id, edition) catch _ {
-    toasts.show(shelf.why_locked, kind: :error)
-    return
-  }
-
-  if not is_undone { toasts.show("That can no longer be undone.", kind: :error) }
+  shelf.take_back(id, edition) catch e { toasts.show(e.reason, kind: :error) }
 }
 
 pub view EntryDialog(edit unsaved: Draft, on.close) {
@@ -35,13 +27,28 @@ pub view EntryDialog(edit unsaved: Draft, on.close) {
   live known = Outlook(shelf.current.log, clock.today)
   live rows = @unsaved.rows(@known)
 
-  fn save() {
-    edition = checked_edition() else return
-    if @unsaved.held_since(edition.morning) is some(day) {
-      @day_in_question = day
-    } else {
-      add_to_log(edition)
+  fn save(is_confirmed: Bool = false) {
+    clock.catch_up()
+    figures =
+      @unsaved.figures() else return refuse("Nothing was saved. Mend the marked figures first.")
+    if figures.is_empty() { return refuse("Enter at least one figure.") }
+    add_or_ask(figures, is_confirmed) catch e {
+      refuse(if e is :locked { "Nothing was saved. {e.reason}" } else { e.reason })
     }
+  }
+
+  fn add_or_ask(figures: List<Figure>, is_confirmed: Bool) {
+    // This comes before the question, so that nobody is asked about figures that can't be saved.
+    edition = shelf.todays_edition(figures)
+    if not is_confirmed and @unsaved.held_since(edition.morning) is some(day) {
+      @day_in_question = day
+      return
+    }
+
+    shelf.add_edition(shelf.open_id, edition)
+    @unsaved = Draft()
+    offer_undo(shelf.open_id, edition)
+    on.close()
   }
 
   // This is a task so that the question goes with the form, if another tab deletes the log.
@@ -54,36 +61,8 @@ pub view EntryDialog(edit unsaved: Draft, on.close) {
       await dialog.confirm(question, accept: "Save as today’s", decline: "Keep editing")
     @day_in_question = none
 
-    // Midnight may have passed while the question was open.
-    if is_confirmed and checked_edition() is some(edition) { add_to_log(edition) }
-  }
-
-  fn add_to_log(edition: Edition) {
-    is_added = shelf.add_edition(shelf.open_id, edition) catch _ { return refuse(locked) }
-    if not is_added { return refuse(too_early) }
-    @unsaved = Draft()
-    offer_undo(shelf.open_id, edition)
-    on.close()
-  }
-
-  // If the form can't be saved, this says why and returns none.
-  fn checked_edition() -> Edition? {
-    // There's no choice of morning, since a backdated figure would change how the past looked.
-    clock.catch_up()
-    match @unsaved.figures() {
-      none => refuse("Nothing was saved. Mend the marked figures first.")
-      some([]) => refuse("Enter at least one figure.")
-      some(_) if shelf.is_locked and not shelf.is_sample => refuse(locked)
-      some(figures) => {
-        if shelf.current.log.accepts(clock.today) and figures.all(it => it.day <= clock.today) {
-          return Edition { morning: clock.today, figures }
-        }
-
-        refuse(too_early)
-      }
-    }
-
-    none
+    // The save starts over, since midnight may have passed while the question was open.
+    if is_confirmed { save(is_confirmed: true) }
   }
 
   fn refuse(why: Str) { @problem = why }

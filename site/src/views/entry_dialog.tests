@@ -1,7 +1,9 @@
 import test_tabs { BrowserTab, css, open_blank_tab, open_tab, wait }
 import ../rules/helpers { jan, nov, oct }
 import ../rules/offices { office, steady_office }
-import ../steps { backup_rows, charted, enter, import_rows, morning_of, open_log, pick, start_log, table_lines }
+import ../steps {
+  backup_rows, charted, enter, import_rows, morning_of, open_log, pick, start_log, table_lines,
+}
 
 with test_tabs
 
@@ -247,7 +249,8 @@ test "yesterday's form is refused without a question if the log has a later morn
   tab.type("Sun, Feb 28", "12")
   wait(24h)
   tab.click("Save the figures")
-  expect tab.is_visible(too_early) and not tab.is_visible(question)
+  expect tab.is_visible("This device’s date is earlier than the figures’. Check its clock.")
+  expect not tab.is_visible(question)
 }
 
 test "the question goes when another tab deletes the log, and nothing goes into the sample" {

@@ -20,8 +20,8 @@ pub view ImportDialog(on.close) {
       return
     }
 
-    shelf.import_log(if @name.is_blank() { default_name } else { @name.trim() }, log) catch _ {
-      @problem = "Nothing was imported. {shelf.why_locked}"
+    shelf.import_log(if @name.is_blank() { default_name } else { @name.trim() }, log) catch e {
+      @problem = "Nothing was imported. {e.reason}"
       return
     }
 

@@ -18,12 +18,12 @@ action delete_open_log() {
     accept: "Delete",
     is_destructive: true,
   ) {
-    shelf.delete(id) catch _ { toasts.show(shelf.why_locked, kind: :error) }
+    shelf.delete(id) catch e { toasts.show(e.reason, kind: :error) }
   }
 }
 
 fn rename_open_log(name: Str) {
-  shelf.rename(shelf.open_id, name) catch _ { toasts.show(shelf.why_locked, kind: :error) }
+  shelf.rename(shelf.open_id, name) catch e { toasts.show(e.reason, kind: :error) }
 }
 
 fn download_backup() {
