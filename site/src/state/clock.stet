@@ -1,6 +1,7 @@
 import locale
 import ../rules/calendar { Day }
 
+// This is for showing, and may be a minute behind. To date a change, call `catch_up`.
 pub var today = read_clock()
 
 fn read_clock() -> Day {
@@ -8,12 +9,16 @@ fn read_clock() -> Day {
   date.day_number()
 }
 
-pub fn catch_up() { @today = read_clock() }
+// Brings `today` up to date, and returns it.
+pub fn catch_up() -> Day {
+  @today = read_clock()
+  @today
+}
 
 // A newsroom leaves its tabs open overnight.
 task watch_for_midnight {
   loop {
     await sleep(1m)
-    catch_up()
+    _ = catch_up()
   }
 }

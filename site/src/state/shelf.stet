@@ -1,6 +1,8 @@
 // The desk's logs, which are saved in the browser, and the sample, which lasts only for a visit.
 import page
 import storage
+import ../rules/calendar { Day }
+import ../rules/closed_days { ClosedDays }
 import ../rules/logbook { Edition, Figure, Logbook, Marking }
 import ../rules/sample
 import ./clock
@@ -47,11 +49,9 @@ pub fn rename(id: Str, name: Str) { store.change(id, it => it.name = name) }
 
 pub fn delete(id: Str) { store.remove(id) }
 
-// Dates these figures for the open log, and fails if adding them would. It changes nothing.
-// There's no choice of morning, since a backdated figure would change how the past looked.
-pub fn todays_edition(figures: List<Figure>) -> Edition {
+// Makes today's edition of these figures, and fails if adding it to the open log would.
+pub fn checked_edition(figures: List<Figure>, today: Day) -> Edition {
   if not @is_sample { store.refuse_if_locked() }
-  today = clock.today
   if not @current.log.accepts(today) or figures.any(it => it.day > today) {
     fail Refusal.figures_too_early
   }
@@ -63,12 +63,14 @@ pub fn add_edition(id: Str, edition: Edition) {
   change_log(id, :figures_too_early, log => log.add(edition))
 }
 
-pub fn mark(id: Str, marking: Marking) {
+// There's no choice of morning, since an earlier one's view has to stay as it was.
+pub fn mark(id: Str, closed: ClosedDays) {
+  marking = Marking { morning: clock.catch_up(), closed }
   change_log(id, :marking_too_early, log => log.mark(marking))
 }
 
 pub fn take_back(id: Str, edition: Edition) {
-  today = clock.today
+  today = clock.catch_up()
   change_log(id, :too_late_to_undo, log => log.take_back(edition, today))
 }
 

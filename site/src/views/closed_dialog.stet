@@ -3,8 +3,6 @@ import time
 import widgets/dialog
 import ../rules/calendar { Weekday, date_of }
 import ../rules/closed_days { ClosedDays, Closure }
-import ../rules/logbook { Marking }
-import ../state/clock
 import ../state/shelf
 
 data Dates { first: time.Date? = none, last: time.Date? = none }
@@ -44,13 +42,7 @@ pub view ClosedDialog(saved: ClosedDays, on.close) {
     }
 
     closed = ClosedDays(@weekdays, closures) catch e { return refuse(e.reason) }
-
-    // There's no choice of morning, since an earlier one's view has to stay as it was.
-    clock.catch_up()
-    shelf.mark(shelf.open_id, Marking { morning: clock.today, closed }) catch e {
-      return refuse(e.reason)
-    }
-
+    shelf.mark(shelf.open_id, closed) catch e { return refuse(e.reason) }
     on.close()
   }
 

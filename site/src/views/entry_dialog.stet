@@ -11,12 +11,19 @@ import ../rules/reading { Reading }
 import ../state/clock
 import ../state/shelf
 
+// Every way in which the editor changes what the form holds.
+type Change =
+  | enter(Day, Text)
+  | paste(Text, rows_below: List<Day>)
+  | mark_rest_unchanged
+  | add_week
+  | fill_from_bulletin
+
 action offer_undo(id: Text, edition: Edition) {
   restart if running
 
   message = "Added {edition.figures.size.with_noun("figure", "figures")} to the log."
   if not await toasts.show_with_button(message, "Undo", kind: :success) { return }
-  clock.catch_up()
   shelf.take_back(id, edition) catch e { toasts.show(e.reason, kind: :error) }
 }
 
@@ -28,18 +35,19 @@ pub view EntryDialog(edit unsaved: Draft, on.close) {
   live rows = @unsaved.rows(@known)
 
   fn save(is_confirmed: Bool = false) {
-    clock.catch_up()
+    // There's no choice of morning, since a backdated figure would change how the past looked.
+    today = clock.catch_up()
     figures =
       @unsaved.figures() else return refuse("Nothing was saved. Mend the marked figures first.")
     if figures.is_empty() { return refuse("Enter at least one figure.") }
-    add_or_ask(figures, is_confirmed) catch e {
+    add_or_ask(figures, today, is_confirmed) catch e {
       refuse(if e is :locked { "Nothing was saved. {e.reason}" } else { e.reason })
     }
   }
 
-  fn add_or_ask(figures: List<Figure>, is_confirmed: Bool) {
+  fn add_or_ask(figures: List<Figure>, today: Day, is_confirmed: Bool) {
     // This comes before the question, so that nobody is asked about figures that can't be saved.
-    edition = shelf.todays_edition(figures)
+    edition = shelf.checked_edition(figures, today)
     if not is_confirmed and @unsaved.held_since(edition.morning) is some(day) {
       @day_in_question = day
       return
@@ -67,32 +75,19 @@ pub view EntryDialog(edit unsaved: Draft, on.close) {
 
   fn refuse(why: Str) { @problem = why }
 
-  // Each change reads the clock, so that one just after midnight isn't taken for yesterday's.
-  fn enter(entries: [(Day, Text)]) {
-    clock.catch_up()
-    @unsaved.enter(entries, clock.today)
-  }
-
-  fn paste_at(row: Size, text: Str) {
-    @problem = ""
-    rows_below = @rows[row..].list()
-    clock.catch_up()
-    @unsaved.paste(text, rows_below, clock.today) catch e { refuse("Nothing was pasted. {e.why}") }
-  }
-
-  fn mark_rest_unchanged() {
-    clock.catch_up()
-    @unsaved.mark_rest_unchanged(@known)
-  }
-
-  fn add_week() {
-    clock.catch_up()
-    enter(earlier_week(@rows, clock.today).map(day => (day, "")))
-  }
-
-  fn fill_from_bulletin() {
-    clock.catch_up()
-    enter(shelf.sample_bulletin().figures.map(it => (it.day, "{it.count}")))
+  // The clock is read anew, so that a change just after midnight isn't taken for yesterday's.
+  fn apply(change: Change) {
+    today = clock.catch_up()
+    match change {
+      :enter(day, text) => @unsaved.enter([(day, text)], today)
+      :paste(text, rows_below) => @unsaved.paste(text, rows_below, today) catch e {
+        refuse("Nothing was pasted. {e.why}")
+      }
+      :mark_rest_unchanged => @unsaved.mark_rest_unchanged(@known)
+      :add_week => @unsaved.enter(earlier_week(@rows, today).map(day => (day, "")), today)
+      :fill_from_bulletin =>
+        @unsaved.enter(shelf.sample_bulletin().figures.map(it => (it.day, "{it.count}")), today)
+    }
   }
 
   <dialog.Dialog class="entry" aria-label="Today’s figures" on.close={on.close()}>
@@ -105,12 +100,12 @@ pub view EntryDialog(edit unsaved: Draft, on.close) {
       </hgroup>
       <div class="row">
         if shelf.is_sample {
-          <button type="button" class="small" on.click={fill_from_bulletin()}>
+          <button type="button" class="small" on.click={apply(:fill_from_bulletin)}>
             "Fill in the sample’s bulletin"
           </button>
         }
         if not @known.readings.is_empty() {
-          <button type="button" class="small" on.click={mark_rest_unchanged()}>
+          <button type="button" class="small" on.click={apply(:mark_rest_unchanged)}>
             "Mark the rest unchanged"
           </button>
         }
@@ -126,19 +121,24 @@ pub view EntryDialog(edit unsaved: Draft, on.close) {
             text={@unsaved.text_for(day)}
             is_first={row == 0}
             on.type={
-              enter([(day, value)])
+              apply(:enter(day, value))
               @problem = ""
             }
             on.next={Window.focus(
               if @rows.get(row + 1) is some(next) { "count-{next}" } else { "save" }
             )}
-            on.paste_lines={paste_at(row, value)}
+            on.paste_lines={
+              @problem = ""
+              apply(:paste(value, @rows[row..].list()))
+            }
           />
         }
         <div class="row more">
-          <button type="button" class="link" on.click={add_week()}>"Add an earlier week"</button>
+          <button type="button" class="link" on.click={apply(:add_week)}>
+            "Add an earlier week"
+          </button>
           if not @rows.has(clock.today) {
-            <button type="button" class="link" on.click={enter([(clock.today, "")])}>
+            <button type="button" class="link" on.click={apply(:enter(clock.today, ""))}>
               "Add today’s date"
             </button>
           }
