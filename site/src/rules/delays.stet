@@ -107,7 +107,7 @@ fn holds_still_from(histories: [History], age: Int) -> Bool {
     invariant not is_plenty(histories[at..], age)
     invariant first_judged(histories, age, histories.size) == first_judged(histories, age, at)
 
-    version = history.first_from(age) else continue
+    version = history.version_to_learn_from(age) else continue
     if history.latest.age - version.age < still_days { continue }
     checked += 1
     if version.age == age { checked_at_age += 1 }
@@ -145,7 +145,7 @@ fn pace_among(settled: [History], age: Int) -> Pace? {
 fn share_at(history: History, age: Int) -> Share? {
   claim result == share_seen(history, age)
 
-  version = try history.first_from(age)
+  version = try history.version_to_learn_from(age)
   if version.age != age { return none }
 
   // A figure that was later revised downward had nothing more to come.

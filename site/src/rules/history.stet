@@ -34,7 +34,7 @@ pub spec fn History.lesson_from(self, age: Int) -> Version? {
   @versions().last_where(it => it.age == first.age)
 }
 
-pub fn History.first_from(self, age: Int) -> Version? {
+pub fn History.version_to_learn_from(self, age: Int) -> Version? {
   claim result == @lesson_from(age)
 
   youngest = if @is_closed { max(age, 1) } else { age }

@@ -19,9 +19,9 @@ test "each day has its last figure from each morning" {
       latest: Version { morning: 8, age: 4, count: 30 },
     },
   ]
-  expect found[1].first_from(1)?.count == 10
-  expect found[1].first_from(2)?.count == 30
-  expect found[1].first_from(5) is none
+  expect found[1].version_to_learn_from(1)?.count == 10
+  expect found[1].version_to_learn_from(2)?.count == 30
+  expect found[1].version_to_learn_from(5) is none
 }
 
 test "the last figure of each age is learned from, unless it's a closed date's of age 0" {
@@ -29,7 +29,7 @@ test "the last figure of each age is learned from, unless it's a closed date's o
   editions = [2, 3, 4, 5, 6, 7].map(morning => edition(morning, [(1, morning), (2, morning)]))
   [open, closed] = histories(editions, shut([(2, 3), (5, 5)])) else panic("there are two days")
   expect open.earlier.map(it => it.age) == [1, 1, 1, 2, 2]
-  expect [0, 1, 2, 3, 4].filter_map(age => open.first_from(age)?.count) == [4, 4, 6, 7]
+  expect [0, 1, 2, 3, 4].filter_map(age => open.version_to_learn_from(age)?.count) == [4, 4, 6, 7]
   expect closed.earlier.map(it => it.age) == [0, 0, 0, 1, 1]
-  expect [0, 1, 2, 3].filter_map(age => closed.first_from(age)?.count) == [6, 6, 7]
+  expect [0, 1, 2, 3].filter_map(age => closed.version_to_learn_from(age)?.count) == [6, 6, 7]
 }

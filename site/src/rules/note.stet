@@ -7,8 +7,8 @@ import ./trend { Trend, Week, firm_trend }
 
 pub data Note { headline: Text, firm: Text, recent: Text, trend: Text }
 
-// The change as a percentage of the earlier week, to the nearest whole number.
-spec fn percent_change(trend: Trend) -> Int {
+// The size of the change as a percentage of the earlier week, to the nearest whole number.
+spec fn unsigned_percent(trend: Trend) -> Int {
   (earlier, later) = (trend.earlier.total, trend.later.total)
   if earlier <= 0 { 0 } else { ((later - earlier).abs() * 200 + earlier) / (2 * earlier) }
 }
@@ -18,7 +18,7 @@ spec fn week_in_words(week: Week, morning: Day) -> [u8] {
 }
 
 spec fn fall_in_words(trend: Trend, morning: Day) -> [u8] {
-  "On firm days the count fell {percent_change(trend)}%: "
+  "On firm days the count fell {unsigned_percent(trend)}%: "
     + week_in_words(trend.earlier, morning)
     + ", then "
     + week_in_words(trend.later, morning)
@@ -34,7 +34,7 @@ pub fn note_for(outlook: Outlook) -> Note {
 
   claim if result.headline.starts_with("The count fell") and outlook.trend is some(trend) {
     result.headline
-      == "The count fell {percent_change(trend)}% in the week to {short_date(trend.later.last, outlook.morning)}"
+      == "The count fell {unsigned_percent(trend)}% in the week to {short_date(trend.later.last, outlook.morning)}"
   }
 
   // The trend's sentence announces a fall or a rise just when firm days show one.
@@ -186,7 +186,7 @@ fn describe_change(trend: Trend) -> Text {
   claim result.starts_with("rose") == (trend.direction is :rose)
   claim result.size >= 4
   claim if trend.direction is :fell and trend.earlier.total > 0 {
-    result == "fell {percent_change(trend)}%"
+    result == "fell {unsigned_percent(trend)}%"
   }
 
   Trend { earlier, later, direction } = trend

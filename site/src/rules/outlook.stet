@@ -7,7 +7,7 @@ import ./dips { Recent, find_dips }
 import ./history { History, ends_in_a_cut, entered_for, histories }
 import ./logbook { Edition, Logbook, Marking, closed_after, is_in_order }
 import ./reading { Reading, Standing, is_by_day, is_scaled_up, read_day }
-import ./silence { Changes, heeded, is_set_aside }
+import ./silence { Changes, heeded, is_set_aside, set_aside_in }
 import ./trend { Trend, firm_trend }
 
 part proofs/outlook
@@ -37,7 +37,7 @@ pub type Outlook {
   claim @learned == delays.learn(histories(heeded(@editions), @closed))
   claim @readings == with_unheard_days(
     read_days(histories(heeded(@editions), @closed), @learned),
-    set_aside(@editions),
+    set_aside_in(@editions),
     @closed,
   )
   claim @recent == find_dips(@readings, @closed)
@@ -87,10 +87,6 @@ spec fn is_from_last_figure(
         found is some(pace) and is_scaled_up(estimate.likely, shown.reported, pace.usual)
       :unknown(_) => true
     }
-}
-
-spec fn set_aside(editions: [Edition]) -> [Edition] {
-  editions.filter(it => is_set_aside(editions, it.morning))
 }
 
 spec fn is_judged_from(outlook: Outlook, editions: [Edition]) -> Bool {
@@ -231,7 +227,7 @@ fn read_days(days: [History], learned: Delays?) -> List<Reading> {
 // A date that's only in editions that are set aside stands at 0, since anything else is a change.
 fn with_unheard_days(
   take readings: List<Reading>,
-  unheeded: [Edition],
+  set_aside: [Edition],
   closed: ClosedDays,
 ) -> List<Reading> {
   claim result.filter(it => it.standing is :firm)
@@ -240,10 +236,10 @@ fn with_unheard_days(
     == (old readings).filter(it => it.standing is :growing(_))
 
   claim if is_by_day(old readings) {
-    has_unheard_days(result, old readings, days_in(unheeded), closed)
+    has_unheard_days(result, old readings, days_in(set_aside), closed)
   }
 
-  days = unheeded.flat_map(edition => edition.figures.map(figure => figure.day))
+  days = set_aside.flat_map(edition => edition.figures.map(figure => figure.day))
   for done, day in days {
     invariant if is_by_day(old readings) {
       has_unheard_days(readings, old readings, days[..done], closed)
@@ -263,7 +259,7 @@ pub fn Outlook.reading_for(self, day: Int) -> Reading? { @readings.last_where(it
 // If this morning is set aside, this is the last one on which a figure changed. A morning with no
 // figures isn't a silent one.
 pub fn Outlook.unchanged_since(self) -> Day? {
-  if @editions.last()?.morning == @morning { @changes.closed_since(@morning) } else { none }
+  if @editions.last()?.morning == @morning { @changes.silent_since(@morning) } else { none }
 }
 
 // No figure that's entered after a morning, and no later change to the closed days, changes

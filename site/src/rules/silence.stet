@@ -7,7 +7,7 @@ import ./logbook { Count, Edition, Figure, is_in_order }
 
 part proofs/silence
 
-const max_days_closed = 14
+const max_days_silent = 14
 
 // A date's figure at the end of a morning, or 0 if it had none.
 spec fn figure_by(editions: [Edition], morning: Int, day: Day) -> Int {
@@ -30,6 +30,11 @@ pub spec fn is_set_aside(editions: [Edition], morning: Day) -> Bool {
   is_silent(editions, morning) and any earlier: Day {
     morning - 14 <= earlier < morning and not is_silent(editions, earlier)
   }
+}
+
+// The editions of the mornings that are set aside.
+pub spec fn set_aside_in(editions: [Edition]) -> [Edition] {
+  editions.filter(it => is_set_aside(editions, it.morning))
 }
 
 // The log without the mornings that are set aside.
@@ -127,13 +132,13 @@ fn revise(edit counts: Map<Day, Count>, figures: [Figure]) -> Bool {
 }
 
 // For a morning that's set aside, this is the last one that wasn't silent.
-pub fn Changes.closed_since(self, morning: Day) -> Day? {
+pub fn Changes.silent_since(self, morning: Day) -> Day? {
   claim (result is not none)
     == (not @mornings.has(morning)
       and any earlier: Day { morning - 14 <= earlier < morning and @mornings.has(earlier) })
 
   if @mornings.has(morning) { return none }
-  for days in 1..=max_days_closed {
+  for days in 1..=max_days_silent {
     invariant every earlier in @mornings { earlier <= morning - days or earlier > morning }
 
     if Day.of(morning - days) is some(earlier) and @mornings.has(earlier) { return earlier }
@@ -142,4 +147,4 @@ pub fn Changes.closed_since(self, morning: Day) -> Day? {
   none
 }
 
-pub fn Changes.sets_aside(self, morning: Day) -> Bool { @closed_since(morning) is not none }
+pub fn Changes.sets_aside(self, morning: Day) -> Bool { @silent_since(morning) is not none }

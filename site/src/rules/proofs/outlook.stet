@@ -27,11 +27,11 @@ spec fn has_unheard_days(
 proof fn heeded_or_set_aside(editions: [Edition], day: Day, closed: ClosedDays) {
   claim (entered_for(day, editions, closed).size > 0)
     == (entered_for(day, heeded(editions), closed).size > 0
-      or days_in(set_aside(editions)).has(day))
+      or days_in(set_aside_in(editions)).has(day))
 
   entered_in_some_edition(editions, day, closed)
   entered_in_some_edition(heeded(editions), day, closed)
-  entered_in_some_edition(set_aside(editions), day, closed)
+  entered_in_some_edition(set_aside_in(editions), day, closed)
 }
 
 proof fn entered_in_some_edition(editions: [Edition], day: Day, closed: ClosedDays) {
