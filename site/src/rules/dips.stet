@@ -2,6 +2,7 @@
 import ./calendar { Day }
 import ./closed_days { ClosedDays }
 import ./reading { Reading }
+import ./rounding
 
 // There's no case for a decline, since these days are too incomplete to show one.
 pub table Cause | label: Str {
@@ -92,14 +93,14 @@ fn level_among(week: [Reading], closed: ClosedDays) -> Level {
 
   open_days = week.filter(it => not closed.has(it.day))
   shut_days = week.filter(it => closed.has(it.day))
-  if open_days.is_empty() or shut_days.is_empty() { return :shared(average(week)) }
-  :by_kind(average(open_days), average(shut_days))
+  if open_days.is_empty() or shut_days.is_empty() { return :shared(average_of(week)) }
+  :by_kind(average_of(open_days), average_of(shut_days))
 }
 
-fn average(days: [Reading]) -> Int {
+fn average_of(days: [Reading]) -> Int {
   claim is_average_of(result, days)
 
-  (days.sum(it => Int(it.reported)) + days.size / 2) / days.size
+  rounding.average(days.map(it => Int(it.reported)))
 }
 
 fn is_low(count: Int, level: Int) -> Bool { count * 10 < level * 9 }

@@ -3,6 +3,7 @@ import ./calendar { Day, list_days, short_date, span }
 import ./dips { Level, Recent }
 import ./outlook { Outlook }
 import ./reading { Reading }
+import ./rounding { percent_gap }
 import ./trend { Trend, Week, firm_trend }
 
 pub data Note { headline: Text, firm: Text, recent: Text, trend: Text }
@@ -190,8 +191,7 @@ fn describe_change(trend: Trend) -> Text {
   }
 
   Trend { earlier, later, direction } = trend
-  gap = (later.total - earlier.total).abs()
-  size = if earlier.total == 0 { "" } else { " {(gap * 200 / earlier.total + 1) / 2}%" }
+  size = if earlier.total == 0 { "" } else { " {percent_gap(earlier.total, later.total)}%" }
   match direction {
     :fell => "fell{size}"
     :rose => "rose{size}"

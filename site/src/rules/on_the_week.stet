@@ -5,6 +5,7 @@ import ./history { ends_in_a_cut, entered_for }
 import ./logbook { Count }
 import ./outlook { Outlook }
 import ./reading { Reading }
+import ./rounding { percent_gap }
 import ./silence { heeded }
 
 const days_in_week = 7
@@ -63,7 +64,7 @@ fn percent_change(earlier: Count, later: Count) -> Int {
   proved require earlier > 0
   claim is_percent_change(result, earlier, later)
 
-  size = ((later - earlier).abs() * 200 / earlier + 1) / 2
+  size = percent_gap(earlier, later)
   if later < earlier { -size } else { size }
 }
 

@@ -5,6 +5,7 @@ import ./logbook { Count }
 import ./outlook { Outlook }
 import ./reading { Estimate, Reading }
 import ./revisions { revisions_of }
+import ./rounding { average }
 
 const days_checked = 7
 
@@ -64,5 +65,3 @@ pub fn summary(checks: [Check]) -> Text {
   "First estimates missed the firm count by {estimate_miss.with_commas()} on average, and first figures by {first_miss.with_commas()}. "
     + "The likely range was right for {in_range} of {checks.size}."
 }
-
-fn average(numbers: [Int]) -> Int { (numbers.sum() + numbers.size / 2) / numbers.size }
