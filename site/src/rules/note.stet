@@ -2,7 +2,6 @@
 import ./calendar { Day, list_days, short_date, span }
 import ./dips { Level, Recent }
 import ./outlook { Outlook }
-import ./reading { Reading }
 import ./rounding { percent_gap }
 import ./trend { Trend, Week, firm_trend }
 
@@ -61,8 +60,7 @@ pub fn note_for(outlook: Outlook) -> Note {
 
   Note {
     headline: headline(outlook),
-    firm: firm_days(outlook.readings, outlook.morning)
-      + silence_so_far(outlook.unchanged_since(), outlook.morning),
+    firm: firm_days(outlook) + silence_so_far(outlook.unchanged_since(), outlook.morning),
     recent: recent_days(outlook),
     trend: trend_so_far(outlook.trend, outlook.morning),
   }
@@ -96,11 +94,13 @@ fn headline(outlook: Outlook) -> Text {
 
 // A gap in the firm days leaves the trend behind, since it needs fourteen in a row.
 fn is_current(trend: Trend, outlook: Outlook) -> Bool {
-  outlook.readings.last_where(it => it.is_firm())?.day == trend.later.last
+  outlook.last_firm_at() is some(last) and outlook.readings[last].day == trend.later.last
 }
 
-fn firm_days(readings: [Reading], morning: Day) -> Text {
-  last = readings.find_last_where(it => it.is_firm()) else return "No day is firm yet."
+fn firm_days(outlook: Outlook) -> Text {
+  last = outlook.last_firm_at() else return "No day is firm yet."
+  readings = outlook.readings
+  morning = outlook.morning
   exceptions = readings[..last].filter(it => not it.is_firm()).map(it => it.day)
   except = if exceptions.is_empty() { "" } else { ", except for {briefly(exceptions, morning)}" }
   firm = "Figures are firm through {short_date(readings[last].day, morning)}{except}."

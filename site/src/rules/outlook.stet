@@ -256,6 +256,9 @@ fn with_unheard_days(
 
 pub fn Outlook.reading_for(self, day: Int) -> Reading? { @readings.last_where(it => it.day == day) }
 
+// The place of the last firm day in `readings`.
+pub fn Outlook.last_firm_at(self) -> Size? { @readings.find_last_where(it => it.is_firm()) }
+
 // If this morning is set aside, this is the last one on which a figure changed. A morning with no
 // figures isn't a silent one.
 pub fn Outlook.unchanged_since(self) -> Day? {

@@ -47,6 +47,6 @@ pub view Story(name: Str, log: Logbook) {
 // Unless one was picked, it's the first day after the firm ones, which has the most growth to show.
 fn day_to_follow(known: Outlook, picked: Day?) -> Reading? {
   if picked is some(day) and known.reading_for(day) is some(found) { return found }
-  after_firm = (known.readings.find_last_where(it => it.is_firm()) else -1) + 1
+  after_firm = (known.last_firm_at() else -1) + 1
   if after_firm < known.readings.size { known.readings[after_firm] } else { known.readings.last() }
 }
