@@ -2,7 +2,7 @@ import ./helpers { dec, edition, log_of, long_weekend, marked, nov, oct, seen_on
 import ./logbook { Edition, max_count }
 import ./offices {
   Percent, entered_as, holiday_office, office, outlook_for, quick_office, rising, steady_office,
-  swinging_office, thanksgiving,
+  swinging_office, thanksgiving, with_total,
 }
 
 fn changes(outlook: Outlook, days: [Day]) -> List<Int?> {
@@ -59,6 +59,11 @@ test "a date that's still growing isn't compared, however much of it is in" {
 test "no date is compared while the log is still learning" {
   outlook = seen_on(9, office(List.filled(7, 100) + [50, 150], percents: [], days_back: 1))
   expect outlook.learned is none and changes(outlook, [7, 8]) == [none, none]
+
+  first = edition(8, [(0, 100), (7, 400)])
+  for revision in [(7, 380), (7, 379), (0, 94), (7, 100)] {
+    expect changes(seen_on(9, [first, edition(9, [revision])]), [7]) == [none]
+  }
 }
 
 test "a holiday's zeros aren't down, whether or not it's marked" {
@@ -84,11 +89,21 @@ test "a day that has just been cut is behind no rise or fall until it's checked 
   expect changes(seen_on(dec(1), slipped), [nov(18), nov(25)]) == [-90, 900]
 }
 
-test "two dates that aren't firm aren't compared, even if one is cut to level" {
-  first = edition(8, [(0, 100), (7, 400)])
-  for (day, count) in [(7, 380), (7, 379), (0, 94), (7, 100)] {
-    expect changes(seen_on(9, [first, edition(9, [(day, count)])]), [7]) == [none]
+test "a sharp cut in either of two firm dates ends their comparison, even if it's to level" {
+  doubled = with_total(steady_office(dec(1), percents: []), 400, day => day == nov(25))
+  expect changes(seen_on(nov(29), doubled), [nov(25)]) == [100]
+
+  // A cut of a twentieth isn't sharp.
+  cuts: List<(Int, Int, Int?)> = [
+    (25, 380, 90), (25, 379, none), (18, 190, 111), (18, 189, none), (25, 200, none),
+  ]
+  for (day, count, change) in cuts {
+    cut = entered_as(doubled, nov(day), count, nov(30), nov(30))
+    expect changes(seen_on(nov(30), cut), [nov(25)]) == [change]
   }
+
+  checked_again = entered_as(doubled, nov(25), 200, nov(30), dec(1))
+  expect changes(seen_on(dec(1), checked_again), [nov(25)]) == [0]
 }
 
 test "a steady count is never down by more than a firm day can have to come" (
