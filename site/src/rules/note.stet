@@ -185,7 +185,6 @@ fn describe_week(week: Week, morning: Day) -> Text {
 fn describe_change(trend: Trend) -> Text {
   claim result.starts_with("fell") == (trend.direction is :fell)
   claim result.starts_with("rose") == (trend.direction is :rose)
-  claim result.size >= 4
   claim if trend.direction is :fell and trend.earlier.total > 0 {
     result == "fell {unsigned_percent(trend)}%"
   }

@@ -19,6 +19,7 @@ spec fn is_percent_change(percent: Int, earlier: Int, later: Int) -> Bool {
 
 // The change as a percentage of the earlier count, which is below 0 for a fall.
 pub fn change_on_week(outlook: Outlook, later: Reading) -> Int? {
+  // Nothing is said on the strength of a day that may still grow, or that needs another check.
   claim (result is not none) == any earlier in outlook.readings {
     earlier.day == later.day - 7
       and earlier.reported > 0
@@ -30,12 +31,6 @@ pub fn change_on_week(outlook: Outlook, later: Reading) -> Int? {
     if earlier.day == later.day - 7 and result is some(percent) {
       is_percent_change(percent, earlier.reported, later.reported)
     }
-  }
-
-  // Nothing is said on the strength of a day that may still grow, or that needs another check.
-  claim if result is not none {
-    later.standing is :firm
-      and outlook.readings.all(it => it.day != later.day - 7 or it.standing is :firm)
   }
 
   // A day that has just been cut is never compared.

@@ -1,5 +1,5 @@
 // All that was known on one morning. The chart, the note and the panels are drawn from an Outlook,
-// and never from the log, so none of them can look ahead.
+// and never from the log, so none of them can look ahead. `work_out` has the steps that make one.
 import ./calendar { Day }
 import ./closed_days { ClosedDays }
 import ./delays { Delays }
@@ -62,46 +62,6 @@ pub type Outlook {
     (shown.standing is :unknown(:waiting)) == is_waiting(shown.day, @editions, @closed)
   }
 
-// A closed date waits until it has a figure of age 1 or more, from a morning that isn't set aside.
-spec fn is_waiting(day: Day, editions: [Edition], closed: ClosedDays) -> Bool {
-  opaque
-  closed.has(day) and entered_for(day, heeded(editions), closed).all(it => it.age < 1)
-}
-
-// The count is the last that was entered for the day. It's judged at the age that the day had on
-// the last morning when it was entered, leaving out those that are set aside.
-spec fn is_from_last_figure(
-  shown: Reading,
-  editions: [Edition],
-  closed: ClosedDays,
-  learned: Delays?,
-) -> Bool {
-  opaque
-
-  age = entered_for(shown.day, heeded(editions), closed).last()?.age
-  found = if age is some(days) { learned?.pace_at(days) } else { none }
-  entered_for(shown.day, editions, closed).last()?.count == shown.reported
-    and match shown.standing {
-      :firm => found is some(pace) and pace.slow >= 9500
-      :growing(estimate) =>
-        found is some(pace) and is_scaled_up(estimate.likely, shown.reported, pace.usual)
-      :unknown(_) => true
-    }
-}
-
-spec fn is_judged_from(outlook: Outlook, editions: [Edition]) -> Bool {
-  require is_in_order(editions)
-
-  days = histories(editions, outlook.closed)
-  readings = days.map(day => read_day(day, outlook.learned))
-  outlook.learned == delays.learn(days)
-    and outlook.readings.filter(it => it.standing is :firm)
-      == readings.filter(it => it.standing is :firm)
-    and outlook.readings.filter(it => it.standing is :growing(_))
-      == readings.filter(it => it.standing is :growing(_))
-    and outlook.trend == firm_trend(readings)
-}
-
 pub fn Outlook.new(log: Logbook, morning: Day) -> Outlook {
   claim result.morning == morning and result.editions == log.entered_by(morning)
   claim identical(result.markings, log.markings.filter(it => it.morning <= morning))
@@ -124,15 +84,7 @@ pub fn Outlook.back_on(self, morning: Day) -> Outlook {
     and result.editions == @editions.filter(it => it.morning <= morning)
   claim identical(result.markings, @markings.filter(it => it.morning <= morning))
 
-  prove every earlier: Day {
-    if earlier <= morning {
-      is_set_aside(@editions.filter(it => it.morning <= morning), earlier)
-        == is_set_aside(@editions, earlier)
-    }
-  } by {
-    silence.later_mornings_have_no_say(@editions, morning, earlier)
-  }
-
+  proof the_same_mornings_are_set_aside(@editions, morning)
   work_out(
     @changes,
     @editions.filter(edition => edition.morning <= morning),
@@ -141,83 +93,29 @@ pub fn Outlook.back_on(self, morning: Day) -> Outlook {
   )
 }
 
+// The main path, from what had been saved by a morning to all that's said about it.
 fn work_out(
   take changes: Changes,
   take editions: List<Edition>,
   take markings: List<Marking>,
   morning: Day,
 ) -> Outlook {
-  proved require is_in_order(editions)
-  proved require every edition in editions { edition.morning <= morning }
-  proved require every marking in markings { marking.morning <= morning }
-  proved require every earlier: Day {
-    if earlier <= morning {
-      changes.sets_aside(earlier) == is_set_aside(editions, earlier)
-    }
-  }
-
+  proved require is_known_on(morning, changes, editions, markings)
   claim result.morning == morning and result.editions == editions
   claim identical(result.markings, markings)
   claim is_judged_from(result, heeded(editions))
 
-  proof filter_same(
-    editions,
-    it => not changes.sets_aside(it.morning),
-    it => not is_set_aside(editions, it.morning),
-  )
-  proof filter_same(
-    editions,
-    it => changes.sets_aside(it.morning),
-    it => is_set_aside(editions, it.morning),
-  )
   closed = closed_after(markings)
+  set_aside = editions.filter(it => changes.sets_aside(it.morning))
   days = histories(editions.filter(it => not changes.sets_aside(it.morning)), closed)
   learned = delays.learn(days)
-  prove every day in days {
-    if read_day(day, learned).standing is :firm {
-      not ends_in_a_cut(entered_for(day.day, heeded(editions), closed))
-    }
-  } by {
-    firm_days_are_not_cut(heeded(editions), closed, day, learned)
-  }
+  readings = with_unheard_days(read_days(days, learned), set_aside, closed)
+  recent = find_dips(readings, closed)
+  trend = firm_trend(readings)
 
-  readings = with_unheard_days(
-    read_days(days, learned),
-    editions.filter(it => changes.sets_aside(it.morning)),
-    closed,
-  )
-  prove every day: Day {
-    readings.any(it => it.day == day) == (entered_for(day, editions, closed).size > 0)
-  } by {
-    heeded_or_set_aside(editions, day, closed)
-  }
-
-  prove every shown in readings { is_from_last_figure(shown, editions, closed, learned) } by {
-    heeded_or_set_aside(editions, shown.day, closed)
-    silence.no_count_is_lost(editions, shown.day, closed)
-  }
-
-  prove every shown in readings {
-    (shown.standing is :unknown(:waiting)) == is_waiting(shown.day, editions, closed)
-  } by {
-    if days.first_where(it => it.day == shown.day) is some(day) {
-      waits_until_it_has_aged(editions, closed, day, learned)
-    } else {
-      waits_if_unheard(editions, closed, shown.day)
-    }
-  }
-
-  Outlook {
-    morning,
-    editions,
-    markings,
-    closed,
-    learned,
-    readings,
-    recent: find_dips(readings, closed),
-    trend: firm_trend(readings),
-    changes,
-  }
+  proof changes_part_the_log(changes, editions)
+  proof readings_follow_the_log(readings, editions, closed, days, learned)
+  Outlook { morning, editions, markings, closed, learned, readings, recent, trend, changes }
 }
 
 fn read_days(days: [History], learned: Delays?) -> List<Reading> {
@@ -263,6 +161,48 @@ pub fn Outlook.last_firm_at(self) -> Size? { @readings.find_last_where(it => it.
 // figures isn't a silent one.
 pub fn Outlook.unchanged_since(self) -> Day? {
   if @editions.last()?.morning == @morning { @changes.silent_since(@morning) } else { none }
+}
+
+// The rest defines the words that the claims use, and proves two rules about the past.
+
+// A closed date waits until it has a figure of age 1 or more, from a morning that isn't set aside.
+spec fn is_waiting(day: Day, editions: [Edition], closed: ClosedDays) -> Bool {
+  opaque
+  closed.has(day) and entered_for(day, heeded(editions), closed).all(it => it.age < 1)
+}
+
+// The count is the last that was entered for the day. It's judged at the age that the day had on
+// the last morning when it was entered, leaving out those that are set aside.
+spec fn is_from_last_figure(
+  shown: Reading,
+  editions: [Edition],
+  closed: ClosedDays,
+  learned: Delays?,
+) -> Bool {
+  opaque
+
+  age = entered_for(shown.day, heeded(editions), closed).last()?.age
+  found = if age is some(days) { learned?.pace_at(days) } else { none }
+  entered_for(shown.day, editions, closed).last()?.count == shown.reported
+    and match shown.standing {
+      :firm => found is some(pace) and pace.slow >= 9500
+      :growing(estimate) =>
+        found is some(pace) and is_scaled_up(estimate.likely, shown.reported, pace.usual)
+      :unknown(_) => true
+    }
+}
+
+spec fn is_judged_from(outlook: Outlook, editions: [Edition]) -> Bool {
+  require is_in_order(editions)
+
+  days = histories(editions, outlook.closed)
+  readings = days.map(day => read_day(day, outlook.learned))
+  outlook.learned == delays.learn(days)
+    and outlook.readings.filter(it => it.standing is :firm)
+      == readings.filter(it => it.standing is :firm)
+    and outlook.readings.filter(it => it.standing is :growing(_))
+      == readings.filter(it => it.standing is :growing(_))
+    and outlook.trend == firm_trend(readings)
 }
 
 // No figure that's entered after a morning, and no later change to the closed days, changes

@@ -36,12 +36,8 @@ pub fn marks_for(reading: Reading) -> List<Mark> {
     if mark.ink is :firm { reading.standing is :firm }
   }
 
-  // An estimate is always drawn, in its own ink.
-  claim if reading.standing is :growing(estimate) {
-    any mark in result { mark.ink is :estimate and mark.to == estimate.likely }
-  }
-
-  // It sits on top of the reported count, with its range. Nothing else is drawn like one.
+  // An estimate is always drawn in its own ink, on top of the reported count and with its range.
+  // Nothing else is drawn like one.
   claim if reading.standing is :growing(estimate) {
     result.has(Mark { ink: :estimate, from: reading.reported, to: estimate.likely })
       and result.has(Mark { ink: :range, from: estimate.low, to: estimate.high })

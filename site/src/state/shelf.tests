@@ -1,7 +1,9 @@
 import test_tabs { BrowserTab, css, open_tab, wait }
 import ../rules/helpers { dec, jan, nov }
 import ../rules/offices { steady_office }
-import ../steps { backup_rows, enter, import_rows, morning_of, open_log, pick, start_log, table_lines }
+import ../steps {
+  backup_rows, enter, import_rows, morning_of, open_log, pick, start_log, table_lines,
+}
 
 with test_tabs
 

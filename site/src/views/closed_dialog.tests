@@ -2,7 +2,9 @@ import test_tabs { BrowserTab, css, open_tab, wait }
 import ../rules/archive
 import ../rules/helpers { dec, log_of, nov }
 import ../rules/offices { holiday_office, weekday_office }
-import ../steps { enter, import_rows, morning_of, open_log, pick, shown_morning, start_log, table_lines }
+import ../steps {
+  enter, import_rows, morning_of, open_log, pick, shown_morning, start_log, table_lines,
+}
 
 with test_tabs, Clock = morning_of(nov(24))
 

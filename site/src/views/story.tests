@@ -1,6 +1,8 @@
 import test_tabs { css, wait }
 import ../rules/helpers { dec, edition, jan, last_seasons_dates, nov, oct, weekends }
-import ../rules/offices { last_season, office, quick_office, steady_office, thanksgiving, with_total }
+import ../rules/offices {
+  last_season, office, quick_office, steady_office, thanksgiving, with_total,
+}
 import ../steps { charted, enter, morning_of, open_log, pick, table_lines, table_rows }
 
 with test_tabs

@@ -1,5 +1,115 @@
 part of outlook
 
+// Nothing here is from after the morning, and the changes are those of these editions.
+spec fn is_known_on(
+  morning: Day,
+  changes: Changes,
+  editions: [Edition],
+  markings: [Marking],
+) -> Bool {
+  is_in_order(editions)
+    and (every edition in editions { edition.morning <= morning })
+    and (every marking in markings { marking.morning <= morning })
+    and every earlier: Day {
+      if earlier <= morning {
+        changes.sets_aside(earlier) == is_set_aside(editions, earlier)
+      }
+    }
+}
+
+proof fn the_same_mornings_are_set_aside(editions: [Edition], last: Day) {
+  claim every morning: Day {
+    if morning <= last {
+      is_set_aside(editions.filter(it => it.morning <= last), morning)
+        == is_set_aside(editions, morning)
+    }
+  } by {
+    silence.later_mornings_have_no_say(editions, last, morning)
+  }
+}
+
+proof fn changes_part_the_log(changes: Changes, editions: [Edition]) {
+  require every edition in editions {
+    changes.sets_aside(edition.morning) == is_set_aside(editions, edition.morning)
+  }
+
+  claim identical(editions.filter(it => not changes.sets_aside(it.morning)), heeded(editions))
+  claim identical(editions.filter(it => changes.sets_aside(it.morning)), set_aside_in(editions))
+
+  filter_same(
+    editions,
+    it => not changes.sets_aside(it.morning),
+    it => not is_set_aside(editions, it.morning),
+  )
+  filter_same(
+    editions,
+    it => changes.sets_aside(it.morning),
+    it => is_set_aside(editions, it.morning),
+  )
+}
+
+// What an Outlook claims of its readings follows from the steps of `work_out`.
+proof fn readings_follow_the_log(
+  readings: [Reading],
+  editions: [Edition],
+  closed: ClosedDays,
+  days: [History],
+  learned: Delays?,
+) {
+  require is_in_order(editions)
+  require every day: Day {
+    days.any(it => it.day == day) == (entered_for(day, heeded(editions), closed).size > 0)
+  }
+
+  require every day in days {
+    history.has_last_of_each_morning(day, entered_for(day.day, heeded(editions), closed))
+      and day.is_closed == closed.has(day.day)
+  }
+
+  require every i in 0..days.size {
+    every j in 0..i { days[j].day < days[i].day }
+  }
+
+  require every day in days { read_day(day, learned) returns _ }
+  require has_unheard_days(
+    readings,
+    days.map(day => read_day(day, learned)),
+    days_in(set_aside_in(editions)),
+    closed,
+  )
+
+  claim every day: Day {
+    readings.any(it => it.day == day) == (entered_for(day, editions, closed).size > 0)
+  } by {
+    heeded_or_set_aside(editions, day, closed)
+  }
+
+  claim every shown in readings { is_from_last_figure(shown, editions, closed, learned) } by {
+    heeded_or_set_aside(editions, shown.day, closed)
+    silence.no_count_is_lost(editions, shown.day, closed)
+  }
+
+  claim every shown in readings {
+    if shown.standing is :firm {
+      not ends_in_a_cut(entered_for(shown.day, heeded(editions), closed))
+    }
+  } by {
+    if days.first_where(it => it.day == shown.day) is some(day) {
+      firm_days_are_not_cut(heeded(editions), closed, day, learned)
+    }
+  }
+
+  claim every shown in readings {
+    (shown.standing is :unknown(:waiting)) == is_waiting(shown.day, editions, closed)
+  } by {
+    if days.first_where(it => it.day == shown.day) is some(day) {
+      waits_until_it_has_aged(editions, closed, day, learned)
+    } else {
+      waits_if_unheard(editions, closed, shown.day)
+    }
+  }
+}
+
 spec fn days_in(editions: [Edition]) -> [Day] {
   editions.flat_map(edition => edition.figures.map(figure => figure.day))
 }
