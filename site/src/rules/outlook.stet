@@ -226,6 +226,8 @@ pub proof fn the_past_stays_as_it_was(
   filter_join(then.editions, since, it => it.morning <= morning)
   filter_none(since, it => it.morning <= morning)
   prove identical(now.entered_by(morning), then.entered_by(morning))
+
+  // The same goes for the changes to the closed days.
   filter_join(then.markings, marked_since, it => it.morning <= morning)
   filter_none(marked_since, it => it.morning <= morning)
   prove identical(now.marked_by(morning), then.marked_by(morning))

@@ -26,8 +26,6 @@ pub fn revisions_of(outlook: Outlook, day: Day) -> List<Revision> {
 
   var revisions = List<Revision>()
   for at, edition in outlook.editions {
-    invariant lists(revisions, entered_for(day, outlook.editions[..at], outlook.closed))
-
     for done, figure in edition.figures {
       invariant lists(
         revisions,

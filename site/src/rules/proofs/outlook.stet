@@ -35,17 +35,6 @@ proof fn changes_part_the_log(changes: Changes, editions: [Edition]) {
 
   claim identical(editions.filter(it => not changes.sets_aside(it.morning)), heeded(editions))
   claim identical(editions.filter(it => changes.sets_aside(it.morning)), set_aside_in(editions))
-
-  filter_same(
-    editions,
-    it => not changes.sets_aside(it.morning),
-    it => not is_set_aside(editions, it.morning),
-  )
-  filter_same(
-    editions,
-    it => changes.sets_aside(it.morning),
-    it => is_set_aside(editions, it.morning),
-  )
 }
 
 // What an Outlook claims of its readings follows from the steps of `work_out`.
@@ -85,7 +74,6 @@ proof fn readings_follow_the_log(
   }
 
   claim every shown in readings { is_from_last_figure(shown, editions, closed, learned) } by {
-    heeded_or_set_aside(editions, shown.day, closed)
     silence.no_count_is_lost(editions, shown.day, closed)
   }
 
@@ -104,8 +92,6 @@ proof fn readings_follow_the_log(
   } by {
     if days.first_where(it => it.day == shown.day) is some(day) {
       waits_until_it_has_aged(editions, closed, day, learned)
-    } else {
-      waits_if_unheard(editions, closed, shown.day)
     }
   }
 }
@@ -182,11 +168,6 @@ proof fn waits_until_it_has_aged(
     == is_waiting(day.day, editions, closed)
 
   history.last_is_oldest(heeded(editions), day.day, closed)
-}
-
-proof fn waits_if_unheard(editions: [Edition], closed: ClosedDays, day: Day) {
-  require entered_for(day, heeded(editions), closed).size == 0
-  claim is_waiting(day, editions, closed) == closed.has(day)
 }
 
 proof fn marked_by_twice(markings: [Marking], later: Day, earlier: Day) {
