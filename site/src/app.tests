@@ -1,7 +1,9 @@
 import test_tabs { BrowserTab, css, open_blank_tab, open_tab }
+import ./rules/calendar { short_date, weekday_date }
+import ./rules/helpers { jan, nov }
 import ./rules/logbook { max_count }
 import ./rules/offices { office }
-import ./steps { charted, enter, open_log, pick, start_log }
+import ./steps { charted, enter, morning_of, open_log, pick, start_log, table_lines }
 
 with test_tabs
 
@@ -12,6 +14,25 @@ test "a first visit shows the sample's dip, and the note can be copied" {
   tab.click("Copy the note")
   copied = tab.copied() else ""
   expect tab.texts(css("#dateline, h1, aside p")).count(part => copied.contains(part)) == 5
+}
+
+// The dates are a Monday, New Year's Day and the day after a leap day.
+test "README.md's example runs as shown on any date" {
+  today = each(nov(30), jan(1), jan(1) + 425)
+  with Clock = morning_of(today) {
+    tab = open_tab("/")
+    tab.click("Enter today’s figures")
+    tab.click("Fill in the sample’s bulletin")
+    tab.click("Save the figures")
+    expect tab.texts(css("h1")) == ["The recent dip is probably only reporting delay"]
+    expect tab.has_text(
+      css("#firm-note"),
+      "Figures are firm through {short_date(today - 6, today)}.",
+    )
+    expect tab.has_text(css("#recent-note"), "The last seven firm days averaged 200.")
+    expect table_lines(tab)[0]
+      .starts_with("{weekday_date(today - 1, today)}|64|≈ 269|217–328|Probably delay|")
+  }
 }
 
 test "a phone gets three weeks, and nothing sticks out" {
