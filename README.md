@@ -39,8 +39,8 @@ At first the headline says "Still learning how late these figures arrive". Estim
 - **Mornings that are set aside.** A silent morning is set aside if it's at most 14 days after the last one that wasn't silent. Later ones count, so that a count which has really stopped is believed in the end, and so do any before a log's first change. The rules below treat a morning that's set aside as if nobody had checked. It keeps its place on the slider, in a day's versions, under "Last checked" and in the backup, and its note says when a figure last changed. A date that was entered only on such mornings shows as 0 reported.
 - **Waiting dates.** A closed date waits until it has a figure of age 1 or more. Until then its status is "Office closed".
 - **What's learned from.** If several of a date's figures have one age, the page learns from the last. It never learns from a closed date's figures of age 0, or from a date whose count is still 0.
-- **Settling.** The settling age is the first, up to 120 days, from which seven dates have been seen to stop growing, over at least three more days. Of the latest 35 dates that were followed for that long, four in five must have moved by at most 2%. Only the odd one may have had under 95% in: none until 21 have been seen at that age, then one, and two at 35. Nothing is learned until there's such an age.
-- **Shares.** For each younger age, the page ranks the shares of their totals that the latest 28 settled days had in. Leaving out one in 14 at each end, it takes the slow, middle and fast shares. An age has none if fewer than seven days were seen at it. From the settling age on, each share is 100%.
+- **Settling.** The settling age is the first, up to 120 days, from which seven dates have been seen to stop growing, over at least three more days. Of the latest 35 dates that were followed for that long, four in five must have moved by at most 2%. Only the odd one may have had under 95% in: none until 21 have been seen at that age, then one, and two at 35. Until there's such an age, no day is firm or estimated.
+- **Shares.** For each younger age, the page ranks the shares of their totals that the latest 28 days to reach the settling age had in. Leaving out one in 14 at each end, it takes the slow, middle and fast shares. An age has none if fewer than seven days were seen at it. From the settling age on, each share is 100%.
 - **Firm days.** A day is firm if the slow share for its last figure's age is at least 95%, unless it's waiting or is held back for one of three reasons. Those are judged from each morning's last version to the next, even between figures of one age.
   - It has *just jumped* if its previous figure's share was over five points below the slow one.
   - It has *stalled* if its count is above 0, and is where it was at an age when fast days had under 80% in. That ends a week past the settling age.
@@ -126,7 +126,7 @@ The promises in bold must always hold. A proof covers every log, and a test only
 - The rules for firm days, dips, the trend and a fall's headline are proved, so a day that isn't firm has no effect on the trend. After a fall, the later week would still be the lower if it had only 95% in.
 - Some of the wording is proved. The note's trend says "fell" or "rose" just when the trend does, and gives a fall's percentage, totals and weeks. "Figures are firm through" names the last firm day, and the table says "Firm" for just the firm days. The headline says "probably only reporting delay" only if every dip is put down to delay or is waiting.
 - All the page's other wording is only tested. That includes the days listed after "except for", the numbers for a rise, and that no other sentence says "fell".
-- No proof says that an office will go on as it has. Tests check that a count which halves is said to fall, and that one which isn't falling never is. They try generated delays, marked closed days, one or two weekdays that are up to 14 days late, an unmarked closure of up to 14 days, and a slip that's mended the next morning. In them, the desk enters figures every morning, unless it's marked closed.
+- No proof says that an office will go on as it has. Tests check that a count which halves is said to fall, and that one which isn't falling never is. They try generated delays, marked closed days, one or two weekdays that are up to 14 days late, an unmarked closure of up to 14 days, and a slip that's mended the next morning. In them, the desk enters figures every morning on which the office isn't marked closed.
 
 **"On the week" always comes from two firm counts in that morning's table, and is the same in the table, its download and a day's panel.** It's proved when a date has a comparison, what its percentage is, that it reads "down" just when that's below 0, and that each row has its own. That the three places agree, and how the column sorts, are only tested.
 
